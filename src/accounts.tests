@@ -1,0 +1,23 @@
+import server/scenarios { anonymous }
+import ./club { add_member, steward, with_server, with_token }
+
+with scenarios
+
+test "only stewards add accounts" {
+  with_server(() => {
+    expect anonymous().post("/accounts", `{"name":"bo"}`).status() == 401
+    expect add_member("ann").post("/accounts", `{"name":"bo"}`).status() == 403
+
+    added = steward().post("/accounts", `{"name":"sam","role":"steward"}`)
+    sam = with_token("sam", added.text_at("token"))
+    expect sam.post("/accounts", `{"name":"bo"}`).status() == 201
+  })
+}
+
+test "a name can't be blank, or differ from another only in case or padding" {
+  with_server(() => {
+    _ = add_member("Ann")
+    expect steward().post("/accounts", `{"name":" aNN "}`).text_at("code") == "name_taken"
+    expect steward().post("/accounts", `{"name":" "}`).status() == 400
+  })
+}
