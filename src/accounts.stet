@@ -1,10 +1,12 @@
 // Stewards add accounts, and hand out their tokens.
 import error
 import json { Json }
+import sql { Row }
 import unicode
 import server/auth
-import server/db { Tx }
+import server/db { Page, Tx }
 import server/http { Staff }
+import server/owned
 import server/verbs { Verbs }
 import ./access { Role }
 import ./names { Name }
@@ -12,6 +14,8 @@ import ./names { Name }
 pub fn add_routes(edit router: http.Router<Text>) {
   // A token is never stored, so a retry can't be sent the same one.
   router.change("POST /accounts", add_account, key: :ignored)
+  router.change("POST /accounts/:id/token", replace_token, key: :ignored)
+  router.read("GET /accounts", list_accounts)
 }
 
 data NewAccount is Json { name: Name, role: Role = :member }
@@ -26,4 +30,19 @@ fn add_account(steward: Staff<Text>, edit tx: Tx, new: NewAccount) -> http.Respo
     else fail error.conflict("That name is taken.", code: "name_taken")
 
   http.json(201, json.object().put("id", id).finish()).with_token("token", token)
+}
+
+// The account's last token stops working.
+fn replace_token(steward: Staff<Text>, edit tx: Tx, id: Int) -> http.Response {
+  token = auth.new_token()
+  tx.must_change(
+    "update {access.accounts_for_steward(steward)} set token_hash = {token.hash} where id = {id}"
+  )
+  http.json_with_token(201, "token", token)
+}
+
+data Account is Json, Row { id: Int, name: Text, role: Role }
+
+fn list_accounts(steward: Staff<Text>, paging: owned.Wanted<500>) -> Page<Account> {
+  db.page<Account>(access.accounts_for_steward(steward), "id", paging.page())
 }

@@ -21,3 +21,16 @@ test "a name can't be blank, or differ from another only in case or padding" {
     expect steward().post("/accounts", `{"name":" "}`).status() == 400
   })
 }
+
+test "a steward finds an account and replaces its token, which ends the last one" {
+  with_server(() => {
+    ann = add_member("ann")
+    expect steward().get("/accounts").json_at("items.1") == `{"id":2,"name":"ann","role":"member"}`
+    expect ann.post("/accounts/2/token", "").status() == 403
+    expect steward().post("/accounts/3/token", "").status() == 404
+
+    renewed = with_token("ann", steward().post("/accounts/2/token", "").text_at("token"))
+    expect ann.get("/accounts").status() == 401
+    expect renewed.get("/accounts").status() == 403
+  })
+}
