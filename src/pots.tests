@@ -1,0 +1,36 @@
+fn picks_of(scores: [(score.Goals, score.Goals)]) -> List<Pick> {
+  List.filled_by(scores.size, at => {
+    Pick {
+      member_id: at,
+      score: Score { home: scores[at].0, away: scores[at].1 },
+      is_double: false,
+    }
+  })
+}
+
+// The home side wins 2-1.
+fn home_win(pot: Pot, picked: [(score.Goals, score.Goals)]) -> Match {
+  Match { id: 1, pot, score: Score { home: 2, away: 1 }, picks: picks_of(picked) }
+}
+
+test "those who called the outcome get equal whole shares, exact or not" {
+  payout = share_out(home_win(100, [(2, 1), (1, 0), (5, 0), (1, 1), (1, 2)]), 0)
+  expect payout == Payout { carried_in: 0, winners: 3, share: 33, remainder: 1 }
+}
+
+test "a lonely winner takes the pot and its carry" {
+  payout = share_out(home_win(100, [(1, 0), (0, 0)]), 7)
+  expect payout == Payout { carried_in: 7, winners: 1, share: 107, remainder: 0 }
+}
+
+test "a pot that nobody won, or that's too small to share, is all left over" {
+  expect share_out(home_win(100, []), 7).remainder == 107
+  expect share_out(home_win(100, [(0, 0)]), 0).remainder == 100
+  expect share_out(home_win(2, [(1, 0), (1, 0), (1, 0)]), 0).remainder == 2
+}
+
+test "a double pays two shares, but only if it's right" {
+  double = Pick { member_id: 1, score: Score { home: 1, away: 0 }, is_double: true }
+  expect double.points(Score { home: 3, away: 1 }, 33) == 66
+  expect double.points(Score { home: 1, away: 1 }, 33) == 0
+}
