@@ -1,3 +1,7 @@
+const week_1 = Date { year: 2027, month: 3, day: 1 }
+const week_2 = Date { year: 2027, month: 3, day: 8 }
+const week_5 = Date { year: 2027, month: 3, day: 29 }
+
 fn picks_of(scores: [(score.Goals, score.Goals)]) -> List<Pick> {
   List.filled_by(scores.size, at => {
     Pick {
@@ -9,8 +13,8 @@ fn picks_of(scores: [(score.Goals, score.Goals)]) -> List<Pick> {
 }
 
 // The home side wins 2-1.
-fn home_win(pot: Pot, picked: [(score.Goals, score.Goals)]) -> Match {
-  Match { id: 1, pot, score: Score { home: 2, away: 1 }, picks: picks_of(picked) }
+fn home_win(pot: Pot, picked: [(score.Goals, score.Goals)], round: Date = week_1) -> Match {
+  Match { id: 1, round, pot, score: Score { home: 2, away: 1 }, picks: picks_of(picked) }
 }
 
 test "those who called the outcome get equal whole shares, exact or not" {
@@ -34,3 +38,20 @@ test "a double pays two shares, but only if it's right" {
   expect double.points(Score { home: 3, away: 1 }, 33) == 66
   expect double.points(Score { home: 1, away: 1 }, 33) == 0
 }
+
+test "a round's remainders wait for the first match of the next round that's played" {
+  three_winners: List<(score.Goals, score.Goals)> = [(1, 0), (1, 0), (1, 0)]
+  ledger = settle([
+    home_win(100, three_winners, week_1),
+    home_win(50, [], week_1),
+    home_win(100, three_winners, week_2),
+    home_win(11, three_winners, week_2),
+    home_win(10, three_winners, week_5),
+  ])
+
+  expect ledger.payouts.map(payout => payout.carried_in) == [0, 0, 51, 0, 3]
+  expect ledger.payouts.map(payout => payout.share) == [33, 0, 50, 3, 4]
+  expect ledger.carry == 1
+}
+
+expect settle([]) == Ledger { payouts: [], carry: 0 }
