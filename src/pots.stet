@@ -40,7 +40,7 @@ pub fn Pick.points(self, score: Score, share: Points) -> Points {
 }
 
 // A correct call never pays less because fewer others made it.
-proof fn lonely_picks_pay_best(lonely: Match, crowded: Match, carried_in: Points) {
+pub proof fn lonely_picks_pay_best(lonely: Match, crowded: Match, carried_in: Points) {
   require lonely.pot == crowded.pot
   claim if 0 < share_out(lonely, carried_in).winners <= share_out(crowded, carried_in).winners {
     share_out(lonely, carried_in).share >= share_out(crowded, carried_in).share

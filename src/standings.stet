@@ -1,0 +1,173 @@
+// Adds up each member's points, and ranks the members.
+import json { Json }
+import sql { Row }
+import ./pots { Match, Payout, Pick, Points }
+
+pub data Member is Row { id: Int, name: Text }
+
+pub data Standing is Json {
+  rank: Int,
+  member_id: Int,
+  name: Text,
+  points: Points,
+  exact_scores: Size,
+}
+
+// Returns a row for each member, best first. Those who are level stay in the order given.
+pub fn rank_members(members: [Member], games: [Match], payouts: [Payout]) -> List<Standing> {
+  require games.size == payouts.size
+
+  claim result.size == members.size
+  claim every member in members {
+    any row in result { row.member_id == member.id and row.name == member.name }
+  }
+
+  claim every row in result { row.points == points_due(games, payouts, row.member_id) }
+  claim every row in result { row.exact_scores == exact_scores_in(games, row.member_id) }
+  claim every row in result { row.rank == 1 + result.count(other => is_ahead(other, row)) }
+  claim every at in 1..result.size { not is_ahead(result[at], result[at - 1]) }
+
+  // Nobody is ranked level with, or below, someone who has fewer points.
+  claim every a in result {
+    every b in result {
+      if a.points > b.points { a.rank < b.rank }
+    }
+  }
+
+  tallies = add_up(games, payouts)
+  ranked(members.map(member => {
+    Tally { points, exact_scores } = tally_of(tallies, member.id)
+    Standing { rank: 0, member_id: member.id, name: member.name, points, exact_scores }
+  }))
+}
+
+// ## Adding up
+
+data Tally { points: Points = 0, exact_scores: Size = 0 }
+
+fn tally_of(tallies: Map<Int, Tally>, member_id: Int) -> Tally {
+  tallies.get(member_id) else Tally {}
+}
+
+fn add_up(games: [Match], payouts: [Payout]) -> Map<Int, Tally> {
+  require games.size == payouts.size
+  claim every id: Int {
+    tally_of(result, id).points == points_due(games, payouts, id)
+  }
+
+  claim every id: Int {
+    tally_of(result, id).exact_scores == exact_scores_in(games, id)
+  }
+
+  var tallies = Map<Int, Tally>()
+  for at, game in games {
+    invariant every id: Int {
+      tally_of(tallies, id).points
+        == range_list(0, at).sum(i => points_in(games[i], payouts[i].share, id))
+    }
+
+    invariant every id: Int {
+      tally_of(tallies, id).exact_scores == exact_scores_in(games[..at], id)
+    }
+
+    add_match(edit tallies, game, payouts[at].share)
+  }
+
+  tallies
+}
+
+fn add_match(edit tallies: Map<Int, Tally>, game: Match, share: Points) {
+  claim every id: Int {
+    tally_of(tallies, id).points == tally_of(old tallies, id).points + points_in(game, share, id)
+  }
+
+  claim every id: Int {
+    tally_of(tallies, id).exact_scores
+      == tally_of(old tallies, id).exact_scores + game.picks.count(pick => is_exact(pick, game, id))
+  }
+
+  for at, pick in game.picks {
+    invariant every id: Int {
+      tally_of(tallies, id).points
+        == tally_of(old tallies, id).points
+          + game.picks[..at].sum(each => points_for(each, game, share, id))
+    }
+
+    invariant every id: Int {
+      tally_of(tallies, id).exact_scores
+        == tally_of(old tallies, id).exact_scores
+          + game.picks[..at].count(each => is_exact(each, game, id))
+    }
+
+    edit tally = tallies.get_or_insert(pick.member_id, Tally {})
+    tally.points += pick.points(game.score, share)
+    if pick.score == game.score { tally.exact_scores += 1 }
+  }
+}
+
+spec fn points_due(games: [Match], payouts: [Payout], member_id: Int) -> Int {
+  range_list(0, games.size).sum(at => points_in(games[at], payouts[at].share, member_id))
+}
+
+spec fn points_in(game: Match, share: Int, member_id: Int) -> Int {
+  game.picks.sum(pick => points_for(pick, game, share, member_id))
+}
+
+spec fn points_for(pick: Pick, game: Match, share: Int, member_id: Int) -> Int {
+  if pick.member_id != member_id or not pick.score.has_outcome_of(game.score) { return 0 }
+  if pick.is_double { 2 * share } else { share }
+}
+
+spec fn exact_scores_in(games: [Match], member_id: Int) -> Int {
+  games.sum(game => game.picks.count(pick => is_exact(pick, game, member_id)))
+}
+
+spec fn is_exact(pick: Pick, game: Match, member_id: Int) -> Bool {
+  pick.member_id == member_id and pick.score == game.score
+}
+
+// ## Ranking
+
+spec fn is_ahead(a: Standing, b: Standing) -> Bool {
+  a.points > b.points or (a.points == b.points and a.exact_scores > b.exact_scores)
+}
+
+// Sorts the rows, and fills in their ranks.
+fn ranked(take rows: List<Standing>) -> List<Standing> {
+  rows.sort_by(row => (-row.points, -row.exact_scores))
+  ranks = ranks_of(rows)
+  numbered = List.filled_by(rows.size, at => Standing { ..rows[at], rank: ranks[at] })
+  prove every at, row in numbered {
+    numbered.count(other => is_ahead(other, row)) == rows.count(other => is_ahead(other, rows[at]))
+  }
+
+  numbered
+}
+
+// Those who are level share the best rank among them, as in 1, 2, 2, 4.
+fn ranks_of(rows: [Standing]) -> List<Int> {
+  proved require every at in 0..rows.size {
+    every later in at..rows.size { not is_ahead(rows[later], rows[at]) }
+  }
+
+  claim result.size == rows.size
+  claim every at, rank in result { rank == 1 + rows.count(other => is_ahead(other, rows[at])) }
+
+  var ranks = List<Int>()
+  for at, row in rows {
+    invariant ranks.size == at
+    invariant every i, rank in ranks { rank == 1 + rows.count(other => is_ahead(other, rows[i])) }
+
+    if at > 0
+        and rows[at - 1].points == row.points
+        and rows[at - 1].exact_scores == row.exact_scores {
+      ranks.push(ranks[at - 1])
+    } else {
+      prove rows[..at].count(other => is_ahead(other, row)) == at
+      prove rows[at..].count(other => is_ahead(other, row)) == 0
+      ranks.push(at + 1)
+    }
+  }
+
+  ranks
+}
