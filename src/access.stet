@@ -6,6 +6,7 @@ import keys
 import sql { Row }
 import server/auth
 import server/http { Staff }
+import server/row_ids
 import server/tables
 
 // ## Callers
@@ -47,4 +48,20 @@ Accounts is tables.OfMember {
 
 pub fn accounts_for_steward(steward: Staff<Text>) -> sql.Writable<Accounts, sql.Everyone> {
   Accounts.whole().for_staff(steward)
+}
+
+// ## Matches
+
+pub type Fixtures {}
+Fixtures is tables.Shared { name = "fixture" }
+
+pub Fixtures is row_ids.Table {
+  Key = Int
+  fn column() -> row_ids.Column { Fixtures.whole().ids_in("id") }
+}
+
+pub fn fixtures() -> sql.Rows<Fixtures> { Fixtures.rows().read_only() }
+
+pub fn fixtures_for_steward(_: Staff<Text>) -> sql.Writable<Fixtures, sql.Everyone> {
+  Fixtures.rows()
 }

@@ -23,5 +23,19 @@ pub Migrations is db.Schema {
         insert into account (name, name_key, role) values ('admin', 'admin', 'steward')
         """,
     ),
+    db.step(
+      "create_fixture",
+      """
+        create table fixture (
+          id bigserial primary key,
+          home_team text not null,
+          away_team text not null,
+          kickoff timestamptz not null,
+          day date not null,
+          round date not null check (round = day - (extract(isodow from day)::int - 1)),
+          pot int not null check (pot between 1 and 1000000));
+        create index fixture_by_kickoff on fixture (kickoff, id)
+        """,
+    ),
   ]
 }

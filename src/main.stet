@@ -10,10 +10,13 @@ import server/db { Db }
 import server/http
 import ./access { Role }
 import ./accounts
+import ./calendar
 import ./database
+import ./fixtures
 
 fn add_routes(edit router: http.Router<Text>) {
   accounts.add_routes(edit router)
+  fixtures.add_routes(edit router)
   router.health("/healthz", () => true)
 }
 
@@ -27,6 +30,7 @@ fn main() {
     fail config.invalid("ADMIN_TOKEN", "it's under 16 bytes, so it could be guessed")
   }
 
+  club_calendar = settings.give(calendar.from_settings())
   http_config = http.Config { max_body: 65_536, staff_role: Int(Role.steward) }
 
   // Check the settings first, since a migration can't be undone.
@@ -40,7 +44,7 @@ fn main() {
   // Up to four cores serve requests. They share what's created above, and the database's
   // connections. Each has its own copy of anything that's created inside this call.
   cores.each(config.core_count(port), _ => {
-    with Db = opened {
+    with Db = opened, settings.Given = club_calendar {
       http.serve(
         host,
         port,

@@ -1,0 +1,62 @@
+// The season's matches. `match` is a keyword, so the code and the database call one a fixture.
+import error
+import json { Json }
+import sql { Row }
+import time { Date }
+import server/db { Page, Tx }
+import server/http { Created, SignedIn, Staff }
+import server/owned
+import server/row
+import server/row_ids { Id }
+import server/verbs { Verbs }
+import ./access { Fixtures }
+import ./calendar
+import ./names { Name }
+import ./pots { Pot }
+
+pub fn add_routes(edit router: http.Router<Text>) {
+  router.change("POST /matches", add_fixture)
+  router.read("GET /matches", list_fixtures)
+  router.query("GET /matches/:id", (_: SignedIn<Text>, edit tx: Tx, id: Int) => find(edit tx, id))
+}
+
+pub data Fixture is Json, Row {
+  id: Id<Fixtures>,
+  home_team: Text,
+  away_team: Text,
+  kickoff: Moment,
+  round: Date,
+  pot: Pot,
+}
+
+pub fn find(edit tx: Tx, id: Int) -> Fixture {
+  error.found(tx.find<Fixture>(access.fixtures(), id))
+}
+
+// Any day of a round's week stands for that round.
+data Filter is http.Query { round: Date? = none }
+
+fn list_fixtures(_: SignedIn<Text>, filter: Filter, paging: owned.Wanted<500>) -> Page<Fixture> {
+  var rows = access.fixtures()
+  if filter.round is some(day) { rows = rows.where("round = {day.monday()}") }
+  db.page<Fixture>(rows, "kickoff, id", paging.page())
+}
+
+data NewFixture is Json { home_team: Name, away_team: Name, kickoff: Moment, pot: Pot = 100 }
+
+fn add_fixture(steward: Staff<Text>, edit tx: Tx, new: NewFixture) -> Created<Fixture> {
+  check_is_ahead(edit tx, new.kickoff)
+  day = calendar.day_of(new.kickoff)
+  id = row.required(tx.execute_one<Int>("""
+    insert into {access.fixtures_for_steward(steward)} (home_team, away_team, kickoff, day, round, pot)
+    values ({new.home_team}, {new.away_team}, {new.kickoff}, {day}, {day.monday()}, {new.pot})
+    returning id
+    """))
+  Created(find(edit tx, id))
+}
+
+// Kickoffs go by the database's clock, so that every copy of the server agrees on them.
+fn check_is_ahead(edit tx: Tx, kickoff: Moment) {
+  now = row.required(tx.one<Moment>("select now()"))
+  error.check(kickoff > now, "The kickoff has to be in the future.", code: "kickoff_passed")
+}
