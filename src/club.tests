@@ -1,8 +1,9 @@
 // Helpers for scenes, which run the real server beside an empty database, on a simulated network
 // and clock. The clock starts on Monday 2027-03-01, just after 09:00 UTC.
 import json
+import time
 import server/db { Schema }
-import server/scenarios { Reply, TestClient, as_user }
+import server/scenarios { Reply, TestClient, as_user, checkpoint, move_clock }
 import server/test_db
 import ./database
 import ./main
@@ -35,3 +36,24 @@ pub fn new_match(kickoff: Str, pot: Int = 100) -> Reply {
 }
 
 pub fn add_match(kickoff: Str, pot: Int = 100) -> Int { new_match(kickoff, pot).int_at("id") }
+
+pub fn skip_to(when: Str) {
+  moment = time.parse(when) else panic("that isn't a time")
+  move_clock(moment - Moment.from_ms(checkpoint().at))
+}
+
+pub fn score_json(home: Int, away: Int) -> Text {
+  json.object().put("home", home).put("away", away).finish()
+}
+
+pub fn goal(id: Int, side: Str) -> Reply {
+  steward().post("/matches/{id}/goals", json.object().put("side", side).finish())
+}
+
+pub fn enter_score(id: Int, home: Int, away: Int) -> Reply {
+  steward().put("/matches/{id}/score", score_json(home, away))
+}
+
+pub fn enter_status(id: Int, status: Str) -> Reply {
+  steward().put("/matches/{id}/status", json.object().put("status", status).finish())
+}

@@ -37,5 +37,14 @@ pub Migrations is db.Schema {
         create index fixture_by_kickoff on fixture (kickoff, id)
         """,
     ),
+    db.step(
+      "add_fixture_score",
+      """
+        alter table fixture
+          add home_goals int not null default 0 check (home_goals between 0 and 999),
+          add away_goals int not null default 0 check (away_goals between 0 and 999),
+          add ending text check (ending in ('finished', 'abandoned'))
+        """,
+    ),
   ]
 }

@@ -13,12 +13,18 @@ import ./access { Fixtures }
 import ./calendar
 import ./names { Name }
 import ./pots { Pot }
+import ./score { Score }
 
 pub fn add_routes(edit router: http.Router<Text>) {
   router.change("POST /matches", add_fixture)
   router.read("GET /matches", list_fixtures)
   router.query("GET /matches/:id", (_: SignedIn<Text>, edit tx: Tx, id: Int) => find(edit tx, id))
 }
+
+// A match goes live by itself at its kickoff, and stays so until a steward ends it.
+pub type Status = upcoming | live | finished | abandoned
+pub Status is Json
+pub Status is Row
 
 pub data Fixture is Json, Row {
   id: Id<Fixtures>,
@@ -27,17 +33,41 @@ pub data Fixture is Json, Row {
   kickoff: Moment,
   round: Date,
   pot: Pot,
+  status: Status,
+  score: Score,
 }
 
-pub fn find(edit tx: Tx, id: Int) -> Fixture {
-  error.found(tx.find<Fixture>(access.fixtures(), id))
+// Kickoffs go by the database's clock, so that every copy of the server agrees on them.
+pub fn all() -> sql.Rows<Fixture> {
+  """
+    select id, home_team, away_team, kickoff, round, pot, home_goals, away_goals,
+      case when kickoff > now() then 'upcoming' else coalesce(ending, 'live') end as status
+    from {access.fixtures()}
+    """
+}
+
+pub fn find(edit tx: Tx, id: Int) -> Fixture { error.found(tx.find<Fixture>(all(), id)) }
+
+pub fn find_started(edit tx: Tx, id: Int) -> Fixture {
+  fixture = find(edit tx, id)
+  if fixture.status is :upcoming {
+    fail error.conflict("That match hasn't kicked off.", code: "not_started")
+  }
+
+  fixture
+}
+
+pub fn find_live(edit tx: Tx, id: Int) -> Fixture {
+  fixture = find_started(edit tx, id)
+  if fixture.status is not :live { fail error.conflict("That match has ended.", code: "ended") }
+  fixture
 }
 
 // Any day of a round's week stands for that round.
 data Filter is http.Query { round: Date? = none }
 
 fn list_fixtures(_: SignedIn<Text>, filter: Filter, paging: owned.Wanted<500>) -> Page<Fixture> {
-  var rows = access.fixtures()
+  var rows = all()
   if filter.round is some(day) { rows = rows.where("round = {day.monday()}") }
   db.page<Fixture>(rows, "kickoff, id", paging.page())
 }
@@ -55,7 +85,6 @@ fn add_fixture(steward: Staff<Text>, edit tx: Tx, new: NewFixture) -> Created<Fi
   Created(find(edit tx, id))
 }
 
-// Kickoffs go by the database's clock, so that every copy of the server agrees on them.
 fn check_is_ahead(edit tx: Tx, kickoff: Moment) {
   now = row.required(tx.one<Moment>("select now()"))
   error.check(kickoff > now, "The kickoff has to be in the future.", code: "kickoff_passed")

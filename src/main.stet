@@ -13,10 +13,12 @@ import ./accounts
 import ./calendar
 import ./database
 import ./fixtures
+import ./goals
 
 fn add_routes(edit router: http.Router<Text>) {
   accounts.add_routes(edit router)
   fixtures.add_routes(edit router)
+  goals.add_routes(edit router)
   router.health("/healthz", () => true)
 }
 

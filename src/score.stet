@@ -3,7 +3,28 @@ import json { Json }
 import sql { Row }
 
 pub type Goals = Int where 0 <= it <= 999
-pub data Score is Json, Row { home: Goals, away: Goals }
+pub data Score is Json { home: Goals, away: Goals }
+
+pub Score is Row {
+  home as "home_goals"
+  away as "away_goals"
+}
+
+pub type Side = home | away
+pub Side is Json
+
+// Returns none if that side already has as many goals as a score can hold.
+pub fn Score.after_goal(self, side: Side) -> Score? {
+  claim (result is none) == (if side is :home { @home == 999 } else { @away == 999 })
+  claim if result is some(next) {
+    next.home == @home + Int(side is :home) and next.away == @away + Int(side is :away)
+  }
+
+  match side {
+    :home => Score { ..self, home: try Goals.of(@home + 1) }
+    :away => Score { ..self, away: try Goals.of(@away + 1) }
+  }
+}
 
 type Outcome = home_win | draw | away_win
 
