@@ -1,13 +1,16 @@
 // Who is calling, and which rows they may reach. A statement takes each table from one of these
 // functions, so a handler can't forget whose rows it may see.
 
+import error
 import json { Json }
 import keys
 import sql { Row }
 import server/auth
-import server/http { Staff }
+import server/http { SignedIn, Staff }
 import server/row_ids
 import server/tables
+import ./score { Score }
+import ./standings { Member }
 
 // ## Callers
 
@@ -50,6 +53,9 @@ pub fn accounts_for_steward(steward: Staff<Text>) -> sql.Writable<Accounts, sql.
   Accounts.whole().for_staff(steward)
 }
 
+// Everyone in the contest.
+pub fn members() -> sql.Rows<Member> { Accounts.whole().any_owner_read<Member>("role = 'member'") }
+
 // ## Matches
 
 pub type Fixtures {}
@@ -64,4 +70,29 @@ pub fn fixtures() -> sql.Rows<Fixtures> { Fixtures.rows().read_only() }
 
 pub fn fixtures_for_steward(_: Staff<Text>) -> sql.Writable<Fixtures, sql.Everyone> {
   Fixtures.rows()
+}
+
+// ## Picks
+// These are the only ways to read a pick, so a steward sees no more of them than a member does.
+
+pub type Picks {}
+
+Picks is tables.OfMember {
+  name = "pick"
+  member_column = "member_id"
+}
+
+// Stewards set the scores, so they don't play.
+pub fn own_picks(caller: SignedIn<Text>) -> sql.Writable<Picks> {
+  if caller.role != Int(Role.member) { fail error.forbidden("Stewards don't make picks.") }
+  Picks.writable(caller.owner())
+}
+
+pub data RevealedPick is Row { fixture_id: Int, member_id: Int, score: Score }
+
+// Everyone's, for the matches that have kicked off.
+pub fn revealed_picks() -> sql.Rows<RevealedPick> {
+  Picks.whole().any_owner_read<RevealedPick>(
+    "fixture_id in (select fixture.id from {fixtures()} where fixture.kickoff <= now())"
+  )
 }

@@ -1,6 +1,7 @@
 // Helpers for scenes, which run the real server beside an empty database, on a simulated network
 // and clock. The clock starts on Monday 2027-03-01, just after 09:00 UTC.
 import json
+import sql
 import time
 import server/db { Schema }
 import server/scenarios { Reply, TestClient, as_user, checkpoint, move_clock }
@@ -56,4 +57,18 @@ pub fn enter_score(id: Int, home: Int, away: Int) -> Reply {
 
 pub fn enter_status(id: Int, status: Str) -> Reply {
   steward().put("/matches/{id}/status", json.object().put("status", status).finish())
+}
+
+pub fn pick(member: TestClient, id: Int, home: Int, away: Int) -> Reply {
+  member.put("/matches/{id}/pick", score_json(home, away))
+}
+
+// Sends a statement straight to the database, as a faulty route might, and returns its error's
+// status.
+pub fn refusal_of(statement: sql.Statement) -> u16? {
+  with db.Pool = db.new_pool(), db.Db = test_db.of_scene() {
+    _ = db.execute(statement) catch e { return e.status }
+  }
+
+  none
 }

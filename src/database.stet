@@ -1,5 +1,6 @@
 // The tables, and the rules that the database keeps whichever route or replica writes to it.
 import server/db
+import server/db_rules
 import server/idempotency_sql
 
 pub type Migrations {}
@@ -45,6 +46,42 @@ pub Migrations is db.Schema {
           add away_goals int not null default 0 check (away_goals between 0 and 999),
           add ending text check (ending in ('finished', 'abandoned'))
         """,
+    ),
+    db.step(
+      "create_pick",
+      """
+        create table pick (
+          fixture_id bigint not null references fixture,
+          member_id bigint not null references account,
+          home_goals int not null check (home_goals between 0 and 999),
+          away_goals int not null check (away_goals between 0 and 999),
+          primary key (fixture_id, member_id));
+        create index pick_by_member on pick (member_id, fixture_id)
+        """,
+    ),
+
+    // These read the clock at the commit, so they also refuse a write that began in time, and was
+    // held up until the others' picks were showing.
+    db_rules.on_insert(
+      "pick_added_in_time",
+      "pick",
+      "(select kickoff from fixture where id = new.fixture_id) > clock_timestamp()",
+      message: "That match has kicked off.",
+    ),
+    db_rules.on_update(
+      "pick_changed_in_time",
+      "pick",
+      """
+        new.fixture_id = old.fixture_id
+        and (select kickoff from fixture where id = old.fixture_id) > clock_timestamp()
+        """,
+      message: "That match has kicked off.",
+    ),
+    db_rules.on_delete(
+      "pick_withdrawn_in_time",
+      "pick",
+      "not exists (select 1 from fixture where id = old.fixture_id and kickoff <= clock_timestamp())",
+      message: "That match has kicked off.",
     ),
   ]
 }

@@ -48,6 +48,15 @@ pub fn all() -> sql.Rows<Fixture> {
 
 pub fn find(edit tx: Tx, id: Int) -> Fixture { error.found(tx.find<Fixture>(all(), id)) }
 
+pub fn find_upcoming(edit tx: Tx, id: Int) -> Fixture {
+  fixture = find(edit tx, id)
+  if fixture.status is not :upcoming {
+    fail error.conflict("That match has kicked off.", code: "kicked_off")
+  }
+
+  fixture
+}
+
 pub fn find_started(edit tx: Tx, id: Int) -> Fixture {
   fixture = find(edit tx, id)
   if fixture.status is :upcoming {

@@ -14,11 +14,13 @@ import ./calendar
 import ./database
 import ./fixtures
 import ./goals
+import ./picks
 
 fn add_routes(edit router: http.Router<Text>) {
   accounts.add_routes(edit router)
   fixtures.add_routes(edit router)
   goals.add_routes(edit router)
+  picks.add_routes(edit router)
   router.health("/healthz", () => true)
 }
 

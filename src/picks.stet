@@ -1,0 +1,59 @@
+// Members' picks, which are hidden and editable until kickoff, and then visible and fixed.
+import json { Json }
+import sql { Row }
+import server/db { Page, Tx }
+import server/http { SignedIn }
+import server/owned
+import server/row
+import server/verbs { Verbs }
+import ./access
+import ./fixtures
+import ./score { Score }
+
+pub fn add_routes(edit router: http.Router<Text>) {
+  router.change("PUT /matches/:id/pick", set_pick)
+  router.change("DELETE /matches/:id/pick", withdraw_pick)
+  router.read("GET /picks", list_own_picks)
+  router.query("GET /matches/:id/picks", list_revealed_picks)
+}
+
+data OwnPick is Json { match_id: Int, score: Score }
+OwnPick is Row { match_id as "fixture_id" }
+
+fn set_pick(caller: SignedIn<Text>, edit tx: Tx, id: Int, score: Score) -> OwnPick {
+  own = access.own_picks(caller)
+  _ = fixtures.find_upcoming(edit tx, id)
+  row.required(tx.execute_one<OwnPick>("""
+    insert into {own} (fixture_id, home_goals, away_goals) values ({id}, {score.home}, {score.away})
+    on conflict (fixture_id, member_id)
+    do update set home_goals = excluded.home_goals, away_goals = excluded.away_goals
+    returning *
+    """))
+}
+
+fn withdraw_pick(caller: SignedIn<Text>, edit tx: Tx, id: Int) {
+  own = access.own_picks(caller)
+  _ = fixtures.find_upcoming(edit tx, id)
+  tx.must_change("delete from {own} where fixture_id = {id}")
+}
+
+fn list_own_picks(caller: SignedIn<Text>, paging: owned.Wanted<500>) -> Page<OwnPick> {
+  db.page<OwnPick>(access.own_picks(caller), "fixture_id", paging.page())
+}
+
+data ShownPick is Json, Row { member_id: Int, name: Text, score: Score }
+
+fn list_revealed_picks(
+  _: SignedIn<Text>,
+  edit tx: Tx,
+  id: Int,
+  paging: owned.Wanted<500>,
+) -> Page<ShownPick> {
+  _ = fixtures.find_started(edit tx, id)
+  rows: sql.Rows<ShownPick> = """
+    select member_id, name, home_goals, away_goals
+    from {access.revealed_picks()} revealed join {access.members()} member on member.id = member_id
+    where fixture_id = {id}
+    """
+  tx.page<ShownPick>(rows, "member_id", paging.page())
+}
