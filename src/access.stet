@@ -88,7 +88,7 @@ pub fn own_picks(caller: SignedIn<Text>) -> sql.Writable<Picks> {
   Picks.writable(caller.owner())
 }
 
-pub data RevealedPick is Row { fixture_id: Int, member_id: Int, score: Score }
+pub data RevealedPick is Row { fixture_id: Int, member_id: Int, score: Score, is_double: Bool }
 
 // Everyone's, for the matches that have kicked off.
 pub fn revealed_picks() -> sql.Rows<RevealedPick> {

@@ -63,6 +63,18 @@ pub fn pick(member: TestClient, id: Int, home: Int, away: Int) -> Reply {
   member.put("/matches/{id}/pick", score_json(home, away))
 }
 
+pub fn double(member: TestClient, id: Int) -> Reply { member.put("/matches/{id}/double", "") }
+
+pub fn doubled_matches(member: TestClient) -> List<Int> {
+  own = json.parse(member.get("/picks").body)
+  var ids = List<Int>()
+  for item in own.at("items").items() {
+    if item.at("is_double").bool() { ids.push(item.at("match_id").int()) }
+  }
+
+  ids
+}
+
 // Sends a statement straight to the database, as a faulty route might, and returns its error's
 // status.
 pub fn refusal_of(statement: sql.Statement) -> u16? {

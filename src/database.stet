@@ -83,5 +83,18 @@ pub Migrations is db.Schema {
       "not exists (select 1 from fixture where id = old.fixture_id and kickoff <= clock_timestamp())",
       message: "That match has kicked off.",
     ),
+
+    // A doubled pick holds its match's round, so that a unique key can allow one for each week.
+    db.step(
+      "add_pick_double",
+      """
+        alter table fixture add unique (id, round);
+        alter table pick
+          add double_round date,
+          add is_double boolean not null generated always as (double_round is not null) stored,
+          add foreign key (fixture_id, double_round) references fixture (id, round),
+          add constraint one_double_a_week unique (member_id, double_round)
+        """,
+    ),
   ]
 }

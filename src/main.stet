@@ -12,6 +12,7 @@ import ./access { Role }
 import ./accounts
 import ./calendar
 import ./database
+import ./doubles
 import ./fixtures
 import ./goals
 import ./picks
@@ -21,6 +22,7 @@ fn add_routes(edit router: http.Router<Text>) {
   fixtures.add_routes(edit router)
   goals.add_routes(edit router)
   picks.add_routes(edit router)
+  doubles.add_routes(edit router)
   router.health("/healthz", () => true)
 }
 

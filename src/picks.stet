@@ -17,7 +17,7 @@ pub fn add_routes(edit router: http.Router<Text>) {
   router.query("GET /matches/:id/picks", list_revealed_picks)
 }
 
-data OwnPick is Json { match_id: Int, score: Score }
+data OwnPick is Json { match_id: Int, score: Score, is_double: Bool }
 OwnPick is Row { match_id as "fixture_id" }
 
 fn set_pick(caller: SignedIn<Text>, edit tx: Tx, id: Int, score: Score) -> OwnPick {
@@ -41,7 +41,7 @@ fn list_own_picks(caller: SignedIn<Text>, paging: owned.Wanted<500>) -> Page<Own
   db.page<OwnPick>(access.own_picks(caller), "fixture_id", paging.page())
 }
 
-data ShownPick is Json, Row { member_id: Int, name: Text, score: Score }
+data ShownPick is Json, Row { member_id: Int, name: Text, score: Score, is_double: Bool }
 
 fn list_revealed_picks(
   _: SignedIn<Text>,
@@ -51,7 +51,7 @@ fn list_revealed_picks(
 ) -> Page<ShownPick> {
   _ = fixtures.find_started(edit tx, id)
   rows: sql.Rows<ShownPick> = """
-    select member_id, name, home_goals, away_goals
+    select member_id, name, home_goals, away_goals, is_double
     from {access.revealed_picks()} revealed join {access.members()} member on member.id = member_id
     where fixture_id = {id}
     """

@@ -1,0 +1,41 @@
+// Each week, a member marks one of their picks to count double.
+import error
+import server/db { Tx }
+import server/http { SignedIn }
+import server/verbs { Verbs }
+import ./access
+import ./fixtures
+
+pub fn add_routes(edit router: http.Router<Text>) {
+  router.change("PUT /matches/:id/double", mark_double)
+  router.change("DELETE /matches/:id/double", unmark_double)
+}
+
+// This moves the week's double from any other pick, unless that one's match has kicked off.
+fn mark_double(caller: SignedIn<Text>, edit tx: Tx, id: Int) {
+  own = access.own_picks(caller)
+  fixture = fixtures.find_upcoming(edit tx, id)
+  if tx.one<Int>("select fixture_id from {own} where fixture_id = {id}") is none {
+    fail error.conflict("Pick a score for that match first.", code: "no_pick")
+  }
+
+  if tx.one<Int>("select fixture_id from {own} where double_round = {fixture.round}")
+      is some(marked) {
+    if fixtures.find(edit tx, marked).status is not :upcoming {
+      fail error.conflict(
+        "That week's double is on a match that has kicked off.",
+        code: "double_used",
+      )
+    }
+
+    tx.must_change("update {own} set double_round = null where fixture_id = {marked}")
+  }
+
+  tx.must_change("update {own} set double_round = {fixture.round} where fixture_id = {id}")
+}
+
+fn unmark_double(caller: SignedIn<Text>, edit tx: Tx, id: Int) {
+  own = access.own_picks(caller)
+  _ = fixtures.find_upcoming(edit tx, id)
+  tx.must_change("update {own} set double_round = null where fixture_id = {id} and is_double")
+}

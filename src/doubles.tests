@@ -1,0 +1,79 @@
+import tasks
+import server/scenarios { TestClient }
+import ./club {
+  add_match, add_member, double, doubled_matches, pick, refusal_of, skip_to, steward, with_server,
+}
+
+with scenarios
+
+const saturday: Str = "2027-03-06T15:00:00Z"
+const sunday: Str = "2027-03-07T15:00:00Z"
+const next_monday: Str = "2027-03-08T20:00:00Z"
+
+fn picked_match(member: TestClient, kickoff: Str) -> Int {
+  id = add_match(kickoff)
+  expect pick(member, id, 1, 0).status() == 200
+  id
+}
+
+test "a week has one double, which moves until its match kicks off" {
+  with_server(() => {
+    ann = add_member("ann")
+    (first, second) = (picked_match(ann, saturday), picked_match(ann, sunday))
+    next_week = picked_match(ann, next_monday)
+    for id in [second, first, first, next_week] { expect double(ann, id).status() == 204 }
+    expect doubled_matches(ann) == [first, next_week]
+
+    skip_to(saturday)
+    expect double(ann, second).text_at("code") == "double_used"
+    expect ann.delete("/matches/{first}/double").text_at("code") == "kicked_off"
+    expect doubled_matches(ann) == [first, next_week]
+    expect steward().get("/matches/{first}/picks").json_at("items.0.is_double") == "true"
+  })
+}
+
+test "a double can't be put on a match that has kicked off, or that has no pick" {
+  with_server(() => {
+    ann = add_member("ann")
+    (started, unpicked) = (picked_match(ann, saturday), add_match(sunday))
+    skip_to(saturday)
+    expect double(ann, started).text_at("code") == "kicked_off"
+    expect double(ann, unpicked).text_at("code") == "no_pick"
+  })
+}
+
+test "a double outlasts a change of score, and ends when it or its pick is withdrawn" {
+  with_server(() => {
+    ann = add_member("ann")
+    id = picked_match(ann, saturday)
+    for part in ["double", "pick"] {
+      _ = double(ann, id)
+      expect pick(ann, id, 2, 2).json_at("is_double") == "true"
+      expect ann.delete("/matches/{id}/{part}").status() == 204
+      expect pick(ann, id, 1, 0).json_at("is_double") == "false"
+    }
+  })
+}
+
+test "doubles that are marked at once leave each member with one" {
+  with_server(() => {
+    (ann, bo) = (add_member("ann"), add_member("bo"))
+    ids = [picked_match(ann, saturday), picked_match(ann, sunday)]
+    _ = pick(bo, ids[0], 0, 0)
+    calls = [(ann, ids[0]), (ann, ids[1]), (bo, ids[0])]
+    statuses =
+      simulate(only: [], () => tasks.map_index(3, at => double(calls[at].0, calls[at].1).status()))
+    expect statuses == [204, 204, 204]
+    expect doubled_matches(ann).size == 1 and doubled_matches(bo) == [ids[0]]
+  })
+}
+
+test "the database itself refuses a second double, even under another week" {
+  with_server(() => {
+    ann = add_member("ann")
+    _ = double(ann, picked_match(ann, saturday))
+    _ = picked_match(ann, sunday)
+    expect refusal_of("update pick set double_round = '2027-03-01' where fixture_id = 2") == 409
+    expect refusal_of("update pick set double_round = '2027-03-08' where fixture_id = 2") == 409
+  })
+}
