@@ -96,3 +96,12 @@ pub fn revealed_picks() -> sql.Rows<RevealedPick> {
     "fixture_id in (select fixture.id from {fixtures()} where fixture.kickoff <= now())"
   )
 }
+
+// A steward gets these two as whole statements, and not the rows, which could also be read.
+pub fn hand_back_doubles(steward: Staff<Text>, fixture_id: Int) -> sql.Statement {
+  "update {Picks.whole().for_staff(steward)} set double_round = null where fixture_id = {fixture_id} and is_double"
+}
+
+pub fn drop_picks(steward: Staff<Text>, fixture_id: Int) -> sql.Statement {
+  "delete from {Picks.whole().for_staff(steward)} where fixture_id = {fixture_id}"
+}

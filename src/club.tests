@@ -84,3 +84,7 @@ pub fn refusal_of(statement: sql.Statement) -> u16? {
 
   none
 }
+
+pub fn move_match(id: Int, kickoff: Str) -> Reply {
+  steward().patch("/matches/{id}", json.object().put("kickoff", kickoff).finish())
+}

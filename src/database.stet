@@ -96,5 +96,22 @@ pub Migrations is db.Schema {
           add constraint one_double_a_week unique (member_id, double_round)
         """,
     ),
+
+    // Moving or deleting a match would be a way to reopen or undo its picks.
+    db_rules.on_update(
+      "fixture_changed_in_time",
+      "fixture",
+      """
+        (new.kickoff, new.day, new.pot) = (old.kickoff, old.day, old.pot)
+        or least(old.kickoff, new.kickoff) > clock_timestamp()
+        """,
+      message: "That match has kicked off.",
+    ),
+    db_rules.on_delete(
+      "fixture_deleted_in_time",
+      "fixture",
+      "old.kickoff > clock_timestamp()",
+      message: "That match has kicked off.",
+    ),
   ]
 }

@@ -94,7 +94,7 @@ fn add_fixture(steward: Staff<Text>, edit tx: Tx, new: NewFixture) -> Created<Fi
   Created(find(edit tx, id))
 }
 
-fn check_is_ahead(edit tx: Tx, kickoff: Moment) {
+pub fn check_is_ahead(edit tx: Tx, kickoff: Moment) {
   now = row.required(tx.one<Moment>("select now()"))
   error.check(kickoff > now, "The kickoff has to be in the future.", code: "kickoff_passed")
 }

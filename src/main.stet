@@ -16,10 +16,12 @@ import ./doubles
 import ./fixtures
 import ./goals
 import ./picks
+import ./rescheduling
 
 fn add_routes(edit router: http.Router<Text>) {
   accounts.add_routes(edit router)
   fixtures.add_routes(edit router)
+  rescheduling.add_routes(edit router)
   goals.add_routes(edit router)
   picks.add_routes(edit router)
   doubles.add_routes(edit router)

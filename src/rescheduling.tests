@@ -1,0 +1,81 @@
+import tasks
+import server/scenarios
+import ./club {
+  add_match, add_member, double, doubled_matches, move_match, pick, refusal_of, skip_to, steward,
+  with_server,
+}
+
+with scenarios
+
+const saturday: Str = "2027-03-06T15:00:00Z"
+const sunday: Str = "2027-03-07T15:00:00Z"
+const next_saturday: Str = "2027-03-13T15:00:00Z"
+
+test "a postponed match keeps its picks, and keeps its doubles only within its week" {
+  with_server(() => {
+    (ann, id, next_week) = (add_member("ann"), add_match(saturday), add_match(next_saturday))
+    for each_id in [id, next_week] {
+      _ = pick(ann, each_id, 1, 0)
+      _ = double(ann, each_id)
+    }
+
+    expect move_match(id, sunday).text_at("round") == "2027-03-01"
+    expect doubled_matches(ann) == [id, next_week]
+    expect move_match(id, next_saturday).text_at("round") == "2027-03-08"
+    expect doubled_matches(ann) == [next_week]
+    expect ann.get("/picks").int_at("items.size") == 2
+
+    skip_to(sunday)
+    expect pick(ann, id, 2, 0).status() == 200
+    expect steward().get("/matches/{id}/picks").text_at("code") == "not_started"
+  })
+}
+
+test "a double that's marked as its match is moved never stays in the old week" {
+  with_server(() => {
+    (ann, id) = (add_member("ann"), add_match(saturday))
+    _ = pick(ann, id, 1, 0)
+    (marked, moved) = simulate(only: [], () => {
+      tasks.all(() => double(ann, id).status(), () => move_match(id, next_saturday).status())
+    })
+
+    expect marked == 204 and moved == 200
+
+    other = add_match(saturday)
+    _ = pick(ann, other, 1, 0)
+    before = doubled_matches(ann)
+    expect double(ann, other).status() == 204
+    expect doubled_matches(ann) == before + [other]
+  })
+}
+
+test "a pot can change, but not the teams, and a kickoff can't move to the past" {
+  with_server(() => {
+    id = add_match(saturday)
+    expect steward().patch("/matches/{id}", `{"pot":250}`).int_at("pot") == 250
+    expect steward().patch("/matches/{id}", `{"home_team":"United"}`).status() == 400
+    expect move_match(id, "2027-02-27T15:00:00Z").text_at("code") == "kickoff_passed"
+  })
+}
+
+test "a canceled match takes its picks with it" {
+  with_server(() => {
+    (ann, id, other) = (add_member("ann"), add_match(saturday), add_match(sunday))
+    _ = [pick(ann, id, 1, 0), pick(ann, other, 1, 0), double(ann, id)]
+    expect steward().delete("/matches/{id}").status() == 204
+    expect ann.get("/matches/{id}").status() == 404
+    expect ann.get("/picks").int_at("items.size") == 1
+  })
+}
+
+test "after kickoff, no route and no statement can move a match, change its pot or delete it" {
+  with_server(() => {
+    id = add_match(saturday)
+    skip_to(saturday)
+    expect move_match(id, sunday).text_at("code") == "kicked_off"
+    expect steward().delete("/matches/{id}").text_at("code") == "kicked_off"
+    expect refusal_of("update fixture set kickoff = kickoff + interval '1 hour'") == 409
+    expect refusal_of("update fixture set pot = 1") == 409
+    expect refusal_of("delete from fixture") == 409
+  })
+}
