@@ -8,6 +8,7 @@ import server/scenarios { Reply, TestClient, as_user, checkpoint, move_clock }
 import server/test_db
 import ./database
 import ./main
+import ./standings { Standing }
 
 const admin_token: Str = "the admin's token for tests"
 
@@ -88,3 +89,12 @@ pub fn refusal_of(statement: sql.Statement) -> u16? {
 pub fn move_match(id: Int, kickoff: Str) -> Reply {
   steward().patch("/matches/{id}", json.object().put("kickoff", kickoff).finish())
 }
+
+// Each row is a rank, a name, points and exact scores.
+pub fn rows_text(rows_json: Str) -> Text {
+  json.decode<List<Standing>>(rows_json)
+    .map(row => "{row.rank} {row.name} {row.points} {row.exact_scores}")
+    .join(", ")
+}
+
+pub fn table_text() -> Text { rows_text(steward().get("/standings").json_at("standings")) }

@@ -17,6 +17,7 @@ import ./fixtures
 import ./goals
 import ./picks
 import ./rescheduling
+import ./results
 
 fn add_routes(edit router: http.Router<Text>) {
   accounts.add_routes(edit router)
@@ -25,6 +26,7 @@ fn add_routes(edit router: http.Router<Text>) {
   goals.add_routes(edit router)
   picks.add_routes(edit router)
   doubles.add_routes(edit router)
+  results.add_routes(edit router)
   router.health("/healthz", () => true)
 }
 

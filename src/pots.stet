@@ -1,4 +1,5 @@
 // How each match's pot is shared out, and how what's left is carried from round to round.
+import json { Json }
 import time { Date }
 import ./score { Score }
 
@@ -10,7 +11,7 @@ pub data Pick { member_id: Int, score: Score, is_double: Bool }
 // A match that has kicked off, with its score as it stands. A round is known by its Monday.
 pub data Match { id: Int, round: Date, pot: Pot, score: Score, picks: List<Pick> }
 
-pub data Payout { carried_in: Points, winners: Size, share: Points, remainder: Points }
+pub data Payout is Json { carried_in: Points, winners: Size, share: Points, remainder: Points }
 
 fn share_out(game: Match, carried_in: Points) -> Payout {
   claim result.carried_in == carried_in

@@ -1,0 +1,35 @@
+// The routes that say how the contest stands, if the current scores hold.
+import error
+import json { Json }
+import server/db { Tx }
+import server/http { SignedIn }
+import server/verbs { Verbs }
+import ./fixtures
+import ./pots { Payout, Points }
+import ./season
+import ./standings { Standing }
+
+pub fn add_routes(edit router: http.Router<Text>) {
+  router.query("GET /standings", show_standings)
+  router.query("GET /matches/:id/payout", show_payout)
+}
+
+data Table is Json { standings: List<Standing>, carry: Points }
+
+fn show_standings(_: SignedIn<Text>, edit tx: Tx) -> Table {
+  so_far = season.load(edit tx)
+  ledger = pots.settle(so_far.games)
+  Table {
+    standings: standings.rank_members(so_far.members, so_far.games, ledger.payouts),
+    carry: ledger.carry,
+  }
+}
+
+fn show_payout(_: SignedIn<Text>, edit tx: Tx, id: Int) -> Payout {
+  if fixtures.find_started(edit tx, id).status is :abandoned {
+    fail error.conflict("That match was abandoned, and pays nothing.", code: "abandoned")
+  }
+
+  so_far = season.load(edit tx)
+  pots.settle(so_far.games).payouts[so_far.position_of(id)]
+}

@@ -1,0 +1,66 @@
+import server/scenarios { kill, start }
+import ./club {
+  add_match, add_member, double, enter_score, enter_status, goal, pick, skip_to, steward,
+  table_text, with_server,
+}
+
+with scenarios
+
+const saturday: Str = "2027-03-06T15:00:00Z"
+const next_saturday: Str = "2027-03-13T15:00:00Z"
+const next_sunday: Str = "2027-03-14T15:00:00Z"
+
+fn carry() -> Int { steward().get("/standings").int_at("carry") }
+fn carried_into(id: Int) -> Int { steward().get("/matches/{id}/payout").int_at("carried_in") }
+
+test "the table follows the goals, and outlasts a restart" {
+  with_server(() => {
+    (ann, bo, cy, id) =
+      (add_member("ann"), add_member("bo"), add_member("cy"), add_match(saturday, 101))
+    _ = [pick(ann, id, 1, 0), pick(bo, id, 2, 0), pick(cy, id, 1, 1), double(cy, id)]
+    expect table_text() == "1 ann 0 0, 1 bo 0 0, 1 cy 0 0" and carry() == 0
+    expect ann.get("/matches/{id}/payout").text_at("code") == "not_started"
+
+    skip_to(saturday)
+    expect table_text() == "1 cy 202 0, 2 ann 0 0, 2 bo 0 0" and carry() == 0
+    _ = goal(id, "home")
+    expect table_text() == "1 ann 50 1, 2 bo 50 0, 3 cy 0 0" and carry() == 1
+    _ = [goal(id, "home"), goal(id, "home"), enter_status(id, "finished")]
+
+    kill()
+    start([])
+    expect table_text() == "1 ann 50 0, 1 bo 50 0, 3 cy 0 0"
+    expect ann.get("/matches/{id}/payout").body
+      == `{"carried_in":0,"winners":2,"share":50,"remainder":1}`
+  })
+}
+
+test "an unwon pot goes to the next round's first kickoff, until a correction pays it out" {
+  with_server(() => {
+    ann = add_member("ann")
+    (later, opener, first) =
+      (add_match(next_sunday), add_match(next_saturday), add_match(saturday, 40))
+    _ = [pick(ann, first, 1, 0), pick(ann, opener, 1, 1)]
+    skip_to(saturday)
+    expect carry() == 40
+
+    skip_to(next_sunday)
+    expect carried_into(opener) == 40 and carried_into(later) == 0
+    expect table_text() == "1 ann 140 0" and carry() == 100
+
+    _ = enter_score(first, 1, 0)
+    expect carried_into(opener) == 0 and table_text() == "1 ann 140 1"
+  })
+}
+
+test "an abandoned match pays nothing, and its carry goes to the next one" {
+  with_server(() => {
+    ann = add_member("ann")
+    (_, opener, later) = (add_match(saturday, 40), add_match(next_saturday), add_match(next_sunday))
+    _ = [pick(ann, opener, 0, 0), pick(ann, later, 1, 1)]
+    skip_to(next_sunday)
+    _ = enter_status(opener, "abandoned")
+    expect ann.get("/matches/{opener}/payout").text_at("code") == "abandoned"
+    expect carried_into(later) == 40 and table_text() == "1 ann 140 0" and carry() == 0
+  })
+}
