@@ -1,4 +1,4 @@
-// The club's calendar, which says what week a match is in.
+// The club's calendar, which says what week and month a match is in.
 import settings
 import time { Date }
 import tzdata

@@ -38,6 +38,8 @@ pub data Fixture is Json, Row {
 }
 
 // Kickoffs go by the database's clock, so that every copy of the server agrees on them.
+pub fn now(edit tx: Tx) -> Moment { row.required(tx.one<Moment>("select now()")) }
+
 pub fn all() -> sql.Rows<Fixture> {
   """
     select id, home_team, away_team, kickoff, round, pot, home_goals, away_goals,
@@ -95,6 +97,9 @@ fn add_fixture(steward: Staff<Text>, edit tx: Tx, new: NewFixture) -> Created<Fi
 }
 
 pub fn check_is_ahead(edit tx: Tx, kickoff: Moment) {
-  now = row.required(tx.one<Moment>("select now()"))
-  error.check(kickoff > now, "The kickoff has to be in the future.", code: "kickoff_passed")
+  error.check(
+    kickoff > now(edit tx),
+    "The kickoff has to be in the future.",
+    code: "kickoff_passed",
+  )
 }

@@ -1,6 +1,6 @@
 // How each match's pot is shared out, and how what's left is carried from round to round.
 import json { Json }
-import time { Date }
+import time { Date, YearMonth }
 import ./score { Score }
 
 pub type Pot = Int where 1 <= it <= 1_000_000
@@ -9,7 +9,15 @@ pub type Points = Int where it >= 0
 pub data Pick { member_id: Int, score: Score, is_double: Bool }
 
 // A match that has kicked off, with its score as it stands. A round is known by its Monday.
-pub data Match { id: Int, round: Date, pot: Pot, score: Score, picks: List<Pick> }
+pub data Match {
+  id: Int,
+  round: Date,
+  month: YearMonth,
+  pot: Pot,
+  score: Score,
+  is_live: Bool,
+  picks: List<Pick>,
+}
 
 pub data Payout is Json { carried_in: Points, winners: Size, share: Points, remainder: Points }
 

@@ -14,7 +14,15 @@ fn picks_of(scores: [(score.Goals, score.Goals)]) -> List<Pick> {
 
 // The home side wins 2-1.
 fn home_win(pot: Pot, picked: [(score.Goals, score.Goals)], round: Date = week_1) -> Match {
-  Match { id: 1, round, pot, score: Score { home: 2, away: 1 }, picks: picks_of(picked) }
+  Match {
+    id: 1,
+    round,
+    month: round.year_month(),
+    pot,
+    score: Score { home: 2, away: 1 },
+    is_live: false,
+    picks: picks_of(picked),
+  }
 }
 
 test "those who called the outcome get equal whole shares, exact or not" {

@@ -4,13 +4,16 @@ import json { Json }
 import server/db { Tx }
 import server/http { SignedIn }
 import server/verbs { Verbs }
+import ./calendar
 import ./fixtures
+import ./months { Month }
 import ./pots { Payout, Points }
 import ./season
 import ./standings { Standing }
 
 pub fn add_routes(edit router: http.Router<Text>) {
   router.query("GET /standings", show_standings)
+  router.query("GET /months", show_months)
   router.query("GET /matches/:id/payout", show_payout)
 }
 
@@ -23,6 +26,14 @@ fn show_standings(_: SignedIn<Text>, edit tx: Tx) -> Table {
     standings: standings.rank_members(so_far.members, so_far.games, ledger.payouts),
     carry: ledger.carry,
   }
+}
+
+data Months is Json { months: List<Month> }
+
+fn show_months(_: SignedIn<Text>, edit tx: Tx) -> Months {
+  this_month = calendar.day_of(fixtures.now(edit tx)).year_month()
+  so_far = season.load(edit tx)
+  Months { months: months.list(so_far.members, so_far.games, this_month) }
 }
 
 fn show_payout(_: SignedIn<Text>, edit tx: Tx, id: Int) -> Payout {

@@ -16,19 +16,28 @@ pub fn Season.position_of(self, id: Int) -> Int {
     else panic("the caller found this match in the same snapshot")
 }
 
-data Played is Row { id: Int, round: Date, pot: Pot, score: Score }
+data Played is Row { id: Int, round: Date, day: Date, pot: Pot, score: Score, is_live: Bool }
 
 pub fn load(edit tx: Tx) -> Season {
   members = tx.all<Member>("select * from {access.members()} order by id")
   played = tx.all<Played>("""
-    select id, round, pot, home_goals, away_goals from {access.fixtures()}
+    select id, round, day, pot, home_goals, away_goals, ending is null as is_live
+    from {access.fixtures()}
     where kickoff <= now() and ending is distinct from 'abandoned'
     order by round, kickoff, id
     """)
 
   var picks = picks_by_match(edit tx), games = List<Match>()
-  for Played { id, round, pot, score } in played {
-    games.push(Match { id, round, pot, score, picks: picks.swap_remove(id) else [] })
+  for Played { id, round, day, pot, score, is_live } in played {
+    games.push(Match {
+      id,
+      round,
+      month: day.year_month(),
+      pot,
+      score,
+      is_live,
+      picks: picks.swap_remove(id) else [],
+    })
   }
 
   Season { members, games }

@@ -1,6 +1,7 @@
 // Adds up each member's points, and ranks the members.
 import json { Json }
 import sql { Row }
+import time { YearMonth }
 import ./pots { Match, Payout, Pick, Points }
 
 pub data Member is Row { id: Int, name: Text }
@@ -14,7 +15,13 @@ pub data Standing is Json {
 }
 
 // Returns a row for each member, best first. Those who are level stay in the order given.
-pub fn rank_members(members: [Member], games: [Match], payouts: [Payout]) -> List<Standing> {
+// With a `month`, only that month's matches count.
+pub fn rank_members(
+  members: [Member],
+  games: [Match],
+  payouts: [Payout],
+  month: YearMonth? = none,
+) -> List<Standing> {
   require games.size == payouts.size
 
   claim result.size == members.size
@@ -22,8 +29,14 @@ pub fn rank_members(members: [Member], games: [Match], payouts: [Payout]) -> Lis
     any row in result { row.member_id == member.id and row.name == member.name }
   }
 
-  claim every row in result { row.points == points_due(games, payouts, row.member_id) }
-  claim every row in result { row.exact_scores == exact_scores_in(games, row.member_id) }
+  claim every row in result {
+    row.points == points_due(games, payouts, month, row.member_id)
+  }
+
+  claim every row in result {
+    row.exact_scores == exact_scores_in(games, month, row.member_id)
+  }
+
   claim every row in result { row.rank == 1 + result.count(other => is_ahead(other, row)) }
   claim every at in 1..result.size { not is_ahead(result[at], result[at - 1]) }
 
@@ -34,11 +47,21 @@ pub fn rank_members(members: [Member], games: [Match], payouts: [Payout]) -> Lis
     }
   }
 
-  tallies = add_up(games, payouts)
-  ranked(members.map(member => {
+  tallies = add_up(games, payouts, month)
+  rows = ranked(members.map(member => {
     Tally { points, exact_scores } = tally_of(tallies, member.id)
     Standing { rank: 0, member_id: member.id, name: member.name, points, exact_scores }
   }))
+
+  prove every a in rows {
+    every b in rows {
+      if a.points > b.points { a.rank < b.rank }
+    }
+  } by {
+    fewer_are_ahead(rows, a, b)
+  }
+
+  rows
 }
 
 // ## Adding up
@@ -49,28 +72,31 @@ fn tally_of(tallies: Map<Int, Tally>, member_id: Int) -> Tally {
   tallies.get(member_id) else Tally {}
 }
 
-fn add_up(games: [Match], payouts: [Payout]) -> Map<Int, Tally> {
+fn add_up(games: [Match], payouts: [Payout], month: YearMonth?) -> Map<Int, Tally> {
   require games.size == payouts.size
   claim every id: Int {
-    tally_of(result, id).points == points_due(games, payouts, id)
+    tally_of(result, id).points == points_due(games, payouts, month, id)
   }
 
   claim every id: Int {
-    tally_of(result, id).exact_scores == exact_scores_in(games, id)
+    tally_of(result, id).exact_scores == exact_scores_in(games, month, id)
   }
 
   var tallies = Map<Int, Tally>()
   for at, game in games {
     invariant every id: Int {
-      tally_of(tallies, id).points
-        == range_list(0, at).sum(i => points_in(games[i], payouts[i].share, id))
+      tally_of(tallies, id).points == range_list(0, at).sum(i => if is_in(games[i], month) {
+        points_in(games[i], payouts[i].share, id)
+      } else {
+        0
+      })
     }
 
     invariant every id: Int {
-      tally_of(tallies, id).exact_scores == exact_scores_in(games[..at], id)
+      tally_of(tallies, id).exact_scores == exact_scores_in(games[..at], month, id)
     }
 
-    add_match(edit tallies, game, payouts[at].share)
+    if month is none or month == game.month { add_match(edit tallies, game, payouts[at].share) }
   }
 
   tallies
@@ -105,8 +131,14 @@ fn add_match(edit tallies: Map<Int, Tally>, game: Match, share: Points) {
   }
 }
 
-spec fn points_due(games: [Match], payouts: [Payout], member_id: Int) -> Int {
-  range_list(0, games.size).sum(at => points_in(games[at], payouts[at].share, member_id))
+spec fn is_in(game: Match, month: YearMonth?) -> Bool { month is none or month == game.month }
+
+spec fn points_due(games: [Match], payouts: [Payout], month: YearMonth?, member_id: Int) -> Int {
+  range_list(0, games.size).sum(at => if is_in(games[at], month) {
+    points_in(games[at], payouts[at].share, member_id)
+  } else {
+    0
+  })
 }
 
 spec fn points_in(game: Match, share: Int, member_id: Int) -> Int {
@@ -118,8 +150,12 @@ spec fn points_for(pick: Pick, game: Match, share: Int, member_id: Int) -> Int {
   if pick.is_double { 2 * share } else { share }
 }
 
-spec fn exact_scores_in(games: [Match], member_id: Int) -> Int {
-  games.sum(game => game.picks.count(pick => is_exact(pick, game, member_id)))
+spec fn exact_scores_in(games: [Match], month: YearMonth?, member_id: Int) -> Int {
+  games.sum(game => if is_in(game, month) {
+    game.picks.count(pick => is_exact(pick, game, member_id))
+  } else {
+    0
+  })
 }
 
 spec fn is_exact(pick: Pick, game: Match, member_id: Int) -> Bool {
@@ -130,6 +166,12 @@ spec fn is_exact(pick: Pick, game: Match, member_id: Int) -> Bool {
 
 spec fn is_ahead(a: Standing, b: Standing) -> Bool {
   a.points > b.points or (a.points == b.points and a.exact_scores > b.exact_scores)
+}
+
+proof fn fewer_are_ahead(rows: [Standing], a: Standing, b: Standing) {
+  claim if rows.has(a) and is_ahead(a, b) {
+    rows.count(other => is_ahead(other, a)) < rows.count(other => is_ahead(other, b))
+  }
 }
 
 // Sorts the rows, and fills in their ranks.

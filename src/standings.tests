@@ -15,7 +15,15 @@ fn picked(member_id: Int, home: Goals, away: Goals, is_double: Bool = false) -> 
 // The home side wins 2-1, for a pot of 60.
 fn home_win(take picks: List<Pick>) -> Match {
   round = Date { year: 2027, month: 3, day: 1 }
-  Match { id: 1, round, pot: 60, score: Score { home: 2, away: 1 }, picks }
+  Match {
+    id: 1,
+    round,
+    month: round.year_month(),
+    pot: 60,
+    score: Score { home: 2, away: 1 },
+    is_live: false,
+    picks,
+  }
 }
 
 // Each row is a rank, a name, points and exact scores.
