@@ -40,6 +40,17 @@ pub fn sign_in(request: http.SignInRequest, admin_token: keys.Key) -> auth.SignI
   })
 }
 
+// Stewards set the scores, so they don't play.
+fn check_plays(caller: SignedIn<Text>) {
+  if caller.role != Int(Role.member) { fail error.forbidden("Stewards aren't in the contest.") }
+}
+
+// The caller's id in the table.
+pub fn member_id(caller: SignedIn<Text>) -> Int {
+  check_plays(caller)
+  caller.id.to_int() else panic("sign_in gives an account's id")
+}
+
 // ## Accounts
 
 pub type Accounts {}
@@ -82,9 +93,8 @@ Picks is tables.OfMember {
   member_column = "member_id"
 }
 
-// Stewards set the scores, so they don't play.
 pub fn own_picks(caller: SignedIn<Text>) -> sql.Writable<Picks> {
-  if caller.role != Int(Role.member) { fail error.forbidden("Stewards don't make picks.") }
+  check_plays(caller)
   Picks.writable(caller.owner())
 }
 

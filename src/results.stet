@@ -4,17 +4,20 @@ import json { Json }
 import server/db { Tx }
 import server/http { SignedIn }
 import server/verbs { Verbs }
+import ./access
 import ./calendar
 import ./fixtures
 import ./months { Month }
 import ./pots { Payout, Points }
 import ./season
 import ./standings { Standing }
+import ./what_if { Outlook }
 
 pub fn add_routes(edit router: http.Router<Text>) {
   router.query("GET /standings", show_standings)
   router.query("GET /months", show_months)
   router.query("GET /matches/:id/payout", show_payout)
+  router.query("GET /matches/:id/what-if", show_what_if)
 }
 
 data Table is Json { standings: List<Standing>, carry: Points }
@@ -43,4 +46,12 @@ fn show_payout(_: SignedIn<Text>, edit tx: Tx, id: Int) -> Payout {
 
   so_far = season.load(edit tx)
   pots.settle(so_far.games).payouts[so_far.position_of(id)]
+}
+
+fn show_what_if(caller: SignedIn<Text>, edit tx: Tx, id: Int) -> Outlook {
+  member_id = access.member_id(caller)
+  _ = fixtures.find_live(edit tx, id)
+  so_far = season.load(edit tx)
+  at = so_far.position_of(id)
+  what_if.outlook(so_far, at, member_id)
 }
