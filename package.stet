@@ -7,4 +7,5 @@ limits src/main.stet
 
   // One file says which rows a statement can reach. Plain SQL can reach any.
   only src/access may use server/tables
+  only src/season may use src/pick_cache.PickCache.keep
   nobody may use db.unchecked

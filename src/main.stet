@@ -15,6 +15,7 @@ import ./database
 import ./doubles
 import ./fixtures
 import ./goals
+import ./pick_cache { PickCache }
 import ./picks
 import ./rescheduling
 import ./results
@@ -53,16 +54,18 @@ fn main() {
 
   // Up to four cores serve requests. They share what's created above, and the database's
   // connections. Each has its own copy of anything that's created inside this call.
-  cores.each(config.core_count(port), _ => {
-    with Db = opened, settings.Given = club_calendar {
-      http.serve(
-        host,
-        port,
-        http_config,
-        request => access.sign_in(request, admin_token),
-        http.json_errors,
-        add_routes,
-      )
-    }
-  })
+  with PickCache = pick_cache.empty() {
+    cores.each(config.core_count(port), _ => {
+      with Db = opened, settings.Given = club_calendar {
+        http.serve(
+          host,
+          port,
+          http_config,
+          request => access.sign_in(request, admin_token),
+          http.json_errors,
+          add_routes,
+        )
+      }
+    })
+  }
 }

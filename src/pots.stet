@@ -1,12 +1,13 @@
 // How each match's pot is shared out, and how what's left is carried from round to round.
 import json { Json }
+import sql { Row }
 import time { Date, YearMonth }
 import ./score { Score }
 
 pub type Pot = Int where 1 <= it <= 1_000_000
 pub type Points = Int where it >= 0
 
-pub data Pick { member_id: Int, score: Score, is_double: Bool }
+pub data Pick is Row { member_id: Int, score: Score, is_double: Bool }
 
 // A match that has kicked off, with its score as it stands. A round is known by its Monday.
 pub data Match {
@@ -16,7 +17,7 @@ pub data Match {
   pot: Pot,
   score: Score,
   is_live: Bool,
-  picks: List<Pick>,
+  picks: Frozen<List<Pick>>,
 }
 
 pub data Payout is Json { carried_in: Points, winners: Size, share: Points, remainder: Points }

@@ -21,7 +21,7 @@ fn home_win(pot: Pot, picked: [(score.Goals, score.Goals)], round: Date = week_1
     pot,
     score: Score { home: 2, away: 1 },
     is_live: false,
-    picks: picks_of(picked),
+    picks: Frozen.of(picks_of(picked)),
   }
 }
 

@@ -1,7 +1,6 @@
 // The routes that say how the contest stands, if the current scores hold.
 import error
 import json { Json }
-import server/db { Tx }
 import server/http { SignedIn }
 import server/verbs { Verbs }
 import ./access
@@ -14,16 +13,16 @@ import ./standings { Standing }
 import ./what_if { Outlook }
 
 pub fn add_routes(edit router: http.Router<Text>) {
-  router.query("GET /standings", show_standings)
-  router.query("GET /months", show_months)
-  router.query("GET /matches/:id/payout", show_payout)
-  router.query("GET /matches/:id/what-if", show_what_if)
+  router.read("GET /standings", show_standings)
+  router.read("GET /months", show_months)
+  router.read("GET /matches/:id/payout", show_payout)
+  router.read("GET /matches/:id/what-if", show_what_if)
 }
 
 data Table is Json { standings: List<Standing>, carry: Points }
 
-fn show_standings(_: SignedIn<Text>, edit tx: Tx) -> Table {
-  so_far = season.load(edit tx)
+fn show_standings(_: SignedIn<Text>) -> Table {
+  so_far = season.load(_ => {})
   ledger = pots.settle(so_far.games)
   Table {
     standings: standings.rank_members(so_far.members, so_far.games, ledger.payouts),
@@ -33,25 +32,25 @@ fn show_standings(_: SignedIn<Text>, edit tx: Tx) -> Table {
 
 data Months is Json { months: List<Month> }
 
-fn show_months(_: SignedIn<Text>, edit tx: Tx) -> Months {
-  this_month = calendar.day_of(fixtures.now(edit tx)).year_month()
-  so_far = season.load(edit tx)
+fn show_months(_: SignedIn<Text>) -> Months {
+  so_far = season.load(_ => {})
+  this_month = calendar.day_of(so_far.now).year_month()
   Months { months: months.list(so_far.members, so_far.games, this_month) }
 }
 
-fn show_payout(_: SignedIn<Text>, edit tx: Tx, id: Int) -> Payout {
-  if fixtures.find_started(edit tx, id).status is :abandoned {
-    fail error.conflict("That match was abandoned, and pays nothing.", code: "abandoned")
-  }
+fn show_payout(_: SignedIn<Text>, id: Int) -> Payout {
+  so_far = season.load(tx => {
+    if fixtures.find_started(edit tx, id).status is :abandoned {
+      fail error.conflict("That match was abandoned, and pays nothing.", code: "abandoned")
+    }
+  })
 
-  so_far = season.load(edit tx)
   pots.settle(so_far.games).payouts[so_far.position_of(id)]
 }
 
-fn show_what_if(caller: SignedIn<Text>, edit tx: Tx, id: Int) -> Outlook {
+fn show_what_if(caller: SignedIn<Text>, id: Int) -> Outlook {
   member_id = access.member_id(caller)
-  _ = fixtures.find_live(edit tx, id)
-  so_far = season.load(edit tx)
+  so_far = season.load(tx => { _ = fixtures.find_live(edit tx, id) })
   at = so_far.position_of(id)
   what_if.outlook(so_far, at, member_id)
 }

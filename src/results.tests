@@ -1,4 +1,5 @@
-import server/scenarios { kill, start }
+import tasks
+import server/scenarios { count_writes_containing, kill, start }
 import ./club {
   add_match, add_member, double, enter_score, enter_status, goal, pick, skip_to, steward,
   table_text, with_server,
@@ -62,5 +63,20 @@ test "an abandoned match pays nothing, and its carry goes to the next one" {
     _ = enter_status(opener, "abandoned")
     expect ann.get("/matches/{opener}/payout").text_at("code") == "abandoned"
     expect carried_into(later) == 40 and table_text() == "1 ann 140 0" and carry() == 0
+  })
+}
+
+test "old matches' picks are read once, even by a crowd, and a correction still counts" {
+  with_server(() => {
+    (ann, bo, id) = (add_member("ann"), add_member("bo"), add_match(saturday))
+    _ = [pick(ann, id, 0, 0), pick(bo, id, 1, 0)]
+    skip_to(next_saturday)
+    tables = simulate(only: [], () => tasks.map_index(3, _ => table_text()))
+    expect tables.all(each_table => each_table == "1 ann 100 1, 2 bo 0 0")
+
+    reads = count_writes_containing("revealed")
+    _ = enter_score(id, 2, 0)
+    expect table_text() == "1 bo 100 0, 2 ann 0 0"
+    expect reads > 0 and count_writes_containing("revealed") == reads
   })
 }

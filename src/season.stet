@@ -1,54 +1,73 @@
 // Reads the season so far. Points are never stored, so a corrected score can't leave any stale.
+import error
 import sql { Row }
 import time { Date }
 import server/db { Tx }
-import ./access { RevealedPick }
+import ./access
+import ./fixtures
+import ./pick_cache { PickCache }
 import ./pots { Match, Pick, Pot }
 import ./score { Score }
 import ./standings { Member }
 
 // `games` has the matches that have kicked off and weren't abandoned, in the order that `settle`
 // needs.
-pub data Season { members: List<Member>, games: List<Match> }
+pub data Season { now: Moment, members: List<Member>, games: List<Match> }
 
 pub fn Season.position_of(self, id: Int) -> Int {
   @games.find_where(game => game.id == id)
     else panic("the caller found this match in the same snapshot")
 }
 
-data Played is Row { id: Int, round: Date, day: Date, pot: Pot, score: Score, is_live: Bool }
+data Played is Row {
+  id: Int,
+  kickoff: Moment,
+  round: Date,
+  day: Date,
+  pot: Pot,
+  score: Score,
+  is_live: Bool,
+}
 
-pub fn load(edit tx: Tx) -> Season {
-  members = tx.all<Member>("select * from {access.members()} order by id")
-  played = tx.all<Played>("""
-    select id, round, day, pot, home_goals, away_goals, ending is null as is_live
+// `check` may refuse the request, and sees the matches at the same moment as the result does.
+pub fn load(check: fn(edit Tx) fails error.Error) -> Season {
+  (now, members, played) = db.snapshot(tx => {
+    check(edit tx)
+    (
+      fixtures.now(edit tx),
+      tx.all<Member>("select * from {access.members()} order by id"),
+      list_played(edit tx),
+    )
+  })
+
+  var games = List<Match>()
+  for Played { id, kickoff, round, day, pot, score, is_live } in played {
+    picks = picks_of(id, now - kickoff)
+    games.push(Match { id, round, month: day.year_month(), pot, score, is_live, picks })
+  }
+
+  Season { now, members, games }
+}
+
+fn list_played(edit tx: Tx) -> List<Played> {
+  tx.all<Played>("""
+    select id, kickoff, round, day, pot, home_goals, away_goals, ending is null as is_live
     from {access.fixtures()}
     where kickoff <= now() and ending is distinct from 'abandoned'
     order by round, kickoff, id
     """)
-
-  var picks = picks_by_match(edit tx), games = List<Match>()
-  for Played { id, round, day, pot, score, is_live } in played {
-    games.push(Match {
-      id,
-      round,
-      month: day.year_month(),
-      pot,
-      score,
-      is_live,
-      picks: picks.swap_remove(id) else [],
-    })
-  }
-
-  Season { members, games }
 }
 
-fn picks_by_match(edit tx: Tx) -> Map<Int, List<Pick>> {
-  var picks = Map<Int, List<Pick>>()
-  for row in tx.all<RevealedPick>("select * from {access.revealed_picks()}") {
-    pick = Pick { member_id: row.member_id, score: row.score, is_double: row.is_double }
-    picks.get_or_insert(row.fixture_id, []).push(pick)
-  }
+// A pick that was accepted in the last instant may still be committing just after kickoff, so a
+// match's picks aren't cached until long after that.
+const cached_after = 1h
 
+fn picks_of(id: Int, since_kickoff: Duration) -> Frozen<List<Pick>> {
+  if PickCache.get(id) is some(kept) { return kept }
+
+  picks = Frozen.of(
+    db.all<Pick>("select * from {access.revealed_picks()} revealed where fixture_id = {id}")
+  )
+  if since_kickoff >= cached_after { PickCache.keep(id, picks) }
   picks
 }

@@ -22,7 +22,7 @@ fn home_win(take picks: List<Pick>) -> Match {
     pot: 60,
     score: Score { home: 2, away: 1 },
     is_live: false,
-    picks,
+    picks: Frozen.of(picks),
   }
 }
 

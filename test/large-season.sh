@@ -1,0 +1,64 @@
+#!/bin/sh
+# Runs a large club's whole season through the built program, on the real clock.
+set -e
+members=${MEMBERS:-2000}
+matches=${MATCHES:-600}
+
+export ADMIN_TOKEN=the-token-for-this-script
+"$PROGRAM" > server.log 2>&1 &
+server=$!
+trap 'kill $server' EXIT
+curl -fs --retry 60 --retry-delay 1 --retry-all-errors -o /dev/null "$URL/healthz"
+
+# call TOKEN METHOD PATH [BODY]
+call() {
+  curl -sS --fail-with-body -X "$2" -H "Authorization: Bearer $1" ${4:+--json "$4"} \
+    -w "%{stderr}$2 $3 took %{time_total} s\n" "$URL$3"
+}
+check() { jq -e "$@" > /dev/null || { echo "failed: $*" >&2; exit 1; }; }
+
+ann=$(call "$ADMIN_TOKEN" POST /accounts '{"name":"ann"}' | jq -er .token)
+
+# Every member has picked every match, ten to a week, and the last ten are live. The rules against
+# late picks are off while that history goes in.
+psql -q -v ON_ERROR_STOP=1 "$DATABASE_URL" <<SQL
+alter table pick disable trigger user;
+insert into account (name, name_key, role)
+  select 'member ' || n, 'member ' || n, 'member' from generate_series(2, $members) n;
+insert into fixture (home_team, away_team, kickoff, day, round, pot, home_goals, away_goals, ending)
+  select 'Rovers', 'City', day, day, date_trunc('week', day), 1000000, n % 4, n % 3,
+    case when n < $matches - 10 then 'finished' end
+  from generate_series(0, $matches - 1) n,
+    lateral (select current_date - 7 * ($matches / 10 - n / 10) as day) week
+  order by n;
+insert into pick (fixture_id, member_id, home_goals, away_goals)
+  select fixture.id, account.id, hashint8(fixture.id * 100003 + account.id) & 3,
+    hashint8(account.id * 100019 + fixture.id) & 3
+  from fixture, account where role = 'member';
+alter table pick enable trigger user;
+analyze account, fixture, pick;
+SQL
+
+# With no doubles, the points in the table and the carry add up to the pots.
+call "$ann" GET /standings > table.json
+check "(.standings | length) == $members
+  and ([.standings[].points] | add) + .carry == $matches * 1000000" < table.json
+call "$ann" GET /months | check '.months | length > 0 and all(.winners | length > 0)'
+call "$ann" GET "/matches/$matches/payout" |
+  check '.winners * .share + .remainder == 1000000 + .carried_in'
+call "$ann" GET "/matches/$matches/picks" | check '.items | length > 0'
+call "$ann" GET /picks | check '.items | length > 0'
+call "$ann" GET /matches | check '.items | length > 0'
+
+# The goal that Ann asked about goes in, and a crowd refreshes the table at once.
+promised=$(call "$ann" GET "/matches/$matches/what-if" | jq -ce '.away_goal | [.rank, .points]')
+call "$ADMIN_TOKEN" POST "/matches/$matches/goals" '{"side":"away"}' > /dev/null
+crowd=
+for n in $(seq 20); do
+  call "$ann" GET /standings > "table-$n.json" &
+  crowd="$crowd $!"
+done
+for job in $crowd; do wait "$job"; done
+for n in $(seq 20); do
+  check ".standings[] | select(.name == \"ann\") | [.rank, .points] == $promised" < "table-$n.json"
+done
