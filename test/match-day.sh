@@ -1,0 +1,71 @@
+#!/bin/bash
+# Plays a kickoff on two copies of the built program that share a database, on the real clock.
+set -e
+set -o pipefail
+crowd=40
+
+export ADMIN_TOKEN=the-token-for-this-script
+urls=("$URL" "http://127.0.0.1:$((PORT + 1))")
+"$PROGRAM" > first.log 2>&1 &
+first=$!
+PORT=$((PORT + 1)) "$PROGRAM" > second.log 2>&1 &
+second=$!
+trap 'kill $first $second' EXIT
+for url in "${urls[@]}"; do
+  curl -fs --retry 60 --retry-delay 1 --retry-all-errors -o /dev/null "$url/healthz"
+done
+
+# call N TOKEN METHOD PATH [BODY] sends an even N to one copy, and an odd N to the other.
+call() {
+  curl -sS --fail-with-body -X "$3" -H "Authorization: Bearer $2" ${5:+--json "$5"} \
+    "${urls[$1 % 2]}$4"
+}
+check() { jq -e "$@" > /dev/null || { echo "failed: $*" >&2; exit 1; }; }
+
+# at_once COUNT COMMAND runs the command with each number up to COUNT, and fails if any run does.
+at_once() {
+  local jobs=()
+  for n in $(seq "$1"); do
+    "$2" "$n" > /dev/null &
+    jobs+=($!)
+  done
+  for job in "${jobs[@]}"; do wait "$job"; done
+}
+
+for n in $(seq $crowd); do
+  tokens[n]=$(call "$n" "$ADMIN_TOKEN" POST /accounts "{\"name\":\"member $n\"}" | jq -er .token)
+done
+call 0 "$ADMIN_TOKEN" POST /matches \
+  '{"home_team":"Rovers","away_team":"City","kickoff":"2999-01-01T15:00:00Z"}' | check '.id == 1'
+
+pick_and_double() {
+  call "$1" "${tokens[$1]}" PUT /matches/1/pick '{"home":1,"away":0}'
+  call $(($1 + 1)) "${tokens[$1]}" PUT /matches/1/double
+}
+at_once $crowd pick_and_double
+
+# A change of pick arrives in time, but waits for a lock until after kickoff. By then the others'
+# picks are showing, so it has to be refused.
+kickoff=$(psql -Atq "$DATABASE_URL" -c "select to_json(now() + interval '4 s')")
+call 0 "$ADMIN_TOKEN" PATCH /matches/1 "{\"kickoff\":$kickoff}" | check '.status == "upcoming"'
+psql -q -v ON_ERROR_STOP=1 -o /dev/null "$DATABASE_URL" <<'SQL' &
+begin;
+select from pick for update;
+\! touch locked
+select pg_sleep_until(kickoff + interval '0.2 s') from fixture;
+commit;
+SQL
+holder=$!
+while [ ! -e locked ] && kill -0 $holder; do sleep 0.05; done
+call 1 "${tokens[1]}" PUT /matches/1/pick '{"home":9,"away":9}' > late.json 2> /dev/null || true
+wait $holder
+check '.error == "That match has kicked off."' < late.json
+call 0 "${tokens[2]}" GET /matches/1/picks |
+  check ".items | length == $crowd and all(.score == {home: 1, away: 0})"
+
+home_goal() { call "$1" "$ADMIN_TOKEN" POST /matches/1/goals '{"side":"home"}'; }
+at_once 6 home_goal
+for n in 0 1; do
+  call $n "${tokens[1]}" GET /matches/1 | check '.score == {home: 6, away: 0}'
+  call $n "${tokens[1]}" GET /standings | check '.carry == 20 and all(.standings[]; .rank == 1)'
+done
