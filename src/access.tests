@@ -26,7 +26,14 @@ fn set_up_member(name: Str) -> Customer {
   Customer {
     people: [member],
     staff: [steward()],
-    staff_only: ["/accounts/*"],
+    staff_only: [
+      "/accounts/*",
+      "POST /matches",
+      "PATCH DELETE /matches/:id",
+      "/matches/:id/goals",
+      "/matches/:id/score",
+      "/matches/:id/status",
+    ],
     never_changes: [
       ([member], "select * from fixture"),
       ([member], "select id, name, role, token_hash::text from account"),

@@ -71,3 +71,14 @@ test "a pick needs a member, a match and a possible score" {
     expect pick(ann, id, -1, 0).status() == 400 and pick(ann, id, 0, 1000).status() == 400
   })
 }
+
+test "a match's picks come in pages" {
+  with_server(() => {
+    id = add_match(kickoff)
+    for name in ["ann", "bo"] { _ = pick(add_member(name), id, 1, 0) }
+    skip_to(kickoff)
+    first = steward().get("/matches/{id}/picks?limit=1")
+    second = steward().get("/matches/{id}/picks?limit=1&after={first.text_at("next")}")
+    expect first.text_at("items.0.name") == "ann" and second.text_at("items.0.name") == "bo"
+  })
+}
