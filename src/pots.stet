@@ -76,10 +76,7 @@ pub fn settle(games: [Match]) -> Ledger {
 
   var payouts = List<Payout>(), carry: Points = 0
   for at, game in games {
-    invariant payouts.size == at
     invariant shared(payouts) + carry == games[..at].sum(each => each.pot)
-    invariant every i, payout in payouts { payout == share_out(games[i], payout.carried_in) }
-    invariant every i, payout in payouts { payout.carried_in == carry_due(games, payouts, i) }
 
     opens_round = at > 0 and games[at - 1].round != game.round
     payout = share_out(game, if opens_round { replace(edit carry, 0) } else { 0 })

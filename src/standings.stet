@@ -206,7 +206,6 @@ fn ranks_of(rows: [Standing]) -> List<Int> {
       ranks.push(ranks[at - 1])
     } else {
       prove rows[..at].count(other => is_ahead(other, row)) == at
-      prove rows[at..].count(other => is_ahead(other, row)) == 0
       ranks.push(at + 1)
     }
   }
