@@ -15,3 +15,18 @@
 5. No point of a pot is lost or paid twice: what isn't shared out is carried to the next round.
 6. I'm ranked below just those who have more points, or as many points and more exact scores. If we're level on both, we share a rank.
 7. What I'm told one more goal would do to my rank is what that goal does.
+
+## Other rules
+- Stewards set the scores, so they don't play. One who wants to needs a member's account too. A steward can replace a member's token and so act as them, but that member's own token then stops working.
+- Names have 1 to 100 characters, and two accounts' can't differ only in case or padding. An account can't be renamed or deleted.
+- A member who joins late starts on 0 points.
+- A side has 0 to 999 goals, and a pot has 1 to 1,000,000 points. If a side has 999, its what-if is left out.
+- A kickoff has to be in the future. From that moment the match counts in the table, at 0-0.
+- If nobody called the outcome, or there are more winners than points, the whole pot is carried. The carry passes over weeks with no match, and of matches that open a round together, the one that was added first gets it.
+- An exact score earns no extra points, and counts once in a tie even if it's doubled. A live match's exact scores count too.
+- Members who share a rank use up the places below it, as in 1, 2, 2, 4.
+- A double needs a pick, and goes if that's withdrawn. It can be moved within its week until its own match kicks off.
+- A match that's moved keeps its picks. If it goes to another week, its doubles are handed back. A canceled match's picks are deleted.
+- An abandoned match pays nothing, and its own pot isn't carried. Its picks stay visible, and a double on it stays spent. A replay is a new match.
+- A correction changes the table, later carries and even a final month's winners.
+- A month is ranked like the season, on the matches that kicked off in it. Everyone in first place wins, unless nobody scored. It's final once it's over, and no match in it or before it is still live.

@@ -1,3 +1,91 @@
 # Match Day Prediction Table
 
 An HTTP service, on Postgres, for a supporters' club's season-long contest to predict match scores.
+
+Members pick scores, and mark one pick a week to count double. Each match's pot is shared equally, in whole points, among those who called its outcome (home win, draw or away win), and what's left is carried to the next round. A steward enters the goals, and the service shows the table as if the current scores held, each month's winners, and what one more goal would do to your rank. NOTES.md has the choices that were made where SPEC.md is silent.
+
+## Running it
+
+`stet build` writes tmp/main. It needs Postgres 14 or later, and creates its own tables.
+
+```sh
+export ADMIN_TOKEN=$(openssl rand -hex 16)
+TIME_ZONE=Europe/London tmp/main &
+```
+
+| Setting | What it is |
+|-|-|
+| `DATABASE_URL` | The database's URL, which you have to set. To try the service without one, run `kit/bin/with-database tmp/main` |
+| `ADMIN_TOKEN` | The first steward's token, of at least 16 bytes |
+| `TIME_ZONE` | The club's zone, which decides a match's week and month as it's added or changed. It's UTC by default |
+| `HOST`, `PORT`, `HOSTS` | Where it listens, by default 127.0.0.1:8080, and the names that it answers to |
+
+Several copies can share a database. Each keeps old matches' picks in memory, so restart them after restoring a backup.
+
+This plays one short match, with curl, jq and GNU date:
+
+```sh
+call() { curl -s -X "$2" "127.0.0.1:8080$3" -H "Authorization: Bearer $1" ${4:+--json "$4"}; echo; }
+ann=$(call $ADMIN_TOKEN POST /accounts '{"name":"Ann"}' | jq -r .token)
+bo=$(call $ADMIN_TOKEN POST /accounts '{"name":"Bo"}' | jq -r .token)
+kickoff=$(date -u -d '+10 seconds' +%FT%TZ)
+call $ADMIN_TOKEN POST /matches '{"home_team":"Rovers","away_team":"City","kickoff":"'$kickoff'"}'
+
+call $ann PUT /matches/1/pick '{"home":1,"away":0}'
+call $ann PUT /matches/1/double
+call $bo PUT /matches/1/pick '{"home":1,"away":1}'
+
+sleep 10
+call $ADMIN_TOKEN POST /matches/1/goals '{"side":"home"}'
+call $bo GET /standings            # Ann has 200 points
+call $bo GET /matches/1/what-if    # an away goal would put Bo first
+```
+
+## Routes
+
+All but `GET /healthz` need `Authorization: Bearer TOKEN`. Bodies and replies are JSON, and a score is `{"home":2,"away":1}`.
+
+| For anyone with a token | |
+|-|-|
+| `GET /standings` | Every member's `rank`, `points` and `exact_scores`, and the `carry` that waits for the next round |
+| `GET /months` | Each month's `winners`, who are only its leaders until `is_final` |
+| `GET /matches`, `GET /matches/:id` | Matches, each `upcoming`, `live`, `finished` or `abandoned`. `?round=2027-03-06` lists that day's week |
+| `GET /matches/:id/picks` | Everyone's picks, from kickoff |
+| `GET /matches/:id/payout` | Its `carried_in`, `winners`, `share` and `remainder`, from kickoff |
+
+| For members | |
+|-|-|
+| `PUT`, `DELETE /matches/:id/pick` | Sets your pick to a score, or withdraws it, until kickoff |
+| `PUT`, `DELETE /matches/:id/double` | Moves that week's double to this pick, or takes it off, until kickoff |
+| `GET /picks` | Your own picks |
+| `GET /matches/:id/what-if` | For a live match, your rank and points `now`, after a `home_goal` and after an `away_goal` |
+
+| For stewards | |
+|-|-|
+| `POST /accounts` | Takes a `name`, and a `role` of `member` (the default) or `steward`. The reply shows the token, once |
+| `GET /accounts`, `POST /accounts/:id/token` | Lists the accounts, or replaces one's token |
+| `POST /matches` | Takes `home_team`, `away_team`, an RFC 3339 `kickoff`, and optionally a `pot` |
+| `PATCH`, `DELETE /matches/:id` | Changes the `kickoff` or the `pot`, or cancels the match, until kickoff |
+| `POST /matches/:id/goals` | Adds a goal for a `side`, `home` or `away`. Send an `Idempotency-Key` header, so that a retry counts once |
+| `PUT /matches/:id/score` | Corrects the score, even after full time |
+| `PUT /matches/:id/status` | Sets the `status` to `finished`, `abandoned` or back to `live` |
+
+Accounts, matches and picks are listed as `items`, up to 500 at a time. If the reply has a `next`, pass it as `?after=`. A refusal has an `error` in words, and usually a `code`, such as `kicked_off`, `not_started` or `double_used`. One that comes too early or too late in a match is a 409.
+
+## What's proved, and what's tested
+
+**Proved,** for any matches and picks that the scoring code is given (src/pots.stet and src/standings.stet):
+- Everyone who called a match's outcome gets the same whole share, or twice that for a double, and nobody else gets anything. The share is as large as the pot allows, so a call never pays less because fewer made it.
+- The shares and the carry add up to the pots. A round's first match gets all that earlier rounds didn't share out, and its other matches get none of it.
+- Every member has a row in the table, whose points and exact scores are the totals of their picks, for the season or for a month.
+- A member's rank is one more than the number who have more points, or as many points and more exact scores. So those who are level on both share a rank.
+
+**Checked by the database on every write,** and tested: a pick or a double can't be added, changed or withdrawn after kickoff, even by a request that began before it. A match that has kicked off can't be moved, deleted or given another pot. Nobody has two doubles in a week.
+
+**Only tested:**
+- Picks and doubles are hidden until kickoff, and only stewards change matches and accounts.
+- The scoring code is given the right matches, in order, with the right picks, cached or not, and its results reach the replies.
+- Which week and month a match is in, who won a month, and when that's final.
+- What one more goal would do. That and the table are also compared with a plain model, on generated seasons.
+
+test/ has scripts that play a kickoff on two copies of the built program, and load a season of 2,000 members and 600 matches. At that size, on four cores, the first table after a start took half a second, and 20 more at once took under 0.2 s.
