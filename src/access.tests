@@ -1,4 +1,5 @@
 import server/access_test { Customer }
+import server/db
 import server/scenarios
 import server/test_db
 import ./club { add_match, add_member, double, goal, pick, skip_to, steward, with_server }
@@ -63,6 +64,20 @@ test "only a steward changes a match, and nothing is shown without a token" {
 
     for path in ["/standings", "/months", "/matches", "/matches/1/picks", "/matches/1/payout"] {
       expect scenarios.anonymous().get(path).status() == 401
+    }
+  })
+}
+
+// The routes also refuse an upcoming match, so none of them would show a slip here.
+test "the rows of other members' picks leave a match out until its kickoff" {
+  with_season(() => {
+    ann = add_member("ann")
+    _ = [pick(ann, 2, 1, 0), pick(ann, 3, 2, 2)]
+    with db.Pool = db.new_pool(), db.Db = test_db.of_scene() {
+      skip_to("2027-09-04T14:59:59Z")
+      expect db.all<Int>("select fixture_id from {revealed_picks()} revealed").is_empty()
+      skip_to("2027-09-04T15:00:00Z")
+      expect db.all<Int>("select fixture_id from {revealed_picks()} revealed") == [2]
     }
   })
 }
