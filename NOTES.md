@@ -1,6 +1,7 @@
 # Notes
 
 ## Open questions about the spec
+- **Should members get a token that no steward has seen?** A steward hands out each token, so one who keeps a copy can read the picks that are then made with it, and nobody would know. Rule 1 trusts them not to. Ending that trust needs a way for members to replace their own tokens, or to sign in with a password.
 - **Is a round a week?** The spec has one double "a week", and a carry to "the next round". Here they're the same thing: a round is the matches that kick off from Monday to Sunday, in the club's time zone. So a Monday night match opens a new round, and a postponed match joins the round in which it's played.
 - **Which match gets the carry?** Here all of it goes on the pot of the next round's first match. If it were spread over the round, postponing Sunday's match would change the points that Saturday's had already paid.
 - **Who pays for a double?** Shares have to be equal, so here the second share is a bonus from outside the pot, and costs the other winners nothing.
@@ -17,7 +18,8 @@
 7. What I'm told one more goal would do to my rank is what that goal does.
 
 ## Other rules
-- Stewards set the scores, so they don't play. One who wants to needs a member's account too. A steward can replace a member's token and so act as them, but that member's own token then stops working.
+- Stewards set the scores, so they don't play. One who wants to needs a member's account too.
+- A steward can replace a member's token and so act as them, but that member's own token then stops working, and their hidden picks are sealed. A sealed pick and its double still count, but until kickoff the new token is answered as if they weren't there. Picking that match again replaces both, and marking another double that week moves it.
 - Names have 1 to 100 characters, and two accounts' can't differ only in case or padding. An account can't be renamed or deleted.
 - A member who joins late starts on 0 points.
 - A side has 0 to 999 goals, and a pot has 1 to 1,000,000 points. If a side has 999, its what-if is left out.

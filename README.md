@@ -63,7 +63,7 @@ All but `GET /healthz` need `Authorization: Bearer TOKEN`. Bodies and replies ar
 | For stewards | |
 |-|-|
 | `POST /accounts` | Takes a `name`, and a `role` of `member` (the default) or `steward`. The reply shows the token, once |
-| `GET /accounts`, `POST /accounts/:id/token` | Lists the accounts, or replaces one's token |
+| `GET /accounts`, `POST /accounts/:id/token` | Lists the accounts, or replaces one's token. The new token doesn't show earlier picks until kickoff, though they still count |
 | `POST /matches` | Takes `home_team`, `away_team`, an RFC 3339 `kickoff`, and optionally a `pot` |
 | `PATCH`, `DELETE /matches/:id` | Changes the `kickoff` or the `pot`, or cancels the match, until kickoff |
 | `POST /matches/:id/goals` | Adds a goal for a `side`, `home` or `away`. Send an `Idempotency-Key` header, so that a retry counts once |

@@ -5,6 +5,7 @@ import error
 import json { Json }
 import keys
 import sql { Row }
+import time { Date }
 import server/auth
 import server/http { SignedIn, Staff }
 import server/row_ids
@@ -93,9 +94,24 @@ Picks is tables.OfMember {
   member_column = "member_id"
 }
 
-pub fn own_picks(caller: SignedIn<Text>) -> sql.Writable<Picks> {
+fn all_picks_of(caller: SignedIn<Text>) -> sql.Writable<Picks> {
   check_plays(caller)
   Picks.writable(caller.owner())
+}
+
+// A steward who replaces a member's token could use the new one. So that seals the member's hidden
+// picks, which still count, but are left out of these rows.
+pub fn own_picks(caller: SignedIn<Text>) -> sql.Writable<Picks> {
+  all_picks_of(caller).where("not is_sealed")
+}
+
+// These also have the sealed picks whose matches have kicked off.
+pub fn own_visible_picks(caller: SignedIn<Text>) -> sql.Rows<Picks> {
+  all_picks_of(caller)
+    .where(
+      "not is_sealed or fixture_id in (select fixture.id from {fixtures()} where fixture.kickoff <= now())"
+    )
+    .read_only()
 }
 
 pub data RevealedPick is Row { fixture_id: Int, member_id: Int, score: Score, is_double: Bool }
@@ -107,7 +123,25 @@ pub fn revealed_picks() -> sql.Rows<RevealedPick> {
   )
 }
 
-// A steward gets these two as whole statements, and not the rows, which could also be read.
+// The rest change picks that the caller may not see. So they're whole statements, and not rows,
+// which could also be read.
+
+pub fn drop_sealed_pick(caller: SignedIn<Text>, fixture_id: Int) -> sql.Statement {
+  "delete from {all_picks_of(caller)} where fixture_id = {fixture_id} and is_sealed"
+}
+
+pub fn take_off_double(caller: SignedIn<Text>, round: Date) -> sql.Statement {
+  "update {all_picks_of(caller)} set double_round = null where double_round = {round}"
+}
+
+pub fn seal_picks(steward: Staff<Text>, account_id: Int) -> sql.Statement {
+  """
+    update {Picks.whole().for_staff(steward)} set is_sealed = true
+    where member_id = {account_id}
+      and fixture_id in (select fixture.id from {fixtures()} where fixture.kickoff > now())
+    """
+}
+
 pub fn hand_back_doubles(steward: Staff<Text>, fixture_id: Int) -> sql.Statement {
   "update {Picks.whole().for_staff(steward)} set double_round = null where fixture_id = {fixture_id} and is_double"
 }

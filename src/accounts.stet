@@ -32,12 +32,13 @@ fn add_account(steward: Staff<Text>, edit tx: Tx, new: NewAccount) -> http.Respo
   http.json(201, json.object().put("id", id).finish()).with_token("token", token)
 }
 
-// The account's last token stops working.
+// The account's last token stops working, and the new one doesn't show its hidden picks.
 fn replace_token(steward: Staff<Text>, edit tx: Tx, id: Int) -> http.Response {
   token = auth.new_token()
   tx.must_change(
     "update {access.accounts_for_steward(steward)} set token_hash = {token.hash} where id = {id}"
   )
+  tx.execute(access.seal_picks(steward, id))
   http.json_with_token(201, "token", token)
 }
 

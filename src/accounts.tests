@@ -1,5 +1,8 @@
 import server/scenarios { anonymous }
-import ./club { add_member, steward, with_server, with_token }
+import ./club {
+  add_match, add_member, double, doubled_matches, pick, renew_token, score_json, skip_to, steward,
+  table_text, with_server, with_token,
+}
 
 with scenarios
 
@@ -32,5 +35,32 @@ test "a steward finds an account and replaces its token, which ends the last one
     renewed = with_token("ann", steward().post("/accounts/2/token", "").text_at("token"))
     expect ann.get("/accounts").status() == 401
     expect renewed.get("/accounts").status() == 403
+  })
+}
+
+test "picks that a new token can't see still count, and show from kickoff" {
+  with_server(() => {
+    (ann, bo) = (add_member("ann"), add_member("bo"))
+    (saturday, sunday) = (add_match("2027-03-06T15:00:00Z"), add_match("2027-03-07T15:00:00Z"))
+    _ = [pick(ann, saturday, 0, 0), double(ann, saturday), pick(bo, saturday, 1, 0)]
+    renewed = renew_token("ann", 2)
+    expect renewed.get("/picks").int_at("items.size") == 0
+    expect bo.get("/picks").int_at("items.size") == 1
+
+    skip_to("2027-03-06T15:00:00Z")
+    expect table_text() == "1 ann 200 1, 2 bo 0 0"
+    expect doubled_matches(renewed) == [saturday]
+    expect pick(renewed, sunday, 1, 0).status() == 200
+    expect double(renewed, sunday).text_at("code") == "double_used"
+  })
+}
+
+// README.md gives this limit of rule 1.
+test "whoever keeps a copy of a token sees the picks that are then made with it" {
+  with_server(() => {
+    (_, id) = (add_member("ann"), add_match("2027-03-06T15:00:00Z"))
+    token = steward().post("/accounts/2/token", "").text_at("token")
+    _ = pick(with_token("ann", token), id, 3, 2)
+    expect with_token("admin", token).get("/picks").json_at("items.0.score") == score_json(3, 2)
   })
 }

@@ -32,6 +32,11 @@ pub fn add_member(name: Str) -> TestClient {
   with_token(name, added.text_at("token"))
 }
 
+// Returns a client with the account's new token.
+pub fn renew_token(name: Str, account_id: Int) -> TestClient {
+  with_token(name, steward().post("/accounts/{account_id}/token", "").text_at("token"))
+}
+
 pub fn new_match(kickoff: Str, pot: Int = 100) -> Reply {
   teams = json.object().put("home_team", "Rovers").put("away_team", "City")
   steward().post("/matches", teams.put("kickoff", kickoff).put("pot", pot).finish())

@@ -113,5 +113,9 @@ pub Migrations is db.Schema {
       "old.kickoff > clock_timestamp()",
       message: "That match has kicked off.",
     ),
+
+    // An older build would show a sealed pick to whoever has the new token.
+    db.step("add_pick_seal", "alter table pick add is_sealed boolean not null default false")
+      .block_rollback(),
   ]
 }

@@ -19,18 +19,16 @@ fn mark_double(caller: SignedIn<Text>, edit tx: Tx, id: Int) {
     fail error.conflict("Pick a score for that match first.", code: "no_pick")
   }
 
-  if tx.one<Int>("select fixture_id from {own} where double_round = {fixture.round}")
-      is some(marked) {
-    if fixtures.find(edit tx, marked).status is not :upcoming {
-      fail error.conflict(
-        "That week's double is on a match that has kicked off.",
-        code: "double_used",
-      )
-    }
-
-    tx.must_change("update {own} set double_round = null where fixture_id = {marked}")
+  visible = access.own_visible_picks(caller)
+  marked = tx.one<Int>("select fixture_id from {visible} where double_round = {fixture.round}")
+  if marked is some(marked_id) and fixtures.find(edit tx, marked_id).status is not :upcoming {
+    fail error.conflict(
+      "That week's double is on a match that has kicked off.",
+      code: "double_used",
+    )
   }
 
+  tx.execute(access.take_off_double(caller, fixture.round))
   tx.must_change("update {own} set double_round = {fixture.round} where fixture_id = {id}")
 }
 

@@ -23,6 +23,7 @@ OwnPick is Row { match_id as "fixture_id" }
 fn set_pick(caller: SignedIn<Text>, edit tx: Tx, id: Int, score: Score) -> OwnPick {
   own = access.own_picks(caller)
   _ = fixtures.find_upcoming(edit tx, id)
+  tx.execute(access.drop_sealed_pick(caller, id))
   row.required(tx.execute_one<OwnPick>("""
     insert into {own} (fixture_id, home_goals, away_goals) values ({id}, {score.home}, {score.away})
     on conflict (fixture_id, member_id)
@@ -38,7 +39,7 @@ fn withdraw_pick(caller: SignedIn<Text>, edit tx: Tx, id: Int) {
 }
 
 fn list_own_picks(caller: SignedIn<Text>, paging: owned.Wanted<500>) -> Page<OwnPick> {
-  db.page<OwnPick>(access.own_picks(caller), "fixture_id", paging.page())
+  db.page<OwnPick>(access.own_visible_picks(caller), "fixture_id", paging.page())
 }
 
 data ShownPick is Json, Row { member_id: Int, name: Text, score: Score, is_double: Bool }

@@ -3,7 +3,8 @@
 import server/scenarios { TestClient, anonymous }
 import server/two_worlds { Worlds }
 import ./club {
-  add_match, add_member, double, goal, move_match, pick, skip_to, steward, with_server,
+  add_match, add_member, double, goal, move_match, pick, renew_token, skip_to, steward, with_server,
+  with_token,
 }
 
 with scenarios
@@ -52,32 +53,49 @@ fn hide(edit worlds: Worlds, secret: Secret, ann: TestClient, outsiders: [TestCl
   }
 }
 
+fn in_utc(scene: fn()) { with_server(scene) }
+
 test "no reply to a rival, a steward or a stranger depends on a hidden pick or double" {
   set_time_limit(5m)
   secret = each(Secret.all)
-  two_worlds.run(
-    scene => with_server(scene),
-    worlds => {
-      (ann, bo) = start_weekend()
-      hide(edit worlds, secret, ann, [bo, steward(), anonymous()])
-    },
-  )
+  two_worlds.run(in_utc, worlds => {
+    (ann, bo) = start_weekend()
+    hide(edit worlds, secret, ann, [bo, steward(), anonymous()])
+  })
 }
 
 test "a pick stays hidden when its match is postponed, and the first kickoff passes" {
   set_time_limit(5m)
-  two_worlds.run(
-    scene => with_server(scene),
-    worlds => {
-      (ann, bo) = start_weekend()
-      _ = worlds.secretly(ann, [bo, steward()], () => {
-        _ = pick(ann, imminent, 2, 0)
-        double(ann, imminent)
-      })
+  two_worlds.run(in_utc, worlds => {
+    (ann, bo) = start_weekend()
+    _ = worlds.secretly(ann, [bo, steward()], () => {
+      _ = pick(ann, imminent, 2, 0)
+      double(ann, imminent)
+    })
 
-      expect move_match(imminent, "2027-03-14T15:00:00Z").status() == 200
-      skip_to("2027-03-06T18:00:00Z")
-      expect double(bo, imminent).status() == 204
-    },
-  )
+    expect move_match(imminent, "2027-03-14T15:00:00Z").status() == 200
+    skip_to("2027-03-06T18:00:00Z")
+    expect double(bo, imminent).status() == 204
+  })
+}
+
+test "a steward who replaces a member's token learns nothing by acting as them" {
+  set_time_limit(5m)
+  secret = each(Secret.all)
+  two_worlds.run(in_utc, worlds => {
+    (ann, _) = start_weekend()
+
+    // The outsiders have to be named before the token exists, so the scene sends its requests.
+    hide(edit worlds, secret, ann, [steward(), with_token("impostor", "not issued yet")])
+    expect ann.get("/picks").status() == 200
+    impostor = renew_token("impostor", 2)
+    expect impostor.get("/picks").int_at("items.size") == 1
+    for id in [on_sunday, imminent] {
+      expect impostor.delete("/matches/{id}/double").status() == 404
+      expect double(impostor, id).text_at("code") == "no_pick"
+      expect impostor.delete("/matches/{id}/pick").status() == 404
+      expect pick(impostor, id, 5, 5).json_at("is_double") == "false"
+      expect double(impostor, id).status() == 204
+    }
+  })
 }
