@@ -9,6 +9,8 @@ pub data Month is Json { month: YearMonth, is_final: Bool, winners: List<Standin
 
 // Lists the months in which a match has been played.
 pub fn list(members: [Member], games: [Match], this_month: YearMonth) -> List<Month> {
+  proved require pots.is_in_order(games)
+
   payouts = pots.settle(games).payouts
   Set.of(games.map(game => game.month)).keys().map(month => {
     rows = standings.rank_members(members, games, payouts, month)

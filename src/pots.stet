@@ -12,6 +12,7 @@ pub data Pick is Row { member_id: Int, score: Score, is_double: Bool }
 // A match that has kicked off, with its score as it stands. A round is known by its Monday.
 pub data Match {
   id: Int,
+  kickoff: Moment,
   round: Date,
   month: YearMonth,
   pot: Pot,
@@ -57,18 +58,55 @@ pub proof fn lonely_picks_pay_best(lonely: Match, crowded: Match, carried_in: Po
   }
 }
 
+// Matches are settled in order of round, then of kickoff, and then as they were added.
+pub spec fn is_before(a: Match, b: Match) -> Bool {
+  if a.round != b.round { return a.round < b.round }
+  if a.kickoff != b.kickoff { a.kickoff < b.kickoff } else { a.id < b.id }
+}
+
+pub spec fn is_in_order(games: [Match]) -> Bool {
+  every at in 0..games.size {
+    every later in at..games.size { not is_before(games[later], games[at]) }
+  }
+}
+
+pub fn in_order(take games: List<Match>) -> List<Match> {
+  claim is_in_order(result) and is_permutation(result, old games)
+
+  games.sort_by(game => (game.round, game.kickoff, game.id))
+  games
+}
+
 // `carry` is what waits for a round that hasn't begun.
 pub data Ledger { payouts: List<Payout>, carry: Points }
 
-// Returns a payout for each match. They have to be in order of round, and then of kickoff.
+// Returns a payout for each match.
 //
 // A round's first match gets all of the carry, so no payout depends on a later match, and
 // postponing one can't change points that have been paid.
 pub fn settle(games: [Match]) -> Ledger {
+  proved require is_in_order(games)
+
   claim result.payouts.size == games.size
   claim every at, payout in result.payouts { payout == share_out(games[at], payout.carried_in) }
   claim every at, payout in result.payouts {
     payout.carried_in == carry_due(games, result.payouts, at)
+  }
+
+  // The same by rounds and kickoffs, and not by places in the list. A match gets no carry if
+  // another opened its round, and the one that did gets all that earlier rounds didn't share out.
+  claim every at, payout in result.payouts {
+    if any other in games {
+      other.round == games[at].round and is_before(other, games[at])
+    } {
+      payout.carried_in == 0
+    }
+  }
+
+  claim every at, payout in result.payouts {
+    if is_opener(games, at) {
+      payout.carried_in == unshared_before(games[at].round, games, result.payouts)
+    }
   }
 
   // No point is lost or paid twice.
@@ -84,6 +122,14 @@ pub fn settle(games: [Match]) -> Ledger {
     payouts.push(payout)
   }
 
+  prove every at, payout in payouts {
+    if is_opener(games, at) {
+      payout.carried_in == unshared_before(games[at].round, games, payouts)
+    }
+  } by {
+    earlier_rounds_come_first(games, payouts, at)
+  }
+
   Ledger { payouts, carry }
 }
 
@@ -94,4 +140,40 @@ spec fn shared(payouts: [Payout]) -> Int { payouts.sum(payout => payout.winners 
 spec fn carry_due(games: [Match], payouts: [Payout], at: Int) -> Int {
   if at == 0 or games[at - 1].round == games[at].round { return 0 }
   games[..at].sum(game => game.pot) - shared(payouts[..at])
+}
+
+spec fn is_opener(games: [Match], at: Int) -> Bool {
+  every other_at, other in games {
+    if other_at != at and other.round == games[at].round { is_before(games[at], other) }
+  }
+}
+
+spec fn unshared_before(round: Date, games: [Match], payouts: [Payout]) -> Int {
+  range_list(0, games.size).sum(at => if games[at].round < round {
+    games[at].pot - payouts[at].winners * payouts[at].share
+  } else {
+    0
+  })
+}
+
+proof fn earlier_rounds_come_first(games: [Match], payouts: [Payout], opener: Int) {
+  require games.size == payouts.size, 0 <= opener < games.size
+  require is_in_order(games), is_opener(games, opener)
+  claim unshared_before(games[opener].round, games, payouts) == carry_due(games, payouts, opener)
+
+  prove every at in 0..games.size { (games[at].round < games[opener].round) == (at < opener) }
+
+  unshared_so_far(games, payouts, opener, games.size)
+}
+
+proof fn unshared_so_far(games: [Match], payouts: [Payout], opener: Int, count: Int) {
+  require games.size == payouts.size, 0 <= opener < games.size, 0 <= count <= games.size
+  require every at in 0..games.size { (games[at].round < games[opener].round) == (at < opener) }
+  claim range_list(0, count).sum(at => if games[at].round < games[opener].round {
+    games[at].pot - payouts[at].winners * payouts[at].share
+  } else {
+    0
+  }) == games[..min(count, opener)].sum(game => game.pot) - shared(payouts[..min(count, opener)])
+
+  if count > 0 { unshared_so_far(games, payouts, opener, count - 1) }
 }

@@ -16,6 +16,7 @@ fn picks_of(scores: [(score.Goals, score.Goals)]) -> List<Pick> {
 fn home_win(pot: Pot, picked: [(score.Goals, score.Goals)], round: Date = week_1) -> Match {
   Match {
     id: 1,
+    kickoff: round.start_of_day(),
     round,
     month: round.year_month(),
     pot,
@@ -63,3 +64,16 @@ test "a round's remainders wait for the first match of the next round that's pla
 }
 
 expect settle([]) == Ledger { payouts: [], carry: 0 }
+
+// A change of time zone can leave a later kickoff in an earlier round.
+test "matches are put in order of round, kickoff and id" {
+  early = home_win(100, [], week_2)
+  games = in_order([
+    Match { ..early, id: 1, kickoff: early.kickoff + 1h },
+    Match { ..early, id: 3 },
+    Match { ..early, id: 2 },
+    Match { ..early, id: 4, kickoff: early.kickoff + 2h, round: week_1 },
+  ])
+
+  expect games.map(game => game.id) == [4, 2, 3, 1]
+}

@@ -1,8 +1,8 @@
 import tasks
 import server/scenarios { count_writes_containing, kill, start }
 import ./club {
-  add_match, add_member, double, enter_score, enter_status, goal, pick, skip_to, steward,
-  table_text, with_server,
+  add_match, add_member, double, enter_score, enter_status, goal, move_match, pick, skip_to,
+  steward, table_text, with_server,
 }
 
 with scenarios
@@ -78,5 +78,14 @@ test "old matches' picks are read once, even by a crowd, and a correction still 
     _ = enter_score(id, 2, 0)
     expect table_text() == "1 bo 100 0, 2 ann 0 0"
     expect reads > 0 and count_writes_containing("revealed") == reads
+  })
+}
+
+test "of two matches that open a round together, the one that was added first gets the carry" {
+  with_server(() => {
+    (_, first, second) = (add_match(saturday, 40), add_match(next_sunday), add_match(next_saturday))
+    _ = move_match(first, next_saturday)
+    skip_to(next_saturday)
+    expect carried_into(first) == 40 and carried_into(second) == 0
   })
 }

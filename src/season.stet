@@ -10,9 +10,20 @@ import ./pots { Match, Pick, Pot }
 import ./score { Score }
 import ./standings { Member }
 
-// `games` has the matches that have kicked off and weren't abandoned, in the order that `settle`
-// needs.
-pub data Season { now: Moment, members: List<Member>, games: List<Match> }
+// `games` has the matches that have kicked off and weren't abandoned.
+pub type Season {
+  pub readonly now: Moment,
+  pub readonly members: List<Member>,
+  pub readonly games: List<Match>,
+}
+  claim pots.is_in_order(@games)
+
+// The season as it would be if the match at that position had this score.
+pub fn Season.with_score(self, at: Int, score: Score) -> Season {
+  var games = copy @games
+  games[at].score = score
+  Season { ..self, games }
+}
 
 pub fn Season.position_of(self, id: Int) -> Int {
   @games.find_where(game => game.id == id)
@@ -43,10 +54,10 @@ pub fn load(check: fn(edit Tx) fails error.Error) -> Season {
   var games = List<Match>()
   for Played { id, kickoff, round, day, pot, score, is_live } in played {
     picks = picks_of(id, now - kickoff)
-    games.push(Match { id, round, month: day.year_month(), pot, score, is_live, picks })
+    games.push(Match { id, kickoff, round, month: day.year_month(), pot, score, is_live, picks })
   }
 
-  Season { now, members, games }
+  Season { now, members, games: pots.in_order(games) }
 }
 
 fn list_played(edit tx: Tx) -> List<Played> {
@@ -54,7 +65,6 @@ fn list_played(edit tx: Tx) -> List<Played> {
     select id, kickoff, round, day, pot, home_goals, away_goals, ending is null as is_live
     from {access.fixtures()}
     where kickoff <= now() and ending is distinct from 'abandoned'
-    order by round, kickoff, id
     """)
 }
 

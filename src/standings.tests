@@ -17,6 +17,7 @@ fn home_win(take picks: List<Pick>) -> Match {
   round = Date { year: 2027, month: 3, day: 1 }
   Match {
     id: 1,
+    kickoff: round.start_of_day(),
     round,
     month: round.year_month(),
     pot: 60,
