@@ -18,6 +18,13 @@ pub fn add_routes(edit router: http.Router<Text>) {
 data Goal is Json { side: Side }
 
 fn add_goal(steward: Staff<Text>, edit tx: Tx, id: Int, goal: Goal) -> Fixture {
+  // This is the goal that the what-if imagines: one more for that side, in that match.
+  claim before set_score(_, _, changed_id, next) {
+    changed_id == id and any fixtures.find_live(_, found_id) returned found {
+      found_id == id and found.score.after_goal(goal.side) == some(next)
+    }
+  }
+
   fixture = fixtures.find_live(edit tx, id)
   score = fixture.score.after_goal(goal.side)
     else fail error.conflict("A side can't score any more than that.", code: "too_many_goals")

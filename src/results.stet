@@ -7,9 +7,8 @@ import ./access
 import ./calendar
 import ./fixtures
 import ./months { Month }
-import ./pots { Payout, Points }
-import ./season
-import ./standings { Standing }
+import ./pots { Payout }
+import ./season { Table }
 import ./what_if { Outlook }
 
 pub fn add_routes(edit router: http.Router<Text>) {
@@ -19,15 +18,8 @@ pub fn add_routes(edit router: http.Router<Text>) {
   router.read("GET /matches/:id/what-if", show_what_if)
 }
 
-data Table is Json { standings: List<Standing>, carry: Points }
-
 fn show_standings(_: SignedIn<Text>) -> Table {
-  so_far = season.load(_ => {})
-  ledger = pots.settle(so_far.games)
-  Table {
-    standings: standings.rank_members(so_far.members, so_far.games, ledger.payouts),
-    carry: ledger.carry,
-  }
+  season.load(_ => {}).table()
 }
 
 data Months is Json { months: List<Month> }
@@ -49,6 +41,11 @@ fn show_payout(_: SignedIn<Text>, id: Int) -> Payout {
 }
 
 fn show_what_if(caller: SignedIn<Text>, id: Int) -> Outlook {
+  // It's about the caller, and the match that they asked about.
+  claim before what_if.outlook(loaded, position, asker) {
+    loaded.games[position].id == id and caller.id.to_int() == some(asker)
+  }
+
   member_id = access.member_id(caller)
   so_far = season.load(tx => { _ = fixtures.find_live(edit tx, id) })
   at = so_far.position_of(id)

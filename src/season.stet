@@ -1,14 +1,15 @@
 // Reads the season so far. Points are never stored, so a corrected score can't leave any stale.
 import error
+import json { Json }
 import sql { Row }
 import time { Date }
 import server/db { Tx }
 import ./access
 import ./fixtures
 import ./pick_cache { PickCache }
-import ./pots { Match, Pick, Pot }
+import ./pots { Match, Pick, Points, Pot }
 import ./score { Score }
-import ./standings { Member }
+import ./standings { Member, Standing }
 
 // `games` has the matches that have kicked off and weren't abandoned.
 pub type Season {
@@ -18,14 +19,31 @@ pub type Season {
 }
   claim pots.is_in_order(@games)
 
+pub data Table is Json { standings: List<Standing>, carry: Points }
+
+pub fn Season.table(self) -> Table {
+  claim result.carry == pots.settle(@games).carry
+  claim result.standings == standings.rank_members(@members, @games, pots.settle(@games).payouts)
+
+  ledger = pots.settle(@games)
+  Table { standings: standings.rank_members(@members, @games, ledger.payouts), carry: ledger.carry }
+}
+
 // The season as it would be if the match at that position had this score.
 pub fn Season.with_score(self, at: Int, score: Score) -> Season {
+  claim result.members == @members and result.games.size == @games.size
+  claim every other_at, game in @games {
+    result.games[other_at] == if other_at == at { Match { ..game, score } } else { game }
+  }
+
   var games = copy @games
   games[at].score = score
   Season { ..self, games }
 }
 
 pub fn Season.position_of(self, id: Int) -> Int {
+  claim 0 <= result < @games.size and @games[result].id == id
+
   @games.find_where(game => game.id == id)
     else panic("the caller found this match in the same snapshot")
 }

@@ -2,8 +2,7 @@
 import json { Json }
 import ./pots { Points }
 import ./score { Score }
-import ./season { Season }
-import ./standings
+import ./season { Season, Table }
 
 pub data Place is Json { score: Score, rank: Int, points: Points, exact_scores: Size }
 
@@ -12,6 +11,26 @@ pub data Outlook is Json { now: Place, home_goal: Place?, away_goal: Place? }
 
 // `at` is the match's position in the season. The other matches keep their current scores.
 pub fn outlook(so_far: Season, at: Int, member_id: Int) -> Outlook {
+  spec current = so_far.games[at].score
+  claim result.now.score == current and is_shown(so_far.table(), member_id, result.now)
+
+  // Each place is the member's row in the table that everyone would be sent after that goal.
+  claim if result.home_goal is some(place) {
+    place.score.home == current.home + 1
+      and place.score.away == current.away
+      and is_shown(so_far.with_score(at, place.score).table(), member_id, place)
+  } else {
+    current.home == 999
+  }
+
+  claim if result.away_goal is some(place) {
+    place.score.home == current.home
+      and place.score.away == current.away + 1
+      and is_shown(so_far.with_score(at, place.score).table(), member_id, place)
+  } else {
+    current.away == 999
+  }
+
   score = so_far.games[at].score
   Outlook {
     now: place_with(so_far, at, score, member_id),
@@ -22,9 +41,16 @@ pub fn outlook(so_far: Season, at: Int, member_id: Int) -> Outlook {
 
 // The whole season is settled again, since a goal also changes what's carried to later rounds.
 fn place_with(so_far: Season, at: Int, score: Score, member_id: Int) -> Place {
-  imagined = so_far.with_score(at, score)
-  rows =
-    standings.rank_members(imagined.members, imagined.games, pots.settle(imagined.games).payouts)
+  rows = so_far.with_score(at, score).table().standings
   row = rows.first_where(each => each.member_id == member_id) else panic("every member has a row")
   Place { score, rank: row.rank, points: row.points, exact_scores: row.exact_scores }
+}
+
+spec fn is_shown(shown: Table, member_id: Int, place: Place) -> Bool {
+  any row in shown.standings {
+    row.member_id == member_id
+      and row.rank == place.rank
+      and row.points == place.points
+      and row.exact_scores == place.exact_scores
+  }
 }
