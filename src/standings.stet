@@ -30,6 +30,10 @@ pub fn rank_members(
   }
 
   claim every row in result {
+    any member in members { member.id == row.member_id and member.name == row.name }
+  }
+
+  claim every row in result {
     row.points == points_due(games, payouts, month, row.member_id)
   }
 
@@ -133,7 +137,12 @@ fn add_match(edit tallies: Map<Int, Tally>, game: Match, share: Points) {
 
 spec fn is_in(game: Match, month: YearMonth?) -> Bool { month is none or month == game.month }
 
-spec fn points_due(games: [Match], payouts: [Payout], month: YearMonth?, member_id: Int) -> Int {
+pub spec fn points_due(
+  games: [Match],
+  payouts: [Payout],
+  month: YearMonth?,
+  member_id: Int,
+) -> Int {
   range_list(0, games.size).sum(at => if is_in(games[at], month) {
     points_in(games[at], payouts[at].share, member_id)
   } else {
@@ -150,7 +159,7 @@ spec fn points_for(pick: Pick, game: Match, share: Int, member_id: Int) -> Int {
   if pick.is_double { 2 * share } else { share }
 }
 
-spec fn exact_scores_in(games: [Match], month: YearMonth?, member_id: Int) -> Int {
+pub spec fn exact_scores_in(games: [Match], month: YearMonth?, member_id: Int) -> Int {
   games.sum(game => if is_in(game, month) {
     game.picks.count(pick => is_exact(pick, game, member_id))
   } else {
@@ -164,7 +173,7 @@ spec fn is_exact(pick: Pick, game: Match, member_id: Int) -> Bool {
 
 // ## Ranking
 
-spec fn is_ahead(a: Standing, b: Standing) -> Bool {
+pub spec fn is_ahead(a: Standing, b: Standing) -> Bool {
   a.points > b.points or (a.points == b.points and a.exact_scores > b.exact_scores)
 }
 
