@@ -13,6 +13,7 @@ import ./accounts
 import ./calendar
 import ./database
 import ./doubles
+import ./finality
 import ./fixtures
 import ./goals
 import ./pick_cache { PickCache }

@@ -62,7 +62,7 @@ fn winners_of(
 }
 
 // An earlier month's live match counts too, since its remainder may be carried into this one.
-fn is_final(month: YearMonth, games: [Match], this_month: YearMonth) -> Bool {
+pub fn is_final(month: YearMonth, games: [Match], this_month: YearMonth) -> Bool {
   month.months_until(this_month) > 0
     and not games.any(game => game.is_live and game.month.months_until(month) >= 0)
 }
