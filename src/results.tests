@@ -1,5 +1,7 @@
 import tasks
+import server/db
 import server/scenarios { count_writes_containing, kill, start }
+import server/test_db
 import ./club {
   add_match, add_member, double, enter_score, enter_status, goal, move_match, pick, skip_to,
   steward, table_text, with_server,
@@ -87,5 +89,28 @@ test "of two matches that open a round together, the one that was added first ge
     _ = move_match(first, next_saturday)
     skip_to(next_saturday)
     expect carried_into(first) == 40 and carried_into(second) == 0
+  })
+}
+
+// The pick passes the database's rule in time, and then its commit is held up.
+test "a table that's read while a last-instant pick is committing doesn't lose that pick for good" {
+  held_until = each(saturday, "2027-03-06T15:59:00Z")
+  with_server(() => {
+    (ann, _, id) = (add_member("ann"), add_member("bo"), add_match(saturday))
+    _ = pick(ann, id, 0, 0)
+    skip_to("2027-03-06T14:59:59Z")
+    with db.Pool = db.new_pool(), db.Db = test_db.of_scene() {
+      db.transaction_no_retry(tx => {
+        tx.execute("insert into pick values (1, 3, 1, 1)")
+        tx.execute("set constraints all immediate")
+        expect tx.one<Int>("select count(*) from pick") == 2
+        skip_to(held_until)
+        expect table_text() == "1 ann 100 1, 2 bo 0 0"
+      })
+    }
+
+    expect table_text() == "1 ann 50 1, 2 bo 50 0"
+    skip_to(next_saturday)
+    for _ in 0..2 { expect table_text() == "1 ann 50 1, 2 bo 50 0" }
   })
 }

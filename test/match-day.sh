@@ -69,3 +69,23 @@ for n in 0 1; do
   call $n "${tokens[1]}" GET /matches/1 | check '.score == {home: 6, away: 0}'
   call $n "${tokens[1]}" GET /standings | check '.carry == 20 and all(.standings[]; .rank == 1)'
 done
+
+# A pick passes the database's rule in time, and commits just after kickoff. One copy reads the
+# table in between. If it cached that match's picks, the two copies would never agree again.
+kickoff=$(psql -Atq "$DATABASE_URL" -c "select to_json(now() + interval '4 s')")
+call 0 "$ADMIN_TOKEN" POST /matches \
+  "{\"home_team\":\"United\",\"away_team\":\"Town\",\"kickoff\":$kickoff}" | check '.id == 2'
+TOKEN=${tokens[1]} psql -q -v ON_ERROR_STOP=1 -o /dev/null "$DATABASE_URL" <<'SQL'
+begin;
+insert into pick (fixture_id, member_id, home_goals, away_goals) values (2, 2, 0, 0);
+set constraints all immediate;
+select pg_sleep_until(kickoff + interval '0.2 s') from fixture where id = 2;
+\! curl -fsS -H "Authorization: Bearer $TOKEN" -o early.json "$URL/matches/2/payout"
+commit;
+SQL
+check '.winners == 0' < early.json
+for n in 0 1; do
+  call $n "${tokens[1]}" GET /matches/2/payout | check '.winners == 1'
+  call $n "${tokens[1]}" GET /standings > "table-$n.json"
+done
+cmp table-0.json table-1.json
