@@ -1,85 +1,171 @@
 // Plays generated seasons on the server and on a slow, plain model, which is written from the
 // spec's words and calls none of the server's code.
 import json
-import server/scenarios { TestClient }
+import server/scenarios { Reply, TestClient }
 import ./club
 
 with scenarios
 
-// The kickoffs, in order, and each one's week. The third week has no match.
-const slots: [(Str, Int); 5] = [
-  ("2027-03-06T15:00:00Z", 1),
-  ("2027-03-07T15:00:00Z", 1),
-  ("2027-03-08T20:00:00Z", 2),
-  ("2027-03-13T15:00:00Z", 2),
-  ("2027-03-27T15:00:00Z", 4),
+// The times at which a match can kick off. Two weeks have none, and the last spans two months.
+data Slot { kickoff: Str, week: Int }
+
+const slots: [Slot; 6] = [
+  Slot { kickoff: "2027-03-06T15:00:00Z", week: 1 },
+  Slot { kickoff: "2027-03-07T15:00:00Z", week: 1 },
+  Slot { kickoff: "2027-03-08T20:00:00Z", week: 2 },
+  Slot { kickoff: "2027-03-13T15:00:00Z", week: 2 },
+  Slot { kickoff: "2027-03-31T19:00:00Z", week: 5 },
+  Slot { kickoff: "2027-04-03T15:00:00Z", week: 5 },
 ]
 
-const names: [Str; 3] = ["ann", "bo", "cy"]
+// The last one joins late, if at all.
+const names: [Str; 4] = ["ann", "bo", "cy", "di"]
 
-type Who = Int where 0 <= it <= 2
-type Slot = Int where 0 <= it <= 4
+type Who = Int where 0 <= it <= 3
+type MatchId = Int where 1 <= it <= 6
+type SlotIndex = Int where 0 <= it <= 5
 type Few = Int where 0 <= it <= 2
 type SmallPot = Int where 1 <= it <= 12
+type State = live | finished | abandoned
 
-type Action =
-  | pick(Who, Slot, Few, Few)
-  | double(Who, Slot)
-  | home_goal(Slot)
-  | away_goal(Slot)
-  | correct(Slot, Few, Few)
-  | abandon(Slot)
-  | next_kickoff
+type Play = pick(Few, Few) | withdraw | double | undouble
 
+type Edit =
+  | move(SlotIndex)
+  | set_pot(SmallPot)
+  | cancel
+  | home_goal
+  | away_goal
+  | correct(Few, Few)
+  | set_state(State)
+
+type Action = member(Who, MatchId, Play) | steward(MatchId, Edit) | join | renew_token(Who)
 type Actions = List<Action> where it.size <= 16
 
-data Guess { who: Int, slot: Int, home: Int, away: Int, is_double: Bool = false }
-data Game { pot: Int, home: Int = 0, away: Int = 0, is_abandoned: Bool = false }
+// ## The model
 
-// The first `started` games have kicked off.
-data Model { games: List<Game>, guesses: List<Guess> = [], started: Int = 0 }
+data Guess {
+  who: Int,
+  id: Int,
+  home: Int,
+  away: Int,
+  is_double: Bool = false,
+  is_sealed: Bool = false,
+}
 
-fn Model.is_live(self, slot: Int) -> Bool { slot < @started and not @games[slot].is_abandoned }
+data Game { slot: Int, pot: Int, home: Int = 0, away: Int = 0, state: State = :live }
 
-// Returns false if the rules refuse the action.
-fn Model.apply(edit self, action: Action) -> Bool {
+// The first `passed` slots have kicked off.
+data Model { games: Map<Int, Game>, guesses: List<Guess> = [], members: Int = 3, passed: Int = 0 }
+
+fn Model.has_started(self, id: Int) -> Bool { @games[id].slot < @passed }
+fn Model.is_live(self, id: Int) -> Bool { @has_started(id) and @games[id].state is :live }
+fn Model.week_of(self, id: Int) -> Int { slots[@games[id].slot].week }
+
+// Returns the status that the server should reply with, as the next two do.
+fn Model.apply(edit self, action: Action) -> u16 {
   match action {
-    :pick(who, slot, home, away) => {
-      if slot < @started { return false }
-      is_double = @guesses.any(it => it.who == who and it.slot == slot and it.is_double)
-      @guesses.retain(it => it.who != who or it.slot != slot)
-      @guesses.push(Guess { who, slot, home, away, is_double })
+    :member(who, id, play) => @apply_play(who, id, play)
+    :steward(id, change) => @apply_edit(id, change)
+    :join => {
+      if @members == names.size { return 409 }
+      @members += 1
+      201
     }
-    :double(who, slot) => {
-      that_week = @guesses.filter(it => it.who == who and slots[it.slot].1 == slots[slot].1)
-      if slot < @started or not that_week.any(it => it.slot == slot) { return false }
-      if that_week.any(it => it.is_double and it.slot < @started) { return false }
+    :renew_token(who) => {
+      if who >= @members { return 404 }
+      started = @games.keys().filter(id => @has_started(id))
       for edit guess in @guesses {
-        if that_week.has(guess) { guess.is_double = guess.slot == slot }
+        if guess.who == who and not started.has(guess.id) { guess.is_sealed = true }
+      }
+
+      201
+    }
+  }
+}
+
+fn Model.apply_play(edit self, who: Int, id: Int, play: Play) -> u16 {
+  if who >= @members { return 401 }
+  if not @games.has(id) { return 404 }
+  if @has_started(id) { return 409 }
+
+  own = @guesses.find_where(it => it.who == who and it.id == id and not it.is_sealed)
+  match play {
+    :pick(home, away) => {
+      is_double = own is some(at) and @guesses[at].is_double
+      @guesses.retain(it => it.who != who or it.id != id)
+      @guesses.push(Guess { who, id, home, away, is_double })
+      return 200
+    }
+    :withdraw => _ = @guesses.remove(own else return 404)
+    :double => {
+      that_week = @guesses.filter(it => it.who == who and @week_of(it.id) == @week_of(id))
+      if own is none or that_week.any(it => it.is_double and @has_started(it.id)) { return 409 }
+      for edit guess in @guesses {
+        if that_week.has(guess) { guess.is_double = guess.id == id }
       }
     }
-    :home_goal(slot) => if @is_live(slot) { @games[slot].home += 1 } else { return false }
-    :away_goal(slot) => if @is_live(slot) { @games[slot].away += 1 } else { return false }
-    :correct(slot, home, away) => {
-      if slot >= @started { return false }
-      @games[slot] = Game { ..@games[slot], home, away }
+    :undouble => {
+      at = own else return 404
+      if not @guesses[at].is_double { return 404 }
+      @guesses[at].is_double = false
     }
-    :abandon(slot) => if slot < @started { @games[slot].is_abandoned = true } else { return false }
-    :next_kickoff => if @started < slots.size { @started += 1 }
   }
 
-  true
+  204
+}
+
+fn Model.apply_edit(edit self, id: Int, change: Edit) -> u16 {
+  if not @games.has(id) { return 404 }
+  is_allowed = match change {
+    :move(_) | :set_pot(_) | :cancel => not @has_started(id)
+    :home_goal | :away_goal => @is_live(id)
+    :correct(_, _) | :set_state(_) => @has_started(id)
+  }
+
+  if not is_allowed { return 409 }
+  match change {
+    :move(slot) => {
+      if slot < @passed { return 400 }
+      if slots[slot].week != @week_of(id) {
+        for edit guess in @guesses {
+          if guess.id == id { guess.is_double = false }
+        }
+      }
+
+      @games[id].slot = slot
+    }
+    :set_pot(pot) => @games[id].pot = pot
+    :cancel => {
+      @games.retain((other, _) => other != id)
+      @guesses.retain(it => it.id != id)
+      return 204
+    }
+    :home_goal => @games[id].home += 1
+    :away_goal => @games[id].away += 1
+    :correct(home, away) => @games[id] = Game { ..@games[id], home, away }
+    :set_state(state) => @games[id].state = state
+  }
+
+  200
+}
+
+// The matches that count, in the order in which they kicked off, or else were added.
+fn Model.played(self) -> List<Int> {
+  @games.keys()
+    .filter(id => @has_started(id) and @games[id].state is not :abandoned)
+    .sorted_by(id => (@games[id].slot, id))
 }
 
 // Returns each member's points and exact scores, and the carry.
 fn Model.totals(self) -> (List<(Int, Int)>, Int) {
-  var totals = List.filled(names.size, (0, 0)), from_earlier_weeks = 0
-  for week in 1..=4 {
+  var totals = List.filled(@members, (0, 0)), from_earlier_weeks = 0
+  for week in 1..=5 {
     var left_over = 0
-    for slot, game in @games {
-      if slots[slot].1 != week or not @is_live(slot) { continue }
+    for id in @played().filter(id => @week_of(id) == week) {
+      game = @games[id]
       right = @guesses.filter(it => {
-        it.slot == slot and (it.home - it.away).sign() == (game.home - game.away).sign()
+        it.id == id and (it.home - it.away).sign() == (game.home - game.away).sign()
       })
 
       // The pot is dealt out a point each, for as long as there's enough to go around.
@@ -109,78 +195,114 @@ fn Model.place(self, who: Int) -> (Int, Int, Int) {
   (1 + totals.count(other => other > totals[who]), totals[who].0, totals[who].1)
 }
 
-fn Model.after(self, action: Action) -> Model {
+fn Model.after(self, id: Int, change: Edit) -> Model {
   var next = copy self
-  expect next.apply(action)
+  expect next.apply_edit(id, change) == 200
   next
 }
 
-fn place_in(row: json.Node) -> (Int, Int, Int) {
-  (row.at("rank").int(), row.at("points").int(), row.at("exact_scores").int())
+// ## The server
+
+fn send(edit clients: List<TestClient>, action: Action) -> Reply {
+  match action {
+    :member(who, id, play) => match play {
+      :pick(home, away) => club.pick(clients[who], id, home, away)
+      :withdraw => clients[who].delete("/matches/{id}/pick")
+      :double => club.double(clients[who], id)
+      :undouble => clients[who].delete("/matches/{id}/double")
+    }
+    :steward(id, change) => match change {
+      :move(slot) => club.move_match(id, slots[slot].kickoff)
+      :set_pot(pot) => club.steward().patch("/matches/{id}", json.object().put("pot", pot).finish())
+      :cancel => club.steward().delete("/matches/{id}")
+      :home_goal => club.goal(id, "home")
+      :away_goal => club.goal(id, "away")
+      :correct(home, away) => club.enter_score(id, home, away)
+      :set_state(state) => club.enter_status(id, state.name)
+    }
+    :join => hand_out(edit clients, 3, club.steward().post("/accounts", `{"name":"di"}`))
+
+    // The admin's account is the first.
+    :renew_token(who) =>
+      hand_out(edit clients, who, club.steward().post("/accounts/{who + 2}/token", ""))
+  }
 }
 
-// Matches are added in reverse, so that their ids aren't in order of kickoff.
-fn id_of(slot: Int) -> Int { slots.size - slot }
-
-fn play(edit model: Model, members: [TestClient], action: Action) {
-  is_allowed = model.apply(action)
-  reply = match action {
-    :pick(who, slot, home, away) => club.pick(members[who], id_of(slot), home, away)
-    :double(who, slot) => club.double(members[who], id_of(slot))
-    :home_goal(slot) => club.goal(id_of(slot), "home")
-    :away_goal(slot) => club.goal(id_of(slot), "away")
-    :correct(slot, home, away) => club.enter_score(id_of(slot), home, away)
-    :abandon(slot) => club.enter_status(id_of(slot), "abandoned")
-    :next_kickoff => return club.skip_to(slots[model.started - 1].0)
+fn hand_out(edit clients: List<TestClient>, who: Int, take reply: Reply) -> Reply {
+  if reply.status() == 201 {
+    clients[who] = club.with_token(names[who], reply.text_at("token"))
   }
 
-  expect reply.status()
-    == if not is_allowed { 409 } else if action is :double(_, _) { 204 } else { 200 }
+  reply
+}
+
+fn play(edit model: Model, edit clients: List<TestClient>, action: Action) {
+  expect send(edit clients, action).status() == model.apply(action)
+}
+
+// ## Comparing them
+
+fn place_in(row: json.Node) -> (Int, Int, Int) {
+  (row.at("rank").int(), row.at("points").int(), row.at("exact_scores").int())
 }
 
 fn compare_tables(model: Model) {
   shown = json.parse(club.steward().get("/standings").body)
   expect shown.at("carry").int() == model.totals().1
   rows = shown.at("standings").items()
-  for who, name in names {
+  expect rows.count() == model.members
+  for who, name in names[..model.members] {
     row = rows.first_where(it => it.at("name").as_text() == name) else panic("{name} has no row")
     expect place_in(row) == model.place(who)
   }
 }
 
-fn compare_what_ifs(model: Model, member: TestClient, who: Int, slot: Slot) {
-  shown = json.parse(member.get("/matches/{id_of(slot)}/what-if").body)
-  expect place_in(shown.at("now")) == model.place(who)
-  expect place_in(shown.at("home_goal")) == model.after(:home_goal(slot)).place(who)
-  expect place_in(shown.at("away_goal")) == model.after(:away_goal(slot)).place(who)
+fn compare_what_ifs(model: Model, member: TestClient, who: Int) {
+  for id in model.played().filter(id => model.is_live(id)) {
+    shown = json.parse(member.get("/matches/{id}/what-if").body)
+    expect place_in(shown.at("now")) == model.place(who)
+    expect place_in(shown.at("home_goal")) == model.after(id, :home_goal).place(who)
+    expect place_in(shown.at("away_goal")) == model.after(id, :away_goal).place(who)
+  }
 }
 
+// `days` has what happens before each slot, and after the last.
 test "the server agrees with a plain model" (
-  pots: [SmallPot; 5],
-  first_picks: [(Few, Few)?; 15],
-  actions: Actions,
+  pots: [SmallPot; 6],
+  first_picks: [(Few, Few, Bool)?; 18],
+  days: [Actions; 7],
   asker: Who,
 ) {
   set_time_limit(5m)
   club.with_server(() => {
-    members = names.map(name => club.add_member(name))
-    for slot in reverse 0..slots.size { _ = club.add_match(slots[slot].0, pots[slot]) }
-    var model = Model { games: pots.map(pot => Game { pot }) }
+    var clients = names[..3].map(name => club.add_member(name))
+    clients.push(scenarios.anonymous())
+
+    // Matches are added in reverse, so that their ids aren't in order of kickoff.
+    var model = Model { games: Map() }
+    for slot in reverse 0..slots.size {
+      model.games[club.add_match(slots[slot].kickoff, pots[slot])] = Game { slot, pot: pots[slot] }
+    }
+
     for at, picked in first_picks {
-      if picked is some((home, away)) {
-        play(edit model, members, :pick(at % 3, at / 3, home, away))
+      (home, away, is_double) = picked else continue
+      play(edit model, edit clients, :member(at % 3, at / 3 + 1, :pick(home, away)))
+      if is_double {
+        play(edit model, edit clients, :member(at % 3, at / 3 + 1, :double))
       }
     }
 
-    for action in actions {
-      play(edit model, members, action)
+    for day, actions in days {
+      if day > 0 { club.skip_to(slots[day - 1].kickoff) }
+      model.passed = day
       compare_tables(model)
-    }
+      for action in actions {
+        play(edit model, edit clients, action)
+        compare_tables(model)
+      }
 
-    while model.started < slots.size { play(edit model, members, :next_kickoff) }
-    compare_tables(model)
-    for slot in 0..slots.size {
-      if model.is_live(slot) { compare_what_ifs(model, members[asker], asker, slot) }
+      who = asker % model.members
+      compare_what_ifs(model, clients[who], who)
     }
   })
 }
