@@ -7,15 +7,15 @@ import ./club
 with scenarios
 
 // The times at which a match can kick off. Two weeks have none, and the last spans two months.
-data Slot { kickoff: Str, week: Int }
+data Slot { kickoff: Str, week: Int, month: Int }
 
 const slots: [Slot; 6] = [
-  Slot { kickoff: "2027-03-06T15:00:00Z", week: 1 },
-  Slot { kickoff: "2027-03-07T15:00:00Z", week: 1 },
-  Slot { kickoff: "2027-03-08T20:00:00Z", week: 2 },
-  Slot { kickoff: "2027-03-13T15:00:00Z", week: 2 },
-  Slot { kickoff: "2027-03-31T19:00:00Z", week: 5 },
-  Slot { kickoff: "2027-04-03T15:00:00Z", week: 5 },
+  Slot { kickoff: "2027-03-06T15:00:00Z", week: 1, month: 3 },
+  Slot { kickoff: "2027-03-07T15:00:00Z", week: 1, month: 3 },
+  Slot { kickoff: "2027-03-08T20:00:00Z", week: 2, month: 3 },
+  Slot { kickoff: "2027-03-13T15:00:00Z", week: 2, month: 3 },
+  Slot { kickoff: "2027-03-31T19:00:00Z", week: 5, month: 3 },
+  Slot { kickoff: "2027-04-03T15:00:00Z", week: 5, month: 4 },
 ]
 
 // The last one joins late, if at all.
@@ -60,6 +60,7 @@ data Model { games: Map<Int, Game>, guesses: List<Guess> = [], members: Int = 3,
 
 fn Model.has_started(self, id: Int) -> Bool { @games[id].slot < @passed }
 fn Model.is_live(self, id: Int) -> Bool { @has_started(id) and @games[id].state is :live }
+fn Model.month_of(self, id: Int) -> Int { slots[@games[id].slot].month }
 fn Model.week_of(self, id: Int) -> Int { slots[@games[id].slot].week }
 
 // Returns the status that the server should reply with, as the next two do.
@@ -157,9 +158,14 @@ fn Model.played(self) -> List<Int> {
     .sorted_by(id => (@games[id].slot, id))
 }
 
-// Returns each member's points and exact scores, and the carry.
-fn Model.totals(self) -> (List<(Int, Int)>, Int) {
-  var totals = List.filled(@members, (0, 0)), from_earlier_weeks = 0
+data Paid is json.Json { carried_in: Int, winners: Int, share: Int, remainder: Int }
+
+// `totals` has each member's points and exact scores, and `paid` is by match.
+data Outcome { totals: List<(Int, Int)>, paid: Map<Int, Paid>, carry: Int }
+
+// With a `month`, only its matches add to the totals.
+fn Model.outcome(self, month: Int? = none) -> Outcome {
+  var totals = List.filled(@members, (0, 0)), paid = Map<Int, Paid>(), from_earlier_weeks = 0
   for week in 1..=5 {
     var left_over = 0
     for id in @played().filter(id => @week_of(id) == week) {
@@ -169,16 +175,18 @@ fn Model.totals(self) -> (List<(Int, Int)>, Int) {
       })
 
       // The pot is dealt out a point each, for as long as there's enough to go around.
-      var pot = game.pot + replace(edit from_earlier_weeks, 0)
+      carried_in = replace(edit from_earlier_weeks, 0)
+      var pot = game.pot + carried_in, share = 0
       while 0 < right.size <= pot {
         pot -= right.size
-        for guess in right {
-          totals[guess.who].0 += if guess.is_double { 2 } else { 1 }
-        }
+        share += 1
       }
 
+      paid[id] = Paid { carried_in, winners: right.size, share, remainder: pot }
       left_over += pot
+      if month is some(only) and @month_of(id) != only { continue }
       for guess in right {
+        totals[guess.who].0 += if guess.is_double { 2 * share } else { share }
         if guess.home == game.home and guess.away == game.away { totals[guess.who].1 += 1 }
       }
     }
@@ -186,13 +194,23 @@ fn Model.totals(self) -> (List<(Int, Int)>, Int) {
     from_earlier_weeks += left_over
   }
 
-  (totals, from_earlier_weeks)
+  Outcome { totals, paid, carry: from_earlier_weeks }
 }
 
 // Returns a member's rank, points and exact scores.
-fn Model.place(self, who: Int) -> (Int, Int, Int) {
-  (totals, _) = @totals()
+fn Model.place(self, who: Int, month: Int? = none) -> (Int, Int, Int) {
+  totals = @outcome(month).totals
   (1 + totals.count(other => other > totals[who]), totals[who].0, totals[who].1)
+}
+
+fn Model.winners_text(self, month: Int) -> Text {
+  var winners = List<Text>()
+  for who, name in names[..@members] {
+    (rank, points, exact_scores) = @place(who, month)
+    if rank == 1 and points > 0 { winners.push("1 {name} {points} {exact_scores}") }
+  }
+
+  winners.join(", ")
 }
 
 fn Model.after(self, id: Int, change: Edit) -> Model {
@@ -202,6 +220,9 @@ fn Model.after(self, id: Int, change: Edit) -> Model {
 }
 
 // ## The server
+
+// The admin's account is the first.
+fn account_id(who: Int) -> Int { who + 2 }
 
 fn send(edit clients: List<TestClient>, action: Action) -> Reply {
   match action {
@@ -221,10 +242,8 @@ fn send(edit clients: List<TestClient>, action: Action) -> Reply {
       :set_state(state) => club.enter_status(id, state.name)
     }
     :join => hand_out(edit clients, 3, club.steward().post("/accounts", `{"name":"di"}`))
-
-    // The admin's account is the first.
     :renew_token(who) =>
-      hand_out(edit clients, who, club.steward().post("/accounts/{who + 2}/token", ""))
+      hand_out(edit clients, who, club.steward().post("/accounts/{account_id(who)}/token", ""))
   }
 }
 
@@ -248,12 +267,70 @@ fn place_in(row: json.Node) -> (Int, Int, Int) {
 
 fn compare_tables(model: Model) {
   shown = json.parse(club.steward().get("/standings").body)
-  expect shown.at("carry").int() == model.totals().1
+  expect shown.at("carry").int() == model.outcome().carry
   rows = shown.at("standings").items()
   expect rows.count() == model.members
   for who, name in names[..model.members] {
     row = rows.first_where(it => it.at("name").as_text() == name) else panic("{name} has no row")
     expect place_in(row) == model.place(who)
+  }
+}
+
+fn compare_months(model: Model, this_month: Int) {
+  shown = club.steward().get("/months")
+  months = [3, 4].filter(month => model.played().any(id => model.month_of(id) == month))
+  expect shown.int_at("months.size") == months.size
+  for at, month in months {
+    is_open = model.played().any(id => model.is_live(id) and model.month_of(id) <= month)
+    expect shown.text_at("months.{at}.month") == "2027-0{month}"
+    expect shown.json_at("months.{at}.is_final") == "{month < this_month and not is_open}"
+    expect club.rows_text(shown.json_at("months.{at}.winners")) == model.winners_text(month)
+  }
+}
+
+fn compare_payouts(model: Model) {
+  for id in model.games.keys() {
+    shown = club.steward().get("/matches/{id}/payout")
+    if model.outcome().paid.get(id) is some(paid) {
+      expect json.decode<Paid>(shown.body) == paid
+    } else {
+      expect shown.status() == 409
+    }
+  }
+}
+
+// Each is a match's or a member's id, the score, and whether it's doubled.
+fn picks_in(reply: Reply, key: Str) -> List<(Int, Int, Int, Bool)> {
+  listed = json.parse(reply.body)
+  listed.at("items").items().map(item => {
+    score = item.at("score")
+    (
+      item.at(key).int(),
+      score.at("home").int(),
+      score.at("away").int(),
+      item.at("is_double").bool(),
+    )
+  })
+}
+
+fn compare_picks(model: Model, clients: [TestClient]) {
+  for who in 0..model.members {
+    own = model.guesses.filter(
+      it => it.who == who and (not it.is_sealed or model.has_started(it.id))
+    )
+    expect picks_in(clients[who].get("/picks"), "match_id")
+      == own.map(it => (it.id, it.home, it.away, it.is_double)).sorted()
+  }
+
+  for id in model.games.keys() {
+    shown = clients[0].get("/matches/{id}/picks")
+    if model.has_started(id) {
+      revealed = model.guesses.filter(it => it.id == id)
+      expect picks_in(shown, "member_id")
+        == revealed.map(it => (account_id(it.who), it.home, it.away, it.is_double)).sorted()
+    } else {
+      expect shown.status() == 409
+    }
   }
 }
 
@@ -303,6 +380,19 @@ test "the server agrees with a plain model" (
 
       who = asker % model.members
       compare_what_ifs(model, clients[who], who)
+      compare_months(model, slots[max(day - 1, 0)].month)
+      compare_payouts(model)
+      compare_picks(model, clients)
     }
+
+    // The months become final as their last matches are finished.
+    club.skip_to("2027-05-01T00:00:00Z")
+    compare_months(model, 5)
+    for id in model.games.keys().filter(id => model.is_live(id)) {
+      play(edit model, edit clients, :steward(id, :set_state(:finished)))
+      compare_months(model, 5)
+    }
+
+    compare_tables(model)
   })
 }
