@@ -20,6 +20,7 @@
 ## Other rules
 - Stewards set the scores, so they don't play. One who wants to needs a member's account too.
 - A steward can replace a member's token and so act as them, but that member's own token then stops working, and their hidden picks are sealed. A sealed pick and its double still count, but until kickoff the new token is answered as if they weren't there. Picking that match again replaces both, and marking another double that week moves it.
+- The routes for picks and doubles ignore `Idempotency-Key`, so a withdrawal that's sent again gets 404.
 - Names have 1 to 100 characters, and two accounts' can't differ only in case or padding. An account can't be renamed or deleted.
 - A member who joins late starts on 0 points.
 - A side has 0 to 999 goals, and a pot has 1 to 1,000,000 points. If a side has 999, its what-if is left out.

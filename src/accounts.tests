@@ -1,10 +1,14 @@
-import server/scenarios { anonymous }
+import server/scenarios { TestClient, anonymous }
 import ./club {
   add_match, add_member, double, doubled_matches, pick, renew_token, score_json, skip_to, steward,
   table_text, with_server, with_token,
 }
 
 with scenarios
+
+fn keyed(client: TestClient, key: Int) -> TestClient {
+  client.with_header("idempotency-key", "{key}")
+}
 
 test "only stewards add accounts" {
   with_server(() => {
@@ -52,6 +56,24 @@ test "picks that a new token can't see still count, and show from kickoff" {
     expect doubled_matches(renewed) == [saturday]
     expect pick(renewed, sunday, 1, 0).status() == 200
     expect double(renewed, sunday).text_at("code") == "double_used"
+  })
+}
+
+// If keys were remembered, a wrong guess would be refused as a reused key, and a right one
+// answered.
+test "a new token can't check a guess at a sealed pick or double by repeating an idempotency key" {
+  with_server(() => {
+    (ann, id) = (add_member("ann"), add_match("2027-03-06T15:00:00Z"))
+    expect pick(keyed(ann, 1), id, 1, 1).status() == 200
+    expect double(keyed(ann, 2), id).status() == 204
+    expect keyed(ann, 3).delete("/matches/{id}/double").status() == 204
+    expect keyed(ann, 4).delete("/matches/{id}/pick").status() == 204
+
+    impostor = renew_token("impostor", 2)
+    expect keyed(impostor, 4).delete("/matches/{id}/pick").status() == 404
+    expect keyed(impostor, 3).delete("/matches/{id}/double").status() == 404
+    expect double(keyed(impostor, 2), id).text_at("code") == "no_pick"
+    expect pick(keyed(impostor, 1), id, 0, 0).status() == 200
   })
 }
 

@@ -7,8 +7,9 @@ import ./access
 import ./fixtures
 
 pub fn add_routes(edit router: http.Router<Text>) {
-  router.change("PUT /matches/:id/double", mark_double)
-  router.change("DELETE /matches/:id/double", unmark_double)
+  // As with a pick, a remembered key would tell the account's next token about a sealed double.
+  router.change("PUT /matches/:id/double", mark_double, key: :ignored)
+  router.change("DELETE /matches/:id/double", unmark_double, key: :ignored)
 }
 
 // This moves the week's double from any other pick, unless that one's match has kicked off.

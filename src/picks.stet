@@ -11,8 +11,10 @@ import ./fixtures
 import ./score { Score }
 
 pub fn add_routes(edit router: http.Router<Text>) {
-  router.change("PUT /matches/:id/pick", set_pick)
-  router.change("DELETE /matches/:id/pick", withdraw_pick)
+  // An idempotency key belongs to the account, so its next token could repeat one to check a guess
+  // at a sealed pick. These are safe to send again without one.
+  router.change("PUT /matches/:id/pick", set_pick, key: :ignored)
+  router.change("DELETE /matches/:id/pick", withdraw_pick, key: :ignored)
   router.read("GET /picks", list_own_picks)
   router.query("GET /matches/:id/picks", list_revealed_picks)
 }
