@@ -19,7 +19,7 @@
 
 ## Other rules
 - Stewards set the scores, so they don't play. One who wants to needs a member's account too.
-- A steward can replace a member's token and so act as them, but that member's own token then stops working, and their hidden picks are sealed. A sealed pick and its double still count, but until kickoff the new token is answered as if they weren't there. Picking that match again replaces both, and marking another double that week moves it.
+- A steward can replace a member's token and so act as them, but that member's own token then stops working, and their hidden picks are sealed. A sealed pick and its double still count, but until kickoff the new token is answered as if they weren't there. Picking that match again replaces both, and marking another double that week moves it. A pick that's on its way as the token is replaced is either sealed or refused.
 - The routes for picks and doubles ignore `Idempotency-Key`, so a withdrawal that's sent again gets 404.
 - Names have 1 to 100 characters, and two accounts' can't differ only in case or padding. An account can't be renamed or deleted.
 - A member who joins late starts on 0 points.

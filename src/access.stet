@@ -7,9 +7,11 @@ import keys
 import sql { Row }
 import time { Date }
 import server/auth
+import server/db { Tx }
 import server/http { SignedIn, Staff }
 import server/row_ids
 import server/tables
+import server/verbs
 import ./score { Score }
 import ./standings { Member }
 
@@ -21,35 +23,53 @@ pub Role is Json
 pub Role is Row
 
 // The first migration adds this account, which is a steward's.
-const admin_id: Str = "1"
+const admin_id = 1
+
+// The admin's token is a setting, so it has no hash. Every other is stored as one.
+pub type Login { pub readonly account_id: Int, token_hash: [u8; 32]? }
 
 data TokenOwner is Row { id: Int, role: Role }
 
-// The admin's token is a setting. Every other is stored, as its hash.
-pub fn sign_in(request: http.SignInRequest, admin_token: keys.Key) -> auth.SignIn<Text> {
+pub fn sign_in(request: http.SignInRequest, admin_token: keys.Key) -> auth.SignIn<Login> {
   proof = auth.verify_key("ADMIN_TOKEN", request.bearer(), admin_token) catch e {
     return auth.key_unavailable(e)
   }
 
   if proof is not none {
-    return auth.by_proof_lookup(proof, _ => :found(copy admin_id, Int(Role.steward)))
+    admin = Login { account_id: admin_id, token_hash: none }
+    return auth.by_proof_lookup_with_id(proof, _ => :found(admin, Int(Role.steward)), account_of)
   }
 
-  auth.by_hash(request.bearer(), hash => {
-    owner = Accounts.whole().find_by_token<TokenOwner>("token_hash", hash) else return :unknown
-    :found("{owner.id}", Int(owner.role))
-  })
+  auth.by_hash_with_id(request.bearer(), find_login, account_of)
 }
 
+fn find_login(token_hash: [u8; 32]) -> auth.LookupResult<Login> {
+  owner = Accounts.whole().find_by_token<TokenOwner>("token_hash", token_hash) else return :unknown
+  :found(Login { account_id: owner.id, token_hash }, Int(owner.role))
+}
+
+fn account_of(login: Login) -> Text { "{login.account_id}" }
+
 // Stewards set the scores, so they don't play.
-fn check_plays(caller: SignedIn<Text>) {
+pub fn check_plays(caller: SignedIn<Login>) {
   if caller.role != Int(Role.member) { fail error.forbidden("Stewards aren't in the contest.") }
 }
 
-// The caller's id in the table.
-pub fn member_id(caller: SignedIn<Text>) -> Int {
-  check_plays(caller)
-  caller.id.to_int() else panic("sign_in gives an account's id")
+// A member whose token still works, as of the handler's transaction. Signing in comes before that,
+// so a pick could otherwise be saved just after its token was replaced, and miss being sealed.
+pub check Player { owner: auth.Owner }
+
+pub Player is verbs.Caller<Login> {
+  checks = ["member", "current token"]
+  fn admit(take by: SignedIn<Login>, _: (), edit tx: Tx) -> Player {
+    check_plays(by)
+    account = Accounts.readable(by.owner())
+    if tx.one<Int>("select id from {account} where token_hash = {by.id.token_hash}") is none {
+      fail error.new(401, code: "token_replaced")
+    }
+
+    Player { owner: by.owner() }
+  }
 }
 
 // ## Accounts
@@ -61,7 +81,7 @@ Accounts is tables.OfMember {
   member_column = "id"
 }
 
-pub fn accounts_for_steward(steward: Staff<Text>) -> sql.Writable<Accounts, sql.Everyone> {
+pub fn accounts_for_steward(steward: Staff<Login>) -> sql.Writable<Accounts, sql.Everyone> {
   Accounts.whole().for_staff(steward)
 }
 
@@ -80,7 +100,7 @@ pub Fixtures is row_ids.Table {
 
 pub fn fixtures() -> sql.Rows<Fixtures> { Fixtures.rows().read_only() }
 
-pub fn fixtures_for_steward(_: Staff<Text>) -> sql.Writable<Fixtures, sql.Everyone> {
+pub fn fixtures_for_steward(_: Staff<Login>) -> sql.Writable<Fixtures, sql.Everyone> {
   Fixtures.rows()
 }
 
@@ -94,20 +114,17 @@ Picks is tables.OfMember {
   member_column = "member_id"
 }
 
-fn all_picks_of(caller: SignedIn<Text>) -> sql.Writable<Picks> {
-  check_plays(caller)
-  Picks.writable(caller.owner())
-}
+fn all_picks_of(player: Player) -> sql.Writable<Picks> { Picks.writable(player.owner) }
 
 // A steward who replaces a member's token could use the new one. So that seals the member's hidden
 // picks, which still count, but are left out of these rows.
-pub fn own_picks(caller: SignedIn<Text>) -> sql.Writable<Picks> {
-  all_picks_of(caller).where("not is_sealed")
+pub fn own_picks(player: Player) -> sql.Writable<Picks> {
+  all_picks_of(player).where("not is_sealed")
 }
 
 // These also have the sealed picks whose matches have kicked off.
-pub fn own_visible_picks(caller: SignedIn<Text>) -> sql.Rows<Picks> {
-  all_picks_of(caller)
+pub fn own_visible_picks(player: Player) -> sql.Rows<Picks> {
+  all_picks_of(player)
     .where(
       "not is_sealed or fixture_id in (select fixture.id from {fixtures()} where fixture.kickoff <= now())"
     )
@@ -126,15 +143,15 @@ pub fn revealed_picks() -> sql.Rows<RevealedPick> {
 // The rest change picks that the caller may not see. So they're whole statements, and not rows,
 // which could also be read.
 
-pub fn drop_sealed_pick(caller: SignedIn<Text>, fixture_id: Int) -> sql.Statement {
-  "delete from {all_picks_of(caller)} where fixture_id = {fixture_id} and is_sealed"
+pub fn drop_sealed_pick(player: Player, fixture_id: Int) -> sql.Statement {
+  "delete from {all_picks_of(player)} where fixture_id = {fixture_id} and is_sealed"
 }
 
-pub fn take_off_double(caller: SignedIn<Text>, round: Date) -> sql.Statement {
-  "update {all_picks_of(caller)} set double_round = null where double_round = {round}"
+pub fn take_off_double(player: Player, round: Date) -> sql.Statement {
+  "update {all_picks_of(player)} set double_round = null where double_round = {round}"
 }
 
-pub fn seal_picks(steward: Staff<Text>, account_id: Int) -> sql.Statement {
+pub fn seal_picks(steward: Staff<Login>, account_id: Int) -> sql.Statement {
   """
     update {Picks.whole().for_staff(steward)} set is_sealed = true
     where member_id = {account_id}
@@ -142,10 +159,10 @@ pub fn seal_picks(steward: Staff<Text>, account_id: Int) -> sql.Statement {
     """
 }
 
-pub fn hand_back_doubles(steward: Staff<Text>, fixture_id: Int) -> sql.Statement {
+pub fn hand_back_doubles(steward: Staff<Login>, fixture_id: Int) -> sql.Statement {
   "update {Picks.whole().for_staff(steward)} set double_round = null where fixture_id = {fixture_id} and is_double"
 }
 
-pub fn drop_picks(steward: Staff<Text>, fixture_id: Int) -> sql.Statement {
+pub fn drop_picks(steward: Staff<Login>, fixture_id: Int) -> sql.Statement {
   "delete from {Picks.whole().for_staff(steward)} where fixture_id = {fixture_id}"
 }

@@ -1,3 +1,4 @@
+import tasks
 import server/scenarios { TestClient, anonymous }
 import ./club {
   add_match, add_member, double, doubled_matches, pick, renew_token, score_json, skip_to, steward,
@@ -56,6 +57,36 @@ test "picks that a new token can't see still count, and show from kickoff" {
     expect doubled_matches(renewed) == [saturday]
     expect pick(renewed, sunday, 1, 0).status() == 200
     expect double(renewed, sunday).text_at("code") == "double_used"
+  })
+}
+
+test "a pick that's on its way as its token is replaced is either sealed or refused" {
+  with_server(() => {
+    (ann, id) = (add_member("ann"), add_match("2027-03-06T15:00:00Z"))
+    (status, impostor) = simulate(only: [], () => {
+      tasks.all(() => pick(ann, id, 3, 2).status(), () => renew_token("impostor", 2))
+    })
+
+    expect status is 200 | 401
+    expect impostor.get("/picks").int_at("items.size") == 0
+    skip_to("2027-03-06T15:00:00Z")
+    expect impostor.get("/picks").int_at("items.size") == Int(status == 200)
+  })
+}
+
+// The library itself refuses this one, with a 503 that says nothing was done.
+test "a pick is refused if its token is replaced while its body is arriving" {
+  with_server(() => {
+    (ann, id) = (add_member("ann"), add_match("2027-03-06T15:00:00Z"))
+    (status, impostor) = tasks.all(
+      () => pick(ann.with_slow_body(10s), id, 3, 2).status(),
+      () => {
+        scenarios.wait(5s)
+        renew_token("impostor", 2)
+      },
+    )
+
+    expect status == 503 and impostor.get("/picks").int_at("items.size") == 0
   })
 }
 

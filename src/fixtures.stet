@@ -9,16 +9,16 @@ import server/owned
 import server/row
 import server/row_ids { Id }
 import server/verbs { Verbs }
-import ./access { Fixtures }
+import ./access { Fixtures, Login }
 import ./calendar
 import ./names { Name }
 import ./pots { Pot }
 import ./score { Score }
 
-pub fn add_routes(edit router: http.Router<Text>) {
+pub fn add_routes(edit router: http.Router<Login>) {
   router.change("POST /matches", add_fixture)
   router.read("GET /matches", list_fixtures)
-  router.query("GET /matches/:id", (_: SignedIn<Text>, edit tx: Tx, id: Int) => find(edit tx, id))
+  router.query("GET /matches/:id", (_: SignedIn<Login>, edit tx: Tx, id: Int) => find(edit tx, id))
 }
 
 // A match goes live by itself at its kickoff, and stays so until a steward ends it.
@@ -77,7 +77,7 @@ pub fn find_live(edit tx: Tx, id: Int) -> Fixture {
 // Any day of a round's week stands for that round.
 data Filter is http.Query { round: Date? = none }
 
-fn list_fixtures(_: SignedIn<Text>, filter: Filter, paging: owned.Wanted<500>) -> Page<Fixture> {
+fn list_fixtures(_: SignedIn<Login>, filter: Filter, paging: owned.Wanted<500>) -> Page<Fixture> {
   var rows = all()
   if filter.round is some(day) { rows = rows.where("round = {day.monday()}") }
   db.page<Fixture>(rows, "kickoff, id", paging.page())
@@ -85,7 +85,7 @@ fn list_fixtures(_: SignedIn<Text>, filter: Filter, paging: owned.Wanted<500>) -
 
 data NewFixture is Json { home_team: Name, away_team: Name, kickoff: Moment, pot: Pot = 100 }
 
-fn add_fixture(steward: Staff<Text>, edit tx: Tx, new: NewFixture) -> Created<Fixture> {
+fn add_fixture(steward: Staff<Login>, edit tx: Tx, new: NewFixture) -> Created<Fixture> {
   check_is_ahead(edit tx, new.kickoff)
   day = calendar.day_of(new.kickoff)
   id = row.required(tx.execute_one<Int>("""

@@ -8,7 +8,7 @@ import system
 import server/config
 import server/db { Db }
 import server/http
-import ./access { Role }
+import ./access { Login, Role }
 import ./accounts
 import ./calendar
 import ./database
@@ -21,7 +21,7 @@ import ./picks
 import ./rescheduling
 import ./results
 
-fn add_routes(edit router: http.Router<Text>) {
+fn add_routes(edit router: http.Router<Login>) {
   accounts.add_routes(edit router)
   fixtures.add_routes(edit router)
   rescheduling.add_routes(edit router)

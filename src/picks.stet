@@ -6,26 +6,26 @@ import server/http { SignedIn }
 import server/owned
 import server/row
 import server/verbs { Verbs }
-import ./access
+import ./access { Login, Player }
 import ./fixtures
 import ./score { Score }
 
-pub fn add_routes(edit router: http.Router<Text>) {
+pub fn add_routes(edit router: http.Router<Login>) {
   // An idempotency key belongs to the account, so its next token could repeat one to check a guess
   // at a sealed pick. These are safe to send again without one.
   router.change("PUT /matches/:id/pick", set_pick, key: :ignored)
   router.change("DELETE /matches/:id/pick", withdraw_pick, key: :ignored)
-  router.read("GET /picks", list_own_picks)
+  router.query("GET /picks", list_own_picks)
   router.query("GET /matches/:id/picks", list_revealed_picks)
 }
 
 data OwnPick is Json { match_id: Int, score: Score, is_double: Bool }
 OwnPick is Row { match_id as "fixture_id" }
 
-fn set_pick(caller: SignedIn<Text>, edit tx: Tx, id: Int, score: Score) -> OwnPick {
-  own = access.own_picks(caller)
+fn set_pick(player: Player, edit tx: Tx, id: Int, score: Score) -> OwnPick {
+  own = access.own_picks(player)
   _ = fixtures.find_upcoming(edit tx, id)
-  tx.execute(access.drop_sealed_pick(caller, id))
+  tx.execute(access.drop_sealed_pick(player, id))
   row.required(tx.execute_one<OwnPick>("""
     insert into {own} (fixture_id, home_goals, away_goals) values ({id}, {score.home}, {score.away})
     on conflict (fixture_id, member_id)
@@ -34,20 +34,20 @@ fn set_pick(caller: SignedIn<Text>, edit tx: Tx, id: Int, score: Score) -> OwnPi
     """))
 }
 
-fn withdraw_pick(caller: SignedIn<Text>, edit tx: Tx, id: Int) {
-  own = access.own_picks(caller)
+fn withdraw_pick(player: Player, edit tx: Tx, id: Int) {
+  own = access.own_picks(player)
   _ = fixtures.find_upcoming(edit tx, id)
   tx.must_change("delete from {own} where fixture_id = {id}")
 }
 
-fn list_own_picks(caller: SignedIn<Text>, paging: owned.Wanted<500>) -> Page<OwnPick> {
-  db.page<OwnPick>(access.own_visible_picks(caller), "fixture_id", paging.page())
+fn list_own_picks(player: Player, edit tx: Tx, paging: owned.Wanted<500>) -> Page<OwnPick> {
+  tx.page<OwnPick>(access.own_visible_picks(player), "fixture_id", paging.page())
 }
 
 data ShownPick is Json, Row { member_id: Int, name: Text, score: Score, is_double: Bool }
 
 fn list_revealed_picks(
-  _: SignedIn<Text>,
+  _: SignedIn<Login>,
   edit tx: Tx,
   id: Int,
   paging: owned.Wanted<500>,

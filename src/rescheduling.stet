@@ -4,12 +4,12 @@ import json { Json }
 import server/db { Tx }
 import server/http { Staff }
 import server/verbs { Verbs }
-import ./access
+import ./access { Login }
 import ./calendar
 import ./fixtures { Fixture }
 import ./pots { Pot }
 
-pub fn add_routes(edit router: http.Router<Text>) {
+pub fn add_routes(edit router: http.Router<Login>) {
   router.change("PATCH /matches/:id", change_fixture)
   router.change("DELETE /matches/:id", cancel_fixture)
 }
@@ -17,7 +17,12 @@ pub fn add_routes(edit router: http.Router<Text>) {
 // The teams aren't here, since changing them would change what the picks mean.
 data Terms is Json { kickoff: Moment, pot: Pot }
 
-fn change_fixture(steward: Staff<Text>, edit tx: Tx, id: Int, patch: http.Patch<Terms>) -> Fixture {
+fn change_fixture(
+  steward: Staff<Login>,
+  edit tx: Tx,
+  id: Int,
+  patch: http.Patch<Terms>,
+) -> Fixture {
   fixture = fixtures.find_upcoming(edit tx, id)
   Terms { kickoff, pot } = patch.applied_to(Terms { kickoff: fixture.kickoff, pot: fixture.pot })
   fixtures.check_is_ahead(edit tx, kickoff)
@@ -34,7 +39,7 @@ fn change_fixture(steward: Staff<Text>, edit tx: Tx, id: Int, patch: http.Patch<
   fixtures.find(edit tx, id)
 }
 
-fn cancel_fixture(steward: Staff<Text>, edit tx: Tx, id: Int) {
+fn cancel_fixture(steward: Staff<Login>, edit tx: Tx, id: Int) {
   _ = fixtures.find_upcoming(edit tx, id)
   tx.execute(access.drop_picks(steward, id))
   tx.must_change("delete from {access.fixtures_for_steward(steward)} where id = {id}")

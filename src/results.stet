@@ -3,7 +3,7 @@ import error
 import json { Json }
 import server/http { SignedIn }
 import server/verbs { Verbs }
-import ./access
+import ./access { Login }
 import ./calendar
 import ./fixtures
 import ./months { Month }
@@ -11,26 +11,26 @@ import ./pots { Payout }
 import ./season { Table }
 import ./what_if { Outlook }
 
-pub fn add_routes(edit router: http.Router<Text>) {
+pub fn add_routes(edit router: http.Router<Login>) {
   router.read("GET /standings", show_standings)
   router.read("GET /months", show_months)
   router.read("GET /matches/:id/payout", show_payout)
   router.read("GET /matches/:id/what-if", show_what_if)
 }
 
-fn show_standings(_: SignedIn<Text>) -> Table {
+fn show_standings(_: SignedIn<Login>) -> Table {
   season.load(_ => {}).table()
 }
 
 data Months is Json { months: List<Month> }
 
-fn show_months(_: SignedIn<Text>) -> Months {
+fn show_months(_: SignedIn<Login>) -> Months {
   so_far = season.load(_ => {})
   this_month = calendar.day_of(so_far.now).year_month()
   Months { months: months.list(so_far.members, so_far.games, this_month) }
 }
 
-fn show_payout(_: SignedIn<Text>, id: Int) -> Payout {
+fn show_payout(_: SignedIn<Login>, id: Int) -> Payout {
   so_far = season.load(tx => {
     if fixtures.find_started(edit tx, id).status is :abandoned {
       fail error.conflict("That match was abandoned, and pays nothing.", code: "abandoned")
@@ -40,14 +40,14 @@ fn show_payout(_: SignedIn<Text>, id: Int) -> Payout {
   pots.settle(so_far.games).payouts[so_far.position_of(id)]
 }
 
-fn show_what_if(caller: SignedIn<Text>, id: Int) -> Outlook {
+fn show_what_if(caller: SignedIn<Login>, id: Int) -> Outlook {
   // It's about the caller, and the match that they asked about.
   claim before what_if.outlook(loaded, position, asker) {
-    loaded.games[position].id == id and caller.id.to_int() == some(asker)
+    loaded.games[position].id == id and asker == caller.id.account_id
   }
 
-  member_id = access.member_id(caller)
+  access.check_plays(caller)
   so_far = season.load(tx => { _ = fixtures.find_live(edit tx, id) })
   at = so_far.position_of(id)
-  what_if.outlook(so_far, at, member_id)
+  what_if.outlook(so_far, at, caller.id.account_id)
 }
