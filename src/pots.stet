@@ -161,8 +161,6 @@ proof fn earlier_rounds_come_first(games: [Match], payouts: [Payout], opener: In
   require is_in_order(games), is_opener(games, opener)
   claim unshared_before(games[opener].round, games, payouts) == carry_due(games, payouts, opener)
 
-  prove every at in 0..games.size { (games[at].round < games[opener].round) == (at < opener) }
-
   unshared_so_far(games, payouts, opener, games.size)
 }
 
