@@ -3,8 +3,8 @@
 import server/scenarios { TestClient, anonymous }
 import server/two_worlds { Worlds }
 import ./club {
-  add_match, add_member, double, goal, move_match, pick, renew_token, skip_to, steward, with_server,
-  with_token,
+  add_match, add_member, double, enter_score, enter_status, goal, move_match, pick, renew_token,
+  skip_to, steward, with_server, with_token,
 }
 
 with scenarios
@@ -61,6 +61,67 @@ test "no reply to a rival, a steward or a stranger depends on a hidden pick or d
   two_worlds.run(in_utc, worlds => {
     (ann, bo) = start_weekend()
     hide(edit worlds, secret, ann, [bo, steward(), anonymous()])
+  })
+}
+
+type Play = pick_alike | pick_unlike | withdraw | double | undouble
+
+fn send(member: TestClient, id: Int, play: Play) {
+  _ = match play {
+    :pick_alike => pick(member, id, 2, 0)
+    :pick_unlike => pick(member, id, 0, 1)
+    :withdraw => member.delete("/matches/{id}/pick")
+    :double => double(member, id)
+    :undouble => member.delete("/matches/{id}/double")
+  }
+}
+
+// Sends each play with no pick, with a plain pick, and with a doubled one.
+fn try_every_play(member: TestClient, id: Int) {
+  set_up: [Play; 3] = [:withdraw, :pick_alike, :double]
+  for steps in 1..=3 {
+    for play in Play.all {
+      for step in set_up[..steps] { send(member, id, step) }
+      send(member, id, play)
+    }
+  }
+}
+
+// The test above makes up requests to these, and doing that again below would be slow.
+const writes: [Str] = [
+  "POST /accounts",
+  "POST /accounts/:id/token",
+  "POST /matches",
+  "POST /matches/:id/goals",
+  "PUT /matches/:id/score",
+  "PUT /matches/:id/status",
+  "PUT /matches/:id/pick",
+  "DELETE /matches/:id/pick",
+  "PUT /matches/:id/double",
+  "DELETE /matches/:id/double",
+  "PATCH /matches/:id",
+  "DELETE /matches/:id",
+]
+
+// Made-up writes don't reach each match in each state.
+test "no write to a match that has a hidden pick or double is answered differently for it" {
+  set_time_limit(5m)
+  secret = each(Secret.all)
+  two_worlds.run(in_utc, except: writes, worlds => {
+    (ann, bo) = start_weekend()
+    hide(edit worlds, secret, ann, [bo, steward()])
+    expect ann.get("/picks").status() == 200
+    for id in [imminent, on_sunday] { try_every_play(bo, id) }
+
+    for id in [imminent, on_sunday] {
+      _ = [goal(id, "home"), enter_score(id, 2, 0), enter_status(id, "abandoned")]
+      expect steward().patch("/matches/{id}", `{"pot":7}`).status() == 200
+      for day in ["07", "14"] {
+        expect move_match(id, "2027-03-{day}T18:00:00Z").status() == 200
+      }
+
+      expect steward().delete("/matches/{id}").status() == 204
+    }
   })
 }
 
