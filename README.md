@@ -74,18 +74,34 @@ Accounts, matches and picks are listed as `items`, up to 500 at a time. If the r
 
 ## What's proved, and what's tested
 
-**Proved,** for any matches and picks that the scoring code is given (src/pots.stet and src/standings.stet):
-- Everyone who called a match's outcome gets the same whole share, or twice that for a double, and nobody else gets anything. The share is as large as the pot allows, so a call never pays less because fewer made it.
-- The shares and the carry add up to the pots. A round's first match gets all that earlier rounds didn't share out, and its other matches get none of it.
-- Every member has a row in the table, whose points and exact scores are the totals of their picks, for the season or for a month.
-- A member's rank is one more than the number who have more points, or as many points and more exact scores. So those who are level on both share a rank.
+The rules' numbers are those in NOTES.md.
 
-**Checked by the database on every write,** and tested: a pick or a double can't be added, changed or withdrawn after kickoff, even by a request that began before it. A match that has kicked off can't be moved, deleted or given another pot. Nobody has two doubles in a week.
+**Proved,** for any members, matches and picks that the scoring code is given:
+- Everyone who called a match's outcome gets the same whole share, or twice that for a double, and nobody else gets anything (rule 4). The share is as large as the pot allows, so a call never pays less because fewer made it.
+- The shares and the carry add up to the pots (rule 5). Matches are always settled in order of round and kickoff. A round's first match gets all that earlier rounds didn't share out, and its other matches get none of it.
+- Every member has a row in the table, whose points and exact scores are the totals of their picks, for the season or for a month.
+- A member's rank is one more than the number who have more points, or as many points and more exact scores. So those who are level on both share a rank (rule 6).
+- A what-if is worked out for the member who asked, and the match that they asked about. It gives their row in the table as it would be with one more goal for that side, and nothing else changed (rule 7). The route for goals adds one to that side of the score that it read. Saving that score is only tested.
+- A month's winners are just the members who scored in it and have nobody ahead of them. It's final exactly when it's over, and no match in it or before it is live.
+- No goal in a live match changes anyone's totals for a final month. That assumes that a match in an earlier month is never in a later round, which holds because both come from its day. Correcting, reopening or abandoning a match can still change them.
+
+The proofs stop at the database and at the reply. They don't see what a statement reads or writes, the cache of picks, or the JSON that's sent. They say nothing of a request that panics, which gets a 500.
+
+**Checked by the database on every write,** and tested:
+- A pick or a double can't be added, changed or withdrawn after kickoff, even by a request that began before it (rule 2). A match that has kicked off can't be moved, deleted or given another pot.
+- Nobody has two doubles in a week (rule 3).
+
+The clock is read as a commit begins, so a write that passes in the last instant may finish just after kickoff. For that reason, a match's picks aren't cached until an hour later. A commit that stalled for longer than that could leave a copy's table wrong until it's restarted.
 
 **Only tested:**
-- Picks and doubles are hidden until kickoff, and only stewards change matches and accounts.
-- The scoring code is given the right matches, in order, with the right picks, cached or not, and its results reach the replies.
-- Which week and month a match is in, who won a month, and when that's final.
-- What one more goal would do. That and the table are also compared with a plain model, on generated seasons.
+- Picks and doubles are hidden until kickoff (rule 1). Scenes are played twice, with and without a hidden pick or double, and a rival, a steward and a stranger have to get the same replies from every route. That covers counts, order and refusals, but not how long a reply takes.
+- A steward who replaces a member's token learns nothing of their hidden picks from the routes for picks and doubles, even by repeating an idempotency key, or if a pick was on its way.
+- Only stewards change matches and accounts.
+- The scoring code is given the right members, matches and picks, cached or not, and its results reach the replies.
+- Which week and month a match is in, and which month it is now.
+
+Generated seasons use every route that changes something, and compare the server with a plain model. They compare each write's status, the table, the picks, the payouts, the months and the what-ifs.
+
+**Rule 1 has limits.** Stewards hand out the tokens, and whoever keeps a copy of one can read the picks that are then made with it. A steward who replaces a token can't read the member's earlier picks, but can overwrite them. Anyone who can read the database sees every pick.
 
 test/ has scripts that play a kickoff on two copies of the built program, and load a season of 2,000 members and 600 matches. At that size, on four cores, the first table after a start took half a second, and 20 more at once took under 0.2 s.
