@@ -29,6 +29,7 @@
 - An exact score earns no extra points, and counts once in a tie even if it's doubled. A live match's exact scores count too.
 - Members who share a rank use up the places below it, as in 1, 2, 2, 4.
 - A double needs a pick, and goes if that's withdrawn. It can be moved within its week until its own match kicks off.
+- A match can't be moved in the last five seconds before its kickoff.
 - A match that's moved keeps its picks. If it goes to another week, its doubles are handed back. A canceled match's picks are deleted.
 - An abandoned match pays nothing, and its own pot isn't carried. Its picks stay visible, and a double on it stays spent. A replay is a new match.
 - A correction changes the table, later carries and even a final month's winners.

@@ -65,7 +65,7 @@ All but `GET /healthz` need `Authorization: Bearer TOKEN`. Bodies and replies ar
 | `POST /accounts` | Takes a `name`, and a `role` of `member` (the default) or `steward`. The reply shows the token, once |
 | `GET /accounts`, `POST /accounts/:id/token` | Lists the accounts, or replaces one's token. The new token doesn't show earlier picks until kickoff, though they still count |
 | `POST /matches` | Takes `home_team`, `away_team`, an RFC 3339 `kickoff`, and optionally a `pot` |
-| `PATCH`, `DELETE /matches/:id` | Changes the `kickoff` or the `pot`, or cancels the match, until kickoff |
+| `PATCH`, `DELETE /matches/:id` | Changes the `kickoff` or the `pot`, or cancels the match, until kickoff. The `kickoff` itself is fixed five seconds earlier |
 | `POST /matches/:id/goals` | Adds a goal for a `side`, `home` or `away`. Send an `Idempotency-Key` header, so that a retry counts once |
 | `PUT /matches/:id/score` | Corrects the score, even after full time |
 | `PUT /matches/:id/status` | Sets the `status` to `finished`, `abandoned` or back to `live` |
@@ -91,7 +91,7 @@ The proofs stop at the database and at the reply. They don't see what a statemen
 - A pick or a double can't be added, changed or withdrawn after kickoff, even by a request that began before it (rule 2). A match that has kicked off can't be moved, deleted or given another pot.
 - Nobody has two doubles in a week (rule 3).
 
-The clock is read as a commit begins, so a write that passes in the last instant may finish just after kickoff. For that reason, a match's picks aren't cached until an hour later. A commit that stalled for longer than that could leave a copy's table wrong until it's restarted.
+The clock is read as a commit begins, so a write that passes in the last instant may finish just after kickoff. For that reason, a match can't be moved in its last five seconds, and its picks aren't cached until an hour after kickoff. A move that took longer than that to commit could reopen picks that had been shown, and a pick that did could leave a copy's table wrong until it's restarted.
 
 **Only tested:**
 - Picks and doubles are hidden until kickoff (rule 1). Scenes are played twice, with and without a hidden pick or double, and a rival, a steward and a stranger have to get the same replies from every route. That covers counts, order and refusals, but not how long a reply takes.

@@ -117,5 +117,14 @@ pub Migrations is db.Schema {
     // An older build would show a sealed pick to whoever has the new token.
     db.step("add_pick_seal", "alter table pick add is_sealed boolean not null default false")
       .block_rollback(),
+
+    // A commit takes a moment. If a postponement's ran past the kickoff, the picks would be shown
+    // and then reopened.
+    db_rules.on_update(
+      "fixture_moved_with_time_to_spare",
+      "fixture",
+      "new.kickoff = old.kickoff or old.kickoff > clock_timestamp() + interval '5 seconds'",
+      message: "That match is about to kick off.",
+    ),
   ]
 }

@@ -1,5 +1,7 @@
 import tasks
+import server/db
 import server/scenarios
+import server/test_db
 import ./club {
   add_match, add_member, double, doubled_matches, move_match, pick, refusal_of, skip_to, steward,
   with_server,
@@ -77,5 +79,40 @@ test "after kickoff, no route and no statement can move a match, change its pot 
     expect refusal_of("update fixture set kickoff = kickoff + interval '1 hour'") == 409
     expect refusal_of("update fixture set pot = 1") == 409
     expect refusal_of("delete from fixture") == 409
+  })
+}
+
+test "a match can't be moved in its last five seconds, though its pot can change" {
+  with_server(() => {
+    (in_time, too_late) = (add_match(saturday), add_match(saturday))
+    skip_to("2027-03-06T14:59:54Z")
+    expect move_match(in_time, sunday).status() == 200
+
+    skip_to("2027-03-06T14:59:55Z")
+    expect move_match(too_late, sunday).text_at("error") == "That match is about to kick off."
+    expect steward().patch("/matches/{too_late}", `{"pot":250}`).status() == 200
+  })
+}
+
+// The move is checked just before kickoff, and its commit would end just after.
+test "a last-instant postponement can't reopen picks that have been shown" {
+  with_server(() => {
+    (ann, id) = (add_member("ann"), add_match(saturday))
+    _ = pick(ann, id, 1, 0)
+    skip_to("2027-03-06T14:59:59Z")
+    with db.Pool = db.new_pool(), db.Db = test_db.of_scene() {
+      db.transaction_no_retry(tx => {
+        tx.execute("update fixture set kickoff = kickoff + interval '1 hour'")
+        tx.execute("set constraints all immediate")
+        _ = tx.one<Int>("select count(*) from fixture")  // This waits for the check.
+        skip_to(saturday)
+      }) catch e {
+        expect e.status == 409
+      }
+    }
+
+    skip_to("2027-03-06T15:00:01Z")
+    expect steward().get("/matches/{id}/picks").int_at("items.size") == 1
+    expect pick(ann, id, 2, 0).status() == 409
   })
 }
