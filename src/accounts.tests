@@ -1,8 +1,8 @@
 import tasks
 import server/scenarios { TestClient, anonymous }
 import ./club {
-  add_match, add_member, double, doubled_matches, pick, renew_token, score_json, skip_to, steward,
-  table_text, with_server, with_token,
+  add_match, add_member, add_steward, double, doubled_matches, pick, renew_token, score_json,
+  skip_to, steward, table_text, with_server, with_token,
 }
 
 with scenarios
@@ -87,6 +87,36 @@ test "a pick is refused if its token is replaced while its body is arriving" {
     )
 
     expect status == 503 and impostor.get("/picks").int_at("items.size") == 0
+  })
+}
+
+test "a steward can't add an account once their token is replaced, by finishing a request late" {
+  with_server(() => {
+    sam = add_steward("sam").with_slow_body(1s)
+    (status, _) = tasks.all(
+      () => sam.post("/accounts", `{"name":"sam again","role":"steward"}`).status(),
+      () => {
+        scenarios.wait(500ms)
+        renew_token("successor", 2)
+      },
+    )
+
+    expect status == 401 and steward().get("/accounts").int_at("items.size") == 2
+  })
+}
+
+test "a steward can't keep their account by renewing its token as the admin replaces it" {
+  with_server(() => {
+    sam = add_steward("sam")
+    (renewal, successor) = simulate(only: [], () => {
+      tasks.all(() => sam.post("/accounts/2/token", ""), () => renew_token("successor", 2))
+    })
+
+    expect successor.get("/accounts").status() == 200
+    expect renewal.status() is 201 | 401
+    if renewal.status() == 201 {
+      expect with_token("sam", renewal.text_at("token")).get("/accounts").status() == 401
+    }
   })
 }
 

@@ -32,6 +32,11 @@ pub fn add_member(name: Str) -> TestClient {
   with_token(name, added.text_at("token"))
 }
 
+pub fn add_steward(name: Str) -> TestClient {
+  body = json.object().put("name", name).put("role", "steward").finish()
+  with_token(name, steward().post("/accounts", body).text_at("token"))
+}
+
 // Returns a client with the account's new token.
 pub fn renew_token(name: Str, account_id: Int) -> TestClient {
   with_token(name, steward().post("/accounts/{account_id}/token", "").text_at("token"))
