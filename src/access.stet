@@ -55,19 +55,23 @@ pub fn check_plays(caller: SignedIn<Login>) {
   if caller.role != Int(Role.member) { fail error.forbidden("Stewards aren't in the contest.") }
 }
 
-// A member whose token still works, as of the handler's transaction. Signing in comes before that,
-// so a pick could otherwise be saved just after its token was replaced, and miss being sealed.
+// Signing in comes before a request's transaction, and its token may be replaced in between.
+pub fn check_token(edit tx: Tx, owner: auth.Owner, login: Login) {
+  account = Accounts.readable(owner)
+  if tx.one<Int>("select id from {account} where token_hash = {login.token_hash}") is none {
+    fail error.new(401, code: "token_replaced")
+  }
+}
+
+// A member whose token still works, as of the handler's transaction. So a pick can't be saved just
+// after its token was replaced, and miss being sealed.
 pub check Player { owner: auth.Owner }
 
 pub Player is verbs.Caller<Login> {
   checks = ["member", "current token"]
   fn admit(take by: SignedIn<Login>, _: (), edit tx: Tx) -> Player {
     check_plays(by)
-    account = Accounts.readable(by.owner())
-    if tx.one<Int>("select id from {account} where token_hash = {by.id.token_hash}") is none {
-      fail error.new(401, code: "token_replaced")
-    }
-
+    check_token(edit tx, by.owner(), by.id)
     Player { owner: by.owner() }
   }
 }

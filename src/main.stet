@@ -21,6 +21,11 @@ import ./picks
 import ./rescheduling
 import ./results
 
+// No route saves anything until it has checked a token in the same transaction.
+claim before db.Tx.execute inside db.change { access.check_token returned _ }
+claim before db.Tx.execute_one inside db.change { access.check_token returned _ }
+claim before db.Tx.must_change inside db.change { access.check_token returned _ }
+
 fn add_routes(edit router: http.Router<Login>) {
   accounts.add_routes(edit router)
   fixtures.add_routes(edit router)
