@@ -16,6 +16,7 @@
 5. No point of a pot is lost or paid twice: what isn't shared out is carried to the next round.
 6. I'm ranked below just those who have more points, or as many points and more exact scores. If we're level on both, we share a rank.
 7. What I'm told one more goal would do to my rank is what that goal does.
+8. Once a token has been replaced, it changes nothing more, even by a request that was on its way.
 
 ## Other rules
 - Stewards set the scores, so they don't play. One who wants to needs a member's account too.

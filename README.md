@@ -84,6 +84,7 @@ The rules' numbers are those in NOTES.md.
 - A what-if is worked out for the member who asked, and the match that they asked about. It gives their row in the table as it would be with one more goal for that side, and nothing else changed (rule 7). The route for goals adds one to that side of the score that it read. Saving that score is only tested.
 - A month's winners are just the members who scored in it and have nobody ahead of them. It's final exactly when it's over, and no match in it or before it is live.
 - No goal in a live match changes anyone's totals for a final month. That assumes that a match in an earlier month is never in a later round, which holds because both come from its day. Correcting, reopening or abandoning a match can still change them.
+- A route saves nothing until it has checked a token in the same transaction (rule 8). That the check refuses a replaced one is only tested.
 
 The proofs stop at the database and at the reply. They don't see what a statement reads or writes, the cache of picks, or the JSON that's sent. They say nothing of a request that panics, which gets a 500.
 

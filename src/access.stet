@@ -56,9 +56,9 @@ pub fn check_plays(caller: SignedIn<Login>) {
 }
 
 // Signing in comes before a request's transaction, and its token may be replaced in between.
-pub fn check_token(edit tx: Tx, owner: auth.Owner, login: Login) {
-  account = Accounts.readable(owner)
-  if tx.one<Int>("select id from {account} where token_hash = {login.token_hash}") is none {
+fn check_token(edit tx: Tx, rows: sql.Rows<Accounts>, login: Login) {
+  token_hash = login.token_hash else return
+  if tx.one<Int>("select id from {rows} where token_hash = {token_hash}") is none {
     fail error.new(401, code: "token_replaced")
   }
 }
@@ -71,8 +71,25 @@ pub Player is verbs.Caller<Login> {
   checks = ["member", "current token"]
   fn admit(take by: SignedIn<Login>, _: (), edit tx: Tx) -> Player {
     check_plays(by)
-    check_token(edit tx, by.owner(), by.id)
+    check_token(edit tx, Accounts.readable(by.owner()), by.id)
     Player { owner: by.owner() }
+  }
+}
+
+// A steward whose token still works. Their account stays locked until the change ends, so nothing
+// that they began is saved after a replacement has been answered.
+pub check Steward { staff: Staff<Login> }
+
+pub Steward is verbs.Caller<Login> {
+  checks = ["steward", "current token"]
+  fn admit(take by: Staff<Login>, _: (), edit tx: Tx) -> Steward {
+    if by.id.token_hash is not none {
+      rows = Accounts.whole().for_staff(by)
+      _ = tx.one<Int>("select id from {rows} where id = {by.id.account_id} for no key update")
+    }
+
+    check_token(edit tx, accounts(by), by.id)
+    Steward { staff: by }
   }
 }
 
@@ -85,8 +102,12 @@ Accounts is tables.OfMember {
   member_column = "id"
 }
 
-pub fn accounts_for_steward(steward: Staff<Login>) -> sql.Writable<Accounts, sql.Everyone> {
-  Accounts.whole().for_staff(steward)
+pub fn accounts_for_steward(steward: Steward) -> sql.Writable<Accounts, sql.Everyone> {
+  Accounts.whole().for_staff(steward.staff)
+}
+
+pub fn accounts(staff: Staff<Login>) -> sql.Rows<Accounts> {
+  Accounts.whole().for_staff(staff).read_only()
 }
 
 // Everyone in the contest.
@@ -104,9 +125,7 @@ pub Fixtures is row_ids.Table {
 
 pub fn fixtures() -> sql.Rows<Fixtures> { Fixtures.rows().read_only() }
 
-pub fn fixtures_for_steward(_: Staff<Login>) -> sql.Writable<Fixtures, sql.Everyone> {
-  Fixtures.rows()
-}
+pub fn fixtures_for_steward(_: Steward) -> sql.Writable<Fixtures, sql.Everyone> { Fixtures.rows() }
 
 // ## Picks
 // These are the only ways to read a pick, so a steward sees no more of them than a member does.
@@ -155,18 +174,18 @@ pub fn take_off_double(player: Player, round: Date) -> sql.Statement {
   "update {all_picks_of(player)} set double_round = null where double_round = {round}"
 }
 
-pub fn seal_picks(steward: Staff<Login>, account_id: Int) -> sql.Statement {
+pub fn seal_picks(steward: Steward, account_id: Int) -> sql.Statement {
   """
-    update {Picks.whole().for_staff(steward)} set is_sealed = true
+    update {Picks.whole().for_staff(steward.staff)} set is_sealed = true
     where member_id = {account_id}
       and fixture_id in (select fixture.id from {fixtures()} where fixture.kickoff > now())
     """
 }
 
-pub fn hand_back_doubles(steward: Staff<Login>, fixture_id: Int) -> sql.Statement {
-  "update {Picks.whole().for_staff(steward)} set double_round = null where fixture_id = {fixture_id} and is_double"
+pub fn hand_back_doubles(steward: Steward, fixture_id: Int) -> sql.Statement {
+  "update {Picks.whole().for_staff(steward.staff)} set double_round = null where fixture_id = {fixture_id} and is_double"
 }
 
-pub fn drop_picks(steward: Staff<Login>, fixture_id: Int) -> sql.Statement {
-  "delete from {Picks.whole().for_staff(steward)} where fixture_id = {fixture_id}"
+pub fn drop_picks(steward: Steward, fixture_id: Int) -> sql.Statement {
+  "delete from {Picks.whole().for_staff(steward.staff)} where fixture_id = {fixture_id}"
 }

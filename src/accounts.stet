@@ -8,7 +8,7 @@ import server/db { Page, Tx }
 import server/http { Staff }
 import server/owned
 import server/verbs { Verbs }
-import ./access { Login, Role }
+import ./access { Login, Role, Steward }
 import ./names { Name }
 
 pub fn add_routes(edit router: http.Router<Login>) {
@@ -20,7 +20,7 @@ pub fn add_routes(edit router: http.Router<Login>) {
 
 data NewAccount is Json { name: Name, role: Role = :member }
 
-fn add_account(steward: Staff<Login>, edit tx: Tx, new: NewAccount) -> http.Response {
+fn add_account(steward: Steward, edit tx: Tx, new: NewAccount) -> http.Response {
   token = auth.new_token()
   id = tx.execute_one<Int>("""
     insert into {access.accounts_for_steward(steward)} (name, name_key, role, token_hash)
@@ -33,7 +33,7 @@ fn add_account(steward: Staff<Login>, edit tx: Tx, new: NewAccount) -> http.Resp
 }
 
 // The account's last token stops working, and the new one doesn't show its hidden picks.
-fn replace_token(steward: Staff<Login>, edit tx: Tx, id: Int) -> http.Response {
+fn replace_token(steward: Steward, edit tx: Tx, id: Int) -> http.Response {
   token = auth.new_token()
   tx.must_change(
     "update {access.accounts_for_steward(steward)} set token_hash = {token.hash} where id = {id}"
@@ -44,6 +44,6 @@ fn replace_token(steward: Staff<Login>, edit tx: Tx, id: Int) -> http.Response {
 
 data Account is Json, Row { id: Int, name: Text, role: Role }
 
-fn list_accounts(steward: Staff<Login>, paging: owned.Wanted<500>) -> Page<Account> {
-  db.page<Account>(access.accounts_for_steward(steward), "id", paging.page())
+fn list_accounts(staff: Staff<Login>, paging: owned.Wanted<500>) -> Page<Account> {
+  db.page<Account>(access.accounts(staff), "id", paging.page())
 }

@@ -1,14 +1,32 @@
+import error
 import tasks
+import server/db
 import server/scenarios { TestClient, anonymous }
+import server/test_db
 import ./club {
-  add_match, add_member, add_steward, double, doubled_matches, pick, renew_token, score_json,
-  skip_to, steward, table_text, with_server, with_token,
+  add_match, add_member, add_steward, double, doubled_matches, pick, refusal_of, renew_token,
+  score_json, skip_to, steward, table_text, with_server, with_token,
 }
 
 with scenarios
 
 fn keyed(client: TestClient, key: Int) -> TestClient {
   client.with_header("idempotency-key", "{key}")
+}
+
+// Makes anyone who adds an account with that name wait.
+fn hold_name(name: Str, duration: Duration) {
+  with db.Pool = db.new_pool(), db.Db = test_db.of_scene() {
+    db.transaction_no_retry(tx => {
+      _ = tx.execute_one<Int>(
+        "insert into account (name, name_key, role) values ({name}, {name}, 'member') returning id"
+      )
+      scenarios.wait(duration)
+      fail error.conflict("This is rolled back.")
+    }) catch e {
+      expect e.status == 409
+    }
+  }
 }
 
 test "only stewards add accounts" {
@@ -117,6 +135,31 @@ test "a steward can't keep their account by renewing its token as the admin repl
     if renewal.status() == 201 {
       expect with_token("sam", renewal.text_at("token")).get("/accounts").status() == 401
     }
+  })
+}
+
+test "a steward's change that was held up isn't saved after their token's replacement is answered" {
+  with_server(() => {
+    sam = add_steward("sam")
+
+    // In a small table the two would share an index page, and Postgres would see a conflict.
+    _ = refusal_of("""
+      insert into account (name, name_key, role) select n, n, 'member' from generate_series(1, 2000) n
+      """)
+    (_, status, was_added_by_then) = tasks.all(
+      () => hold_name("sam again", 800ms),
+      () => {
+        scenarios.wait(200ms)
+        sam.post("/accounts", `{"name":"sam again","role":"steward"}`).status()
+      },
+      () => {
+        scenarios.wait(400ms)
+        _ = renew_token("successor", 2)
+        test_db.rows("select name from account where name_key = 'sam again'").size == 1
+      },
+    )
+
+    expect (status, was_added_by_then) is (201, true) | (401, false)
   })
 }
 

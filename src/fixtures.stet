@@ -4,12 +4,12 @@ import json { Json }
 import sql { Row }
 import time { Date }
 import server/db { Page, Tx }
-import server/http { Created, SignedIn, Staff }
+import server/http { Created, SignedIn }
 import server/owned
 import server/row
 import server/row_ids { Id }
 import server/verbs { Verbs }
-import ./access { Fixtures, Login }
+import ./access { Fixtures, Login, Steward }
 import ./calendar
 import ./names { Name }
 import ./pots { Pot }
@@ -85,7 +85,7 @@ fn list_fixtures(_: SignedIn<Login>, filter: Filter, paging: owned.Wanted<500>) 
 
 data NewFixture is Json { home_team: Name, away_team: Name, kickoff: Moment, pot: Pot = 100 }
 
-fn add_fixture(steward: Staff<Login>, edit tx: Tx, new: NewFixture) -> Created<Fixture> {
+fn add_fixture(steward: Steward, edit tx: Tx, new: NewFixture) -> Created<Fixture> {
   check_is_ahead(edit tx, new.kickoff)
   day = calendar.day_of(new.kickoff)
   id = row.required(tx.execute_one<Int>("""

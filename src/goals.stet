@@ -3,9 +3,9 @@ import error
 import json { Json }
 import sql { Row }
 import server/db { Tx }
-import server/http { Staff }
+import server/http
 import server/verbs { Verbs }
-import ./access { Login }
+import ./access { Login, Steward }
 import ./fixtures { Fixture, Status }
 import ./score { Score, Side }
 
@@ -17,7 +17,7 @@ pub fn add_routes(edit router: http.Router<Login>) {
 
 data Goal is Json { side: Side }
 
-fn add_goal(steward: Staff<Login>, edit tx: Tx, id: Int, goal: Goal) -> Fixture {
+fn add_goal(steward: Steward, edit tx: Tx, id: Int, goal: Goal) -> Fixture {
   // This is the goal that the what-if imagines: one more for that side, in that match.
   claim before set_score(_, _, changed_id, next) {
     changed_id == id and any fixtures.find_live(_, found_id) returned found {
@@ -32,7 +32,7 @@ fn add_goal(steward: Staff<Login>, edit tx: Tx, id: Int, goal: Goal) -> Fixture 
 }
 
 // This also takes back a goal, or corrects a match that has ended.
-fn set_score(steward: Staff<Login>, edit tx: Tx, id: Int, score: Score) -> Fixture {
+fn set_score(steward: Steward, edit tx: Tx, id: Int, score: Score) -> Fixture {
   _ = fixtures.find_started(edit tx, id)
   tx.must_change("""
     update {access.fixtures_for_steward(steward)}
@@ -47,7 +47,7 @@ type Ending = finished | abandoned
 Ending is Row
 
 // Setting `live` reopens a match that was ended by mistake.
-fn set_status(steward: Staff<Login>, edit tx: Tx, id: Int, new: NewStatus) -> Fixture {
+fn set_status(steward: Steward, edit tx: Tx, id: Int, new: NewStatus) -> Fixture {
   ending: Ending? = match new.status {
     :upcoming => fail error.bad_request("A kickoff can't be taken back.")
     :live => none

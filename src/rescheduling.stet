@@ -2,9 +2,9 @@
 // only be abandoned, and added again as a new match.
 import json { Json }
 import server/db { Tx }
-import server/http { Staff }
+import server/http
 import server/verbs { Verbs }
-import ./access { Login }
+import ./access { Login, Steward }
 import ./calendar
 import ./fixtures { Fixture }
 import ./pots { Pot }
@@ -17,12 +17,7 @@ pub fn add_routes(edit router: http.Router<Login>) {
 // The teams aren't here, since changing them would change what the picks mean.
 data Terms is Json { kickoff: Moment, pot: Pot }
 
-fn change_fixture(
-  steward: Staff<Login>,
-  edit tx: Tx,
-  id: Int,
-  patch: http.Patch<Terms>,
-) -> Fixture {
+fn change_fixture(steward: Steward, edit tx: Tx, id: Int, patch: http.Patch<Terms>) -> Fixture {
   fixture = fixtures.find_upcoming(edit tx, id)
   Terms { kickoff, pot } = patch.applied_to(Terms { kickoff: fixture.kickoff, pot: fixture.pot })
   fixtures.check_is_ahead(edit tx, kickoff)
@@ -39,7 +34,7 @@ fn change_fixture(
   fixtures.find(edit tx, id)
 }
 
-fn cancel_fixture(steward: Staff<Login>, edit tx: Tx, id: Int) {
+fn cancel_fixture(steward: Steward, edit tx: Tx, id: Int) {
   _ = fixtures.find_upcoming(edit tx, id)
   tx.execute(access.drop_picks(steward, id))
   tx.must_change("delete from {access.fixtures_for_steward(steward)} where id = {id}")
