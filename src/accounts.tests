@@ -61,6 +61,14 @@ test "a steward finds an account and replaces its token, which ends the last one
   })
 }
 
+test "a steward can't give the admin's account a second token" {
+  with_server(() => {
+    refused = add_steward("sam").post("/accounts/1/token", "")
+    expect refused.status() == 409 and refused.text_at("code") == "admin_token"
+    expect steward().get("/accounts").status() == 200
+  })
+}
+
 test "picks that a new token can't see still count, and show from kickoff" {
   with_server(() => {
     (ann, bo) = (add_member("ann"), add_member("bo"))
