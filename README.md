@@ -16,7 +16,7 @@ TIME_ZONE=Europe/London tmp/main &
 | Setting | What it is |
 |-|-|
 | `DATABASE_URL` | The database's URL, which you have to set. To try the service without one, run `kit/bin/with-database tmp/main` |
-| `ADMIN_TOKEN` | The first steward's token, of at least 16 bytes |
+| `ADMIN_TOKEN` | The token of `admin`, the first steward, of at least 16 bytes. To replace it, change this and restart every copy |
 | `TIME_ZONE` | The club's zone, which decides a match's week and month as it's added or changed. It's UTC by default |
 | `HOST`, `PORT`, `HOSTS` | Where it listens, by default 127.0.0.1:8080, and the names that it answers to |
 
@@ -63,7 +63,7 @@ All but `GET /healthz` need `Authorization: Bearer TOKEN`. Bodies and replies ar
 | For stewards | |
 |-|-|
 | `POST /accounts` | Takes a `name`, and a `role` of `member` (the default) or `steward`. The reply shows the token, once |
-| `GET /accounts`, `POST /accounts/:id/token` | Lists the accounts, or replaces one's token. The new token doesn't show earlier picks until kickoff, though they still count |
+| `GET /accounts`, `POST /accounts/:id/token` | Lists the accounts, or replaces the token of any but `admin`. The new token doesn't show earlier picks until kickoff, though they still count |
 | `POST /matches` | Takes `home_team`, `away_team`, an RFC 3339 `kickoff`, and optionally a `pot` |
 | `PATCH`, `DELETE /matches/:id` | Changes the `kickoff` or the `pot`, or cancels the match, until kickoff. The `kickoff` itself is fixed five seconds earlier |
 | `POST /matches/:id/goals` | Adds a goal for a `side`, `home` or `away`. Send an `Idempotency-Key` header, so that a retry counts once |
@@ -98,6 +98,7 @@ The clock is read as a commit begins, so a write that passes in the last instant
 - Picks and doubles are hidden until kickoff (rule 1). Scenes are played twice, with and without a hidden pick or double, and a rival, a steward and a stranger have to get the same replies from every route. That covers counts, order and refusals, but not how long a reply takes.
 - A steward who replaces a member's token learns nothing of their hidden picks from the routes for picks and doubles, even by repeating an idempotency key, or if a pick was on its way.
 - Only stewards change matches and accounts.
+- Each account has just one token that works, which is the last that was handed out.
 - The scoring code is given the right members, matches and picks, cached or not, and its results reach the replies.
 - Which week and month a match is in, and which month it is now.
 

@@ -23,7 +23,7 @@ pub Role is Json
 pub Role is Row
 
 // The first migration adds this account, which is a steward's.
-const admin_id = 1
+pub const admin_id = 1
 
 // The admin's token is a setting, so it has no hash. Every other is stored as one.
 pub type Login { pub readonly account_id: Int, token_hash: [u8; 32]? }

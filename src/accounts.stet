@@ -34,6 +34,10 @@ fn add_account(steward: Steward, edit tx: Tx, new: NewAccount) -> http.Response 
 
 // The account's last token stops working, and the new one doesn't show its hidden picks.
 fn replace_token(steward: Steward, edit tx: Tx, id: Int) -> http.Response {
+  if id == access.admin_id {
+    fail error.conflict("The admin's token is the ADMIN_TOKEN setting.", code: "admin_token")
+  }
+
   token = auth.new_token()
   tx.must_change(
     "update {access.accounts_for_steward(steward)} set token_hash = {token.hash} where id = {id}"

@@ -61,10 +61,11 @@ test "a steward finds an account and replaces its token, which ends the last one
   })
 }
 
-test "a steward can't give the admin's account a second token" {
+test "no route and no statement can give the admin's account a second token" {
   with_server(() => {
     refused = add_steward("sam").post("/accounts/1/token", "")
     expect refused.status() == 409 and refused.text_at("code") == "admin_token"
+    expect refusal_of("update account set token_hash = 'spare' where id = 1") is not none
     expect steward().get("/accounts").status() == 200
   })
 }

@@ -126,5 +126,15 @@ pub Migrations is db.Schema {
       "new.kickoff = old.kickoff or old.kickoff > clock_timestamp() + interval '5 seconds'",
       message: "That match is about to kick off.",
     ),
+
+    // A stored token would work beside ADMIN_TOKEN, and outlast a change to it.
+    db.step(
+      "admin_has_no_stored_token",
+      """
+        update account set token_hash = null where id = 1;
+        alter table account
+          add constraint admin_has_no_stored_token check (id <> 1 or token_hash is null)
+        """,
+    ),
   ]
 }
