@@ -3,8 +3,8 @@ import server/db
 import server/scenarios { count_writes_containing, kill, start }
 import server/test_db
 import ./club {
-  add_match, add_member, double, enter_score, enter_status, goal, move_match, pick, skip_to,
-  steward, table_text, with_server,
+  add_match, add_member, double, enter_score, enter_status, goal, move_match, pick, refusal_of,
+  skip_to, steward, table_text, with_server,
 }
 
 with scenarios
@@ -15,6 +15,11 @@ const next_sunday: Str = "2027-03-14T15:00:00Z"
 
 fn carry() -> Int { steward().get("/standings").int_at("carry") }
 fn carried_into(id: Int) -> Int { steward().get("/matches/{id}/payout").int_at("carried_in") }
+
+// A statement's words are only sent once on each connection, but its values are sent each time. So
+// matches get ids that nothing else has, and the reads of their picks are counted by those.
+fn use_rare_match_ids() { _ = refusal_of("select setval('fixture_id_seq', 987654000)") }
+fn times_sent(id: Int) -> Int { count_writes_containing("{id}") }
 
 test "the table follows the goals, and outlasts a restart" {
   with_server(() => {
@@ -80,6 +85,19 @@ test "old matches' picks are read once, even by a crowd, and a correction still 
     _ = enter_score(id, 2, 0)
     expect table_text() == "1 bo 100 0, 2 ann 0 0"
     expect reads > 0 and count_writes_containing("revealed") == reads
+  })
+}
+
+test "a crowd that arrives after a restart doesn't read a match's picks once each" {
+  with_server(() => {
+    use_rare_match_ids()
+    (ann, id) = (add_member("ann"), add_match(saturday))
+    _ = pick(ann, id, 0, 0)
+    skip_to(next_saturday)
+    start([])
+    before = times_sent(id)
+    expect tasks.map_index(8, _ => table_text()).all(each_table => each_table == "1 ann 100 1")
+    expect times_sent(id) - before == 1
   })
 }
 
