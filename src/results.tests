@@ -75,16 +75,19 @@ test "an abandoned match pays nothing, and its carry goes to the next one" {
 
 test "old matches' picks are read once, even by a crowd, and a correction still counts" {
   with_server(() => {
+    use_rare_match_ids()
     (ann, bo, id) = (add_member("ann"), add_member("bo"), add_match(saturday))
     _ = [pick(ann, id, 0, 0), pick(bo, id, 1, 0)]
     skip_to(next_saturday)
+    before_crowd = times_sent(id)
     tables = simulate(only: [], () => tasks.map_index(3, _ => table_text()))
     expect tables.all(each_table => each_table == "1 ann 100 1, 2 bo 0 0")
+    expect times_sent(id) - before_crowd == 1
 
-    reads = count_writes_containing("revealed")
     _ = enter_score(id, 2, 0)
+    before_table = times_sent(id)
     expect table_text() == "1 bo 100 0, 2 ann 0 0"
-    expect reads > 0 and count_writes_containing("revealed") == reads
+    expect times_sent(id) == before_table
   })
 }
 
@@ -98,6 +101,43 @@ test "a crowd that arrives after a restart doesn't read a match's picks once eac
     before = times_sent(id)
     expect tasks.map_index(8, _ => table_text()).all(each_table => each_table == "1 ann 100 1")
     expect times_sent(id) - before == 1
+  })
+}
+
+type Question = standings | months | payout | what_if
+type Crowd = List<Question> where 1 <= it.size <= 6
+type Crowds = List<Crowd> where it.size <= 3
+
+fn path_of(question: Question, live: Int) -> Text {
+  match question {
+    :standings => "/standings"
+    :months => "/months"
+    :payout => "/matches/{live}/payout"
+    :what_if => "/matches/{live}/what-if"
+  }
+}
+
+// Each day has a match, and a crowd comes a few hours after it.
+test "however many ask at once, and whatever they ask, a match's picks are read just once" (
+  crowds: Crowds,
+) {
+  set_time_limit(2m)
+  with_server(() => {
+    use_rare_match_ids()
+    (ann, live) = (add_member("ann"), add_match("2027-03-01T15:00:00Z"))
+    ids = List.filled_by(crowds.size, day => add_match("2027-03-0{day + 2}T15:00:00Z"))
+    for id in ids { _ = pick(ann, id, 0, 0) }
+    before = ids.map(id => times_sent(id))
+
+    for day, crowd in crowds {
+      skip_to("2027-03-0{day + 2}T18:00:00Z")
+      replies = tasks.map_index(crowd.size, at => ann.get(path_of(crowd[at], live)))
+      for at, reply in replies {
+        expect reply.status() == 200 and reply.body == ann.get(path_of(crowd[at], live)).body
+      }
+
+      for at, id in ids { expect times_sent(id) - before[at] == Int(at <= day) }
+    }
   })
 }
 

@@ -39,10 +39,15 @@ alter table pick enable trigger user;
 analyze account, fixture, pick;
 SQL
 
+# A crowd arrives while nothing is cached, as after a restart on a match day.
+curl --no-progress-meter --fail --fail-early --parallel --parallel-immediate --parallel-max 200 \
+  -H "Authorization: Bearer $ann" -o 'cold-#1.json' "$URL/standings?n=[1-200]"
+
 # With no doubles, the points in the table and the carry add up to the pots.
 call "$ann" GET /standings > table.json
 check "(.standings | length) == $members
   and ([.standings[].points] | add) + .carry == $matches * 1000000" < table.json
+for n in $(seq 200); do cmp table.json "cold-$n.json"; done
 call "$ann" GET /months | check '.months | length > 0 and all(.winners | length > 0)'
 call "$ann" GET "/matches/$matches/payout" |
   check '.winners * .share + .remainder == 1000000 + .carried_in'
