@@ -100,10 +100,11 @@ The clock is read as a commit begins, so a write that passes in the last instant
 - Only stewards change matches and accounts.
 - Each account has just one token that works, which is the last that was handed out.
 - The scoring code is given the right members, matches and picks, cached or not, and its results reach the replies.
+- Each copy reads an old match's picks once, however many ask at the same time.
 - Which week and month a match is in, and which month it is now.
 
 Generated seasons use every route that changes something, and compare the server with a plain model. They compare each write's status, the table, the picks, the payouts, the months and the what-ifs.
 
 **Rule 1 has limits.** Stewards hand out the tokens, and whoever keeps a copy of one can read the picks that are then made with it. A steward who replaces a token can't read the member's earlier picks, but can overwrite them. Anyone who can read the database sees every pick.
 
-test/ has scripts that play a kickoff on two copies of the built program, and load a season of 2,000 members and 600 matches. At that size, on four cores, the first table after a start took half a second, and 20 more at once took under 0.2 s.
+test/ has scripts that play a kickoff on two copies of the built program, and load a season of 2,000 members and 600 matches. At that size, on four cores, the first table after a start took 0.7 s, and 200 at once took 3.3 s. After that one took 0.03 s, and 200 at once took under 2 s.

@@ -3,6 +3,7 @@
 
 import cores
 import keys
+import semaphore
 import settings
 import system
 import server/config
@@ -16,7 +17,7 @@ import ./doubles
 import ./finality
 import ./fixtures
 import ./goals
-import ./pick_cache { PickCache }
+import ./pick_cache { Filling, PickCache }
 import ./picks
 import ./rescheduling
 import ./results
@@ -60,7 +61,7 @@ fn main() {
 
   // Up to four cores serve requests. They share what's created above, and the database's
   // connections. Each has its own copy of anything that's created inside this call.
-  with PickCache = pick_cache.empty() {
+  with PickCache = pick_cache.empty(), Filling = semaphore.Semaphore.new(1) {
     cores.each(config.core_count(port), _ => {
       with Db = opened, settings.Given = club_calendar {
         http.serve(

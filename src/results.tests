@@ -104,6 +104,20 @@ test "a crowd that arrives after a restart doesn't read a match's picks once eac
   })
 }
 
+test "whatever fails while a crowd fills the cache, no table is wrong, and the next one works" {
+  with_server(() => {
+    (ann, ids) = (add_member("ann"), [add_match(saturday), add_match(next_saturday)])
+    for id in ids { _ = pick(ann, id, 0, 0) }
+    skip_to(next_sunday)
+    replies = simulate(() => tasks.map_index(2, _ => ann.get("/standings")))
+    for reply in replies {
+      if reply.end is :status(200) { expect reply.int_at("standings.0.points") == 200 }
+    }
+
+    expect table_text() == "1 ann 200 2"
+  })
+}
+
 type Question = standings | months | payout | what_if
 type Crowd = List<Question> where 1 <= it.size <= 6
 type Crowds = List<Crowd> where it.size <= 3

@@ -1,12 +1,14 @@
 // Reads the season so far. Points are never stored, so a corrected score can't leave any stale.
 import error
 import json { Json }
+import semaphore
 import sql { Row }
+import tasks
 import time { Date }
 import server/db { Tx }
 import ./access
 import ./fixtures
-import ./pick_cache { PickCache }
+import ./pick_cache { Filling, PickCache }
 import ./pots { Match, Pick, Points, Pot }
 import ./score { Score }
 import ./standings { Member, Standing }
@@ -69,9 +71,10 @@ pub fn load(check: fn(edit Tx) fails error.Error) -> Season {
     )
   })
 
+  cache_old_picks(played, now)
   var games = List<Match>()
   for Played { id, kickoff, round, day, pot, score, is_live } in played {
-    picks = picks_of(id, now - kickoff)
+    picks = PickCache.get(id) else read_picks(id)
     games.push(Match { id, kickoff, round, month: day.year_month(), pot, score, is_live, picks })
   }
 
@@ -90,12 +93,22 @@ fn list_played(edit tx: Tx) -> List<Played> {
 // match's picks aren't cached until long after that.
 const cached_after = 1h
 
-fn picks_of(id: Int, since_kickoff: Duration) -> Frozen<List<Pick>> {
-  if PickCache.get(id) is some(kept) { return kept }
+// One request reads them while any others wait, or a crowd would each read the whole season's.
+fn cache_old_picks(played: [Played], now: Moment) {
+  missing = played.filter(game => now - game.kickoff >= cached_after and not PickCache.has(game.id))
+  if missing.is_empty() { return }
 
-  picks = Frozen.of(
+  semaphore.with_permit(Filling, () => {
+    for game in missing {
+      if not PickCache.has(game.id) { PickCache.keep(game.id, read_picks(game.id)) }
+    }
+  }) catch tasks.CancelReason(_) {
+    fail error.unavailable("The season's picks are still being read.")
+  }
+}
+
+fn read_picks(id: Int) -> Frozen<List<Pick>> {
+  Frozen.of(
     db.all<Pick>("select * from {access.revealed_picks()} revealed where fixture_id = {id}")
   )
-  if since_kickoff >= cached_after { PickCache.keep(id, picks) }
-  picks
 }
