@@ -78,7 +78,7 @@ The rules' numbers are those in NOTES.md.
 
 **Proved,** for any members, matches and picks that the scoring code is given:
 - Everyone who called a match's outcome gets the same whole share, or twice that for a double, and nobody else gets anything (rule 4). The share is as large as the pot allows, so a call never pays less because fewer made it.
-- The shares and the carry add up to the pots (rule 5). Matches are always settled in order of round and kickoff. A round's first match gets all that earlier rounds didn't share out, and its other matches get none of it.
+- The shares and the carry add up to the pots (rule 5), and a double's second share is paid on top. Matches are always settled in order of round and kickoff. A round's first match gets all that earlier rounds didn't share out, and its other matches get none of it.
 - Every member has a row in the table, whose points and exact scores are the totals of their picks, for the season or for a month.
 - A member's rank is one more than the number who have more points, or as many points and more exact scores. So those who are level on both share a rank (rule 6).
 - A what-if is worked out for the member who asked, and the match that they asked about. It gives their row in the table as it would be with one more goal for that side, and nothing else changed (rule 7). The route for goals adds one to that side of the score that it read. Saving that score is only tested.
