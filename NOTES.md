@@ -4,7 +4,7 @@
 - **Should members get a token that no steward has seen?** A steward hands out each token, so one who keeps a copy can read the picks that are then made with it, and nobody would know. Rule 1 trusts them not to. Ending that trust needs a way for members to replace their own tokens, or to sign in with a password.
 - **How far are stewards trusted?** Any steward can replace a member's token and overwrite their picks, or replace another steward's token. One can also bring a kickoff forward to a second from now, which shows its picks and fixes them without warning. If that match is then abandoned and added again, everyone has seen the first picks, and the doubles on it stay spent. The alternatives are to keep tokens to the admin, and to require notice of an earlier kickoff.
 - **Should a month's winners ever be fixed for good?** Here a correction changes even a final month, so a prize that's been given may no longer match. The alternative is to store the winners, which could then disagree with the table.
-- **How large is the club, and should a member's requests be limited?** Nothing limits them, and each table or what-if adds up the whole season. With 2,000 members and 600 matches, 500 what-ifs at once held up a pick for 6 s, which is enough to miss a kickoff. With 10,000 members and 380 matches, most of such a crowd got errors. A limit for each member would stop one of them from doing that, but a real crowd would need the finished rounds' totals to be cached.
+- **How large is the club, and should a member's requests be limited?** Nothing limits them, and each table or what-if adds up the whole season. With 2,000 members and 600 matches, on four cores, 500 what-ifs at once took 9 s, and 100 of them got a 503. A limit for each member would stop one of them from doing that, but a real crowd would need the finished rounds' totals to be cached.
 - **Is a round a week?** The spec has one double "a week", and a carry to "the next round". Here they're the same thing: a round is the matches that kick off from Monday to Sunday, in the club's time zone. So a Monday night match opens a new round, and a postponed match joins the round in which it's played.
 - **Which match gets the carry?** Here all of it goes on the pot of the next round's first match. If it were spread over the round, postponing Sunday's match would change the points that Saturday's had already paid.
 - **Who pays for a double?** Shares have to be equal, so here the second share is a bonus from outside the pot, and costs the other winners nothing.
@@ -36,5 +36,6 @@
 - A match can't be moved in the last five seconds before its kickoff.
 - A match that's moved keeps its picks. If it goes to another week, its doubles are handed back. A canceled match's picks are deleted.
 - An abandoned match pays nothing, and its own pot isn't carried. Its picks stay visible, and a double on it stays spent. A replay is a new match.
+- If too many wait for the table, the months, a payout or a what-if, some get a 503, and can ask again.
 - A correction changes the table, later carries and even a final month's winners.
 - A month is ranked like the season, on the matches that kicked off in it. Everyone in first place wins, unless nobody scored. It's final once it's over, and no match in it or before it is still live.

@@ -107,4 +107,4 @@ Generated seasons use every route that changes something, and compare the server
 
 **Rule 1 has limits.** Stewards hand out the tokens, and whoever keeps a copy of one can read the picks that are then made with it. A steward who replaces a token can't read the member's earlier picks, but can overwrite them. Anyone who can read the database sees every pick.
 
-test/ has scripts that play a kickoff on two copies of the built program, and load a season of 2,000 members and 600 matches. At that size, on four cores, the first table after a start took 0.7 s, and 200 at once took 3.3 s. After that one took 0.03 s, and 200 at once took under 2 s.
+test/ has scripts that play a kickoff on two copies of the built program, and load a season of 2,000 members and 600 matches. At that size, on four cores, the first table after a start took about a second, and 200 at once took under 5 s. After that a table took 0.05 s, and a what-if 0.1 s. A pick didn't wait for them. slow/huge-season.sh, which the gate doesn't run, does the same with 10,000 members.

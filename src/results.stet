@@ -18,29 +18,32 @@ pub fn add_routes(edit router: http.Router<Login>) {
   router.read("GET /matches/:id/what-if", show_what_if)
 }
 
-fn show_standings(_: SignedIn<Login>) -> Table {
-  season.load(_ => {}).table()
+// Adding up a season is long work. In `compute` it isn't stopped at the CPU limit, and doesn't hold
+// up a pick.
+fn show_standings(_: SignedIn<Login>, request: http.Request) -> Table {
+  so_far = season.load(_ => {})
+  request.compute(() => so_far.table())
 }
 
 data Months is Json { months: List<Month> }
 
-fn show_months(_: SignedIn<Login>) -> Months {
+fn show_months(_: SignedIn<Login>, request: http.Request) -> Months {
   so_far = season.load(_ => {})
   this_month = calendar.day_of(so_far.now).year_month()
-  Months { months: months.list(so_far.members, so_far.games, this_month) }
+  request.compute(() => Months { months: months.list(so_far.members, so_far.games, this_month) })
 }
 
-fn show_payout(_: SignedIn<Login>, id: Int) -> Payout {
+fn show_payout(_: SignedIn<Login>, request: http.Request, id: Int) -> Payout {
   so_far = season.load(tx => {
     if fixtures.find_started(edit tx, id).status is :abandoned {
       fail error.conflict("That match was abandoned, and pays nothing.", code: "abandoned")
     }
   })
 
-  pots.settle(so_far.games).payouts[so_far.position_of(id)]
+  request.compute(() => pots.settle(so_far.games).payouts[so_far.position_of(id)])
 }
 
-fn show_what_if(caller: SignedIn<Login>, id: Int) -> Outlook {
+fn show_what_if(caller: SignedIn<Login>, request: http.Request, id: Int) -> Outlook {
   // It's about the caller, and the match that they asked about.
   claim before what_if.outlook(loaded, position, asker) {
     loaded.games[position].id == id and asker == caller.id.account_id
@@ -49,5 +52,6 @@ fn show_what_if(caller: SignedIn<Login>, id: Int) -> Outlook {
   access.check_plays(caller)
   so_far = season.load(tx => { _ = fixtures.find_live(edit tx, id) })
   at = so_far.position_of(id)
-  what_if.outlook(so_far, at, caller.id.account_id)
+  member_id = caller.id.account_id
+  request.compute(() => what_if.outlook(so_far, at, member_id))
 }
