@@ -1,7 +1,8 @@
 import tasks
 import server/scenarios { TestClient }
 import ./club {
-  add_match, add_member, double, doubled_matches, pick, refusal_of, skip_to, steward, with_server,
+  add_match, add_member, double, doubled_matches, goal, pick, refusal_of, renew_token, skip_to,
+  steward, table_text, with_server,
 }
 
 with scenarios
@@ -75,5 +76,49 @@ test "the database itself refuses a second double, even under another week" {
     _ = picked_match(ann, sunday)
     expect refusal_of("update pick set double_round = '2027-03-01' where fixture_id = 2") == 409
     expect refusal_of("update pick set double_round = '2027-03-08' where fixture_id = 2") == 409
+  })
+}
+
+// Ann picks 1-0 on match 1 and doubles it, and a steward replaces her token.
+fn ann_with_sealed_double() -> TestClient {
+  ann = add_member("ann")
+  expect double(ann, picked_match(ann, saturday)).status() == 204
+  renew_token("ann", 2)
+}
+
+test "picking a sealed match again keeps its double, which is hidden until kickoff" {
+  with_server(() => {
+    ann = ann_with_sealed_double()
+    plain = `{"match_id":1,"score":{"home":2,"away":0},"is_double":false}`
+    expect pick(ann, 1, 2, 0).body == plain
+    expect ann.get("/picks").json_at("items") == "[{plain}]"
+    expect ann.delete("/matches/1/double").status() == 404
+
+    skip_to(saturday)
+    _ = goal(1, "home")
+    expect ann.get("/picks").json_at("items.0") == plain.replace("false", "true")
+    expect table_text() == "1 ann 200 0"
+  })
+}
+
+test "a sealed double that was kept still moves to another match that week" {
+  with_server(() => {
+    (ann, other) = (ann_with_sealed_double(), add_match(sunday))
+    _ = [pick(ann, 1, 2, 0), pick(ann, other, 0, 1), double(ann, other)]
+
+    skip_to(sunday)
+    _ = [goal(1, "home"), goal(other, "home")]
+    expect doubled_matches(ann) == [other] and table_text() == "1 ann 100 0"
+  })
+}
+
+test "a sealed double that was kept goes when the new pick is withdrawn" {
+  with_server(() => {
+    ann = ann_with_sealed_double()
+    _ = [pick(ann, 1, 2, 0), ann.delete("/matches/1/pick"), pick(ann, 1, 2, 0)]
+
+    skip_to(saturday)
+    _ = goal(1, "home")
+    expect doubled_matches(ann).is_empty() and table_text() == "1 ann 100 0"
   })
 }
