@@ -9,6 +9,7 @@
 6. I'm ranked below just those who have more points, or as many points and more exact scores. If we're level on both, we share a rank.
 7. What I'm told one more goal would do to my rank is what that goal does.
 8. Once a token has been replaced, it changes nothing more, even by a request that was on its way.
+9. Changing my pick's score never costs me my double.
 
 ## Other rules
 - A database holds one season. What's still carried after its last round goes to nobody.
@@ -16,7 +17,8 @@
 - The steward sets each match's pot, which is 100 by default. A double's second share comes from outside the pot.
 - Stewards set the scores, so they don't play. One who wants to needs a member's account too.
 - Any steward can replace another steward's token, apart from the admin's.
-- A steward can replace a member's token and so act as them, but that member's own token then stops working, and their hidden picks are sealed. A sealed pick and its double still count, but until kickoff the new token is answered as if they weren't there. Picking that match again replaces both, and marking another double that week moves it. A pick that's on its way as the token is replaced is either sealed or refused.
+- A steward can replace a member's token and so act as them, but that member's own token then stops working, and their hidden picks are sealed. A sealed pick and its double still count, but until kickoff the new token is answered as if they weren't there. A pick that's on its way as the token is replaced is either sealed or refused.
+- Picking a sealed match again replaces the score and keeps the double, which stays sealed. Marking that match as the double again shows it, marking another that week moves it, and withdrawing the new pick removes both.
 - The routes for picks and doubles ignore `Idempotency-Key`, so a withdrawal that's sent again gets 404.
 - Names have 1 to 100 characters, and two accounts' can't differ only in case or padding. An account can't be renamed or deleted.
 - A member who joins late starts on 0 points.

@@ -1,5 +1,6 @@
 import tasks
 import server/scenarios { TestClient }
+import server/test_db
 import ./club {
   add_match, add_member, double, doubled_matches, goal, pick, refusal_of, renew_token, skip_to,
   steward, table_text, with_server,
@@ -120,5 +121,42 @@ test "a sealed double that was kept goes when the new pick is withdrawn" {
     skip_to(saturday)
     _ = goal(1, "home")
     expect doubled_matches(ann).is_empty() and table_text() == "1 ann 100 0"
+  })
+}
+
+// The first two matches are in one week, and the last is in the next.
+type MatchId = Int where 1 <= it <= 3
+type Play = pick | withdraw | double | undouble
+data Step { loses_token_first: Bool, play: Play, id: MatchId }
+type Steps = List<Step> where it.size <= 8
+
+// This looks at the doubles that count, whether or not a token shows them.
+fn expect_doubles_kept(action: fn()) {
+  before = test_db.rows("select fixture_id from pick where is_double order by fixture_id")
+  action()
+  expect test_db.rows("select fixture_id from pick where is_double order by fixture_id") == before
+}
+
+test "whatever came before, a new score or a new token leaves a member's doubles where they are" (
+  steps: Steps,
+) {
+  set_time_limit(2m)
+  with_server(() => {
+    var ann = add_member("ann")
+    for kickoff in [saturday, sunday, next_monday] { _ = double(ann, picked_match(ann, kickoff)) }
+
+    for goals, Step { loses_token_first, play, id } in steps {
+      if loses_token_first { expect_doubles_kept(() => ann = renew_token("ann", 2)) }
+      match play {
+        :pick => expect_doubles_kept(() => { expect pick(ann, id, goals, 1).status() == 200 })
+        :withdraw => _ = ann.delete("/matches/{id}/pick")
+        :double => _ = double(ann, id)
+        :undouble => _ = ann.delete("/matches/{id}/double")
+      }
+    }
+
+    for id in 1..=3 {
+      expect_doubles_kept(() => { expect pick(ann, id, 9, 9).status() == 200 })
+    }
   })
 }

@@ -51,6 +51,7 @@ data Guess {
   away: Int,
   is_double: Bool = false,
   is_sealed: Bool = false,
+  is_double_sealed: Bool = false,
 }
 
 data Game { slot: Int, pot: Int, home: Int = 0, away: Int = 0, state: State = :live }
@@ -62,6 +63,10 @@ fn Model.has_started(self, id: Int) -> Bool { @games[id].slot < @passed }
 fn Model.is_live(self, id: Int) -> Bool { @has_started(id) and @games[id].state is :live }
 fn Model.month_of(self, id: Int) -> Int { slots[@games[id].slot].month }
 fn Model.week_of(self, id: Int) -> Int { slots[@games[id].slot].week }
+
+fn Model.shows_double(self, guess: Guess) -> Bool {
+  guess.is_double and (not guess.is_double_sealed or @has_started(guess.id))
+}
 
 // Returns the status that the server should reply with, as the next two do.
 fn Model.apply(edit self, action: Action) -> u16 {
@@ -77,7 +82,10 @@ fn Model.apply(edit self, action: Action) -> u16 {
       if who >= @members { return 404 }
       started = @games.keys().filter(id => @has_started(id))
       for edit guess in @guesses {
-        if guess.who == who and not started.has(guess.id) { guess.is_sealed = true }
+        if guess.who == who and not started.has(guess.id) {
+          guess.is_sealed = true
+          guess.is_double_sealed = true
+        }
       }
 
       201
@@ -93,9 +101,12 @@ fn Model.apply_play(edit self, who: Int, id: Int, play: Play) -> u16 {
   own = @guesses.find_where(it => it.who == who and it.id == id and not it.is_sealed)
   match play {
     :pick(home, away) => {
-      is_double = own is some(at) and @guesses[at].is_double
-      @guesses.retain(it => it.who != who or it.id != id)
-      @guesses.push(Guess { who, id, home, away, is_double })
+      if @guesses.find_where(it => it.who == who and it.id == id) is some(at) {
+        @guesses[at] = Guess { ..@guesses[at], home, away, is_sealed: false }
+      } else {
+        @guesses.push(Guess { who, id, home, away })
+      }
+
       return 200
     }
     :withdraw => _ = @guesses.remove(own else return 404)
@@ -103,12 +114,15 @@ fn Model.apply_play(edit self, who: Int, id: Int, play: Play) -> u16 {
       that_week = @guesses.filter(it => it.who == who and @week_of(it.id) == @week_of(id))
       if own is none or that_week.any(it => it.is_double and @has_started(it.id)) { return 409 }
       for edit guess in @guesses {
-        if that_week.has(guess) { guess.is_double = guess.id == id }
+        if that_week.has(guess) {
+          guess.is_double = guess.id == id
+          guess.is_double_sealed = false
+        }
       }
     }
     :undouble => {
       at = own else return 404
-      if not @guesses[at].is_double { return 404 }
+      if not @shows_double(@guesses[at]) { return 404 }
       @guesses[at].is_double = false
     }
   }
@@ -319,7 +333,7 @@ fn compare_picks(model: Model, clients: [TestClient]) {
       it => it.who == who and (not it.is_sealed or model.has_started(it.id))
     )
     expect picks_in(clients[who].get("/picks"), "match_id")
-      == own.map(it => (it.id, it.home, it.away, it.is_double)).sorted()
+      == own.map(it => (it.id, it.home, it.away, model.shows_double(it))).sorted()
   }
 
   for id in model.games.keys() {

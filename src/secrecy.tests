@@ -3,7 +3,7 @@
 import server/scenarios { TestClient, anonymous }
 import server/two_worlds { Worlds }
 import ./club {
-  add_match, add_member, double, enter_score, enter_status, goal, move_match, pick, renew_token,
+  add_match, add_member, double, doubled_matches, enter_score, enter_status, goal, move_match, pick, renew_token,
   skip_to, steward, with_server, with_token,
 }
 
@@ -155,8 +155,15 @@ test "a steward who replaces a member's token learns nothing by acting as them" 
       expect impostor.delete("/matches/{id}/double").status() == 404
       expect double(impostor, id).text_at("code") == "no_pick"
       expect impostor.delete("/matches/{id}/pick").status() == 404
-      expect pick(impostor, id, 5, 5).json_at("is_double") == "false"
-      expect double(impostor, id).status() == 204
     }
+
+    // A double that's kept under a new score is still sealed, however often that changes.
+    for id in [on_sunday, imminent, on_sunday, imminent] {
+      expect pick(impostor, id, 5, 5).json_at("is_double") == "false"
+      expect impostor.delete("/matches/{id}/double").status() == 404
+    }
+
+    expect doubled_matches(impostor).is_empty()
+    for id in [on_sunday, imminent] { expect double(impostor, id).status() == 204 }
   })
 }
