@@ -20,7 +20,7 @@ TIME_ZONE=Europe/London tmp/main &
 | `TIME_ZONE` | The club's zone, which decides a match's week and month as it's added or changed. It's UTC by default |
 | `HOST`, `PORT`, `HOSTS` | Where it listens, by default 127.0.0.1:8080, and the names that it answers to |
 
-Several copies can share a database. Each keeps old matches' picks in memory, so restart them after restoring a backup.
+Several copies can share a database. Each keeps old matches' picks in memory, so restart them after restoring a backup. To upgrade, stop them all before you start the new build, since an older one may show what's now hidden.
 
 This plays one short match, with curl, jq and GNU date:
 
@@ -55,7 +55,7 @@ All but `GET /healthz` need `Authorization: Bearer TOKEN`. Bodies and replies ar
 
 | For members | |
 |-|-|
-| `PUT`, `DELETE /matches/:id/pick` | Sets your pick to a score, or withdraws it, until kickoff |
+| `PUT`, `DELETE /matches/:id/pick` | Sets your pick to a score, or withdraws it, until kickoff. A new score keeps the pick's double |
 | `PUT`, `DELETE /matches/:id/double` | Moves that week's double to this pick, or takes it off, until kickoff |
 | `GET /picks` | Your own picks |
 | `GET /matches/:id/what-if` | For a live match, your rank and points `now`, after a `home_goal` and after an `away_goal` |
@@ -63,7 +63,7 @@ All but `GET /healthz` need `Authorization: Bearer TOKEN`. Bodies and replies ar
 | For stewards | |
 |-|-|
 | `POST /accounts` | Takes a `name`, and a `role` of `member` (the default) or `steward`. The reply shows the token, once |
-| `GET /accounts`, `POST /accounts/:id/token` | Lists the accounts, or replaces the token of any but `admin`. The new token doesn't show earlier picks until kickoff, though they still count |
+| `GET /accounts`, `POST /accounts/:id/token` | Lists the accounts, or replaces the token of any but `admin`. The new token doesn't show earlier picks or doubles until kickoff, though they still count |
 | `POST /matches` | Takes `home_team`, `away_team`, an RFC 3339 `kickoff`, and optionally a `pot` |
 | `PATCH`, `DELETE /matches/:id` | Changes the `kickoff` or the `pot`, or cancels the match, until kickoff. The `kickoff` itself is fixed five seconds earlier |
 | `POST /matches/:id/goals` | Adds a goal for a `side`, `home` or `away`. Send an `Idempotency-Key` header, so that a retry counts once |
@@ -97,6 +97,7 @@ The clock is read as a commit begins, so a write that passes in the last instant
 **Only tested:**
 - Picks and doubles are hidden until kickoff (rule 1). Scenes are played twice, with and without a hidden pick or double, and a rival, a steward and a stranger have to get the same replies from every route. That covers counts, order and refusals, but not how long a reply takes.
 - A steward who replaces a member's token learns nothing of their hidden picks from the routes for picks and doubles, even by repeating an idempotency key, or if a pick was on its way.
+- A new score never costs a member their double, even a sealed one (rule 9).
 - Only stewards change matches and accounts.
 - Each account has just one token that works, which is the last that was handed out.
 - The scoring code is given the right members, matches and picks, cached or not, and its results reach the replies.

@@ -139,18 +139,27 @@ Picks is tables.OfMember {
 
 fn all_picks_of(player: Player) -> sql.Writable<Picks> { Picks.writable(player.owner) }
 
+pub data OwnPick is Json { match_id: Int, score: Score, is_double: Bool }
+pub OwnPick is Row { match_id as "fixture_id" }
+
 // A steward who replaces a member's token could use the new one. So that seals the member's hidden
-// picks, which still count, but are left out of these rows.
-pub fn own_picks(player: Player) -> sql.Writable<Picks> {
-  all_picks_of(player).where("not is_sealed")
+// picks and doubles, which still count, but are left out of these rows until kickoff.
+pub fn own_picks(player: Player) -> sql.Rows<OwnPick> {
+  """
+    select fixture_id, home_goals, away_goals,
+      is_double and (
+        not is_double_sealed
+        or fixture_id in (select fixture.id from {fixtures()} where fixture.kickoff <= now())
+      ) as is_double
+    from {all_picks_of(player)}
+    where not is_sealed
+      or fixture_id in (select fixture.id from {fixtures()} where fixture.kickoff <= now())
+    """
 }
 
-// These also have the sealed picks whose matches have kicked off.
-pub fn own_visible_picks(player: Player) -> sql.Rows<Picks> {
+pub fn own_revealed_picks(player: Player) -> sql.Rows<Picks> {
   all_picks_of(player)
-    .where(
-      "not is_sealed or fixture_id in (select fixture.id from {fixtures()} where fixture.kickoff <= now())"
-    )
+    .where("fixture_id in (select fixture.id from {fixtures()} where fixture.kickoff <= now())")
     .read_only()
 }
 
@@ -166,8 +175,38 @@ pub fn revealed_picks() -> sql.Rows<RevealedPick> {
 // The rest change picks that the caller may not see. So they're whole statements, and not rows,
 // which could also be read.
 
-pub fn drop_sealed_pick(player: Player, fixture_id: Int) -> sql.Statement {
-  "delete from {all_picks_of(player)} where fixture_id = {fixture_id} and is_sealed"
+// A new score has nothing to hide, but a double that was sealed with the last one stays so.
+pub fn save_pick(
+  player: Player,
+  fixture_id: Int,
+  score: Score,
+) -> sql.Statement<sql.Returning<OwnPick>> {
+  """
+    insert into {all_picks_of(player)} (fixture_id, home_goals, away_goals)
+    values ({fixture_id}, {score.home}, {score.away})
+    on conflict (fixture_id, member_id) do update
+    set home_goals = excluded.home_goals, away_goals = excluded.away_goals,
+      is_sealed = false, is_double_sealed = pick.is_sealed or pick.is_double_sealed
+    returning fixture_id, home_goals, away_goals, is_double and not is_double_sealed as is_double
+    """
+}
+
+pub fn drop_unsealed_pick(player: Player, fixture_id: Int) -> sql.Statement {
+  "delete from {all_picks_of(player)} where fixture_id = {fixture_id} and not is_sealed"
+}
+
+pub fn put_on_double(player: Player, fixture_id: Int, round: Date) -> sql.Statement {
+  """
+    update {all_picks_of(player)} set double_round = {round}, is_double_sealed = false
+    where fixture_id = {fixture_id} and not is_sealed
+    """
+}
+
+pub fn take_off_unsealed_double(player: Player, fixture_id: Int) -> sql.Statement {
+  """
+    update {all_picks_of(player)} set double_round = null
+    where fixture_id = {fixture_id} and is_double and not is_sealed and not is_double_sealed
+    """
 }
 
 pub fn take_off_double(player: Player, round: Date) -> sql.Statement {

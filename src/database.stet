@@ -136,5 +136,12 @@ pub Migrations is db.Schema {
           add constraint admin_has_no_stored_token check (id <> 1 or token_hash is null)
         """,
     ),
+
+    // `is_sealed` hides a whole pick, and this hides a double that has outlasted its sealed score.
+    // An older build would show that double.
+    db.step(
+      "add_pick_double_seal",
+      "alter table pick add is_double_sealed boolean not null default false",
+    ).block_rollback(),
   ]
 }

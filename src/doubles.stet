@@ -16,13 +16,13 @@ pub fn add_routes(edit router: http.Router<Login>) {
 fn mark_double(player: Player, edit tx: Tx, id: Int) {
   own = access.own_picks(player)
   fixture = fixtures.find_upcoming(edit tx, id)
-  if tx.one<Int>("select fixture_id from {own} where fixture_id = {id}") is none {
+  if tx.one<Int>("select fixture_id from {own} own where fixture_id = {id}") is none {
     fail error.conflict("Pick a score for that match first.", code: "no_pick")
   }
 
-  visible = access.own_visible_picks(player)
-  marked = tx.one<Int>("select fixture_id from {visible} where double_round = {fixture.round}")
-  if marked is some(marked_id) and fixtures.find(edit tx, marked_id).status is not :upcoming {
+  revealed = access.own_revealed_picks(player)
+  spent = tx.one<Int>("select fixture_id from {revealed} where double_round = {fixture.round}")
+  if spent is not none {
     fail error.conflict(
       "That week's double is on a match that has kicked off.",
       code: "double_used",
@@ -30,11 +30,10 @@ fn mark_double(player: Player, edit tx: Tx, id: Int) {
   }
 
   tx.execute(access.take_off_double(player, fixture.round))
-  tx.must_change("update {own} set double_round = {fixture.round} where fixture_id = {id}")
+  tx.must_change(access.put_on_double(player, id, fixture.round))
 }
 
 fn unmark_double(player: Player, edit tx: Tx, id: Int) {
-  own = access.own_picks(player)
   _ = fixtures.find_upcoming(edit tx, id)
-  tx.must_change("update {own} set double_round = null where fixture_id = {id} and is_double")
+  tx.must_change(access.take_off_unsealed_double(player, id))
 }

@@ -6,7 +6,7 @@ import server/http { SignedIn }
 import server/owned
 import server/row
 import server/verbs { Verbs }
-import ./access { Login, Player }
+import ./access { Login, OwnPick, Player }
 import ./fixtures
 import ./score { Score }
 
@@ -19,29 +19,18 @@ pub fn add_routes(edit router: http.Router<Login>) {
   router.query("GET /matches/:id/picks", list_revealed_picks)
 }
 
-data OwnPick is Json { match_id: Int, score: Score, is_double: Bool }
-OwnPick is Row { match_id as "fixture_id" }
-
 fn set_pick(player: Player, edit tx: Tx, id: Int, score: Score) -> OwnPick {
-  own = access.own_picks(player)
   _ = fixtures.find_upcoming(edit tx, id)
-  tx.execute(access.drop_sealed_pick(player, id))
-  row.required(tx.execute_one<OwnPick>("""
-    insert into {own} (fixture_id, home_goals, away_goals) values ({id}, {score.home}, {score.away})
-    on conflict (fixture_id, member_id)
-    do update set home_goals = excluded.home_goals, away_goals = excluded.away_goals
-    returning *
-    """))
+  row.required(tx.execute_one<OwnPick>(access.save_pick(player, id, score)))
 }
 
 fn withdraw_pick(player: Player, edit tx: Tx, id: Int) {
-  own = access.own_picks(player)
   _ = fixtures.find_upcoming(edit tx, id)
-  tx.must_change("delete from {own} where fixture_id = {id}")
+  tx.must_change(access.drop_unsealed_pick(player, id))
 }
 
 fn list_own_picks(player: Player, edit tx: Tx, paging: owned.Wanted<500>) -> Page<OwnPick> {
-  tx.page<OwnPick>(access.own_visible_picks(player), "fixture_id", paging.page())
+  tx.page<OwnPick>(access.own_picks(player), "fixture_id", paging.page())
 }
 
 data ShownPick is Json, Row { member_id: Int, name: Text, score: Score, is_double: Bool }

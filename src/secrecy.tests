@@ -3,8 +3,8 @@
 import server/scenarios { TestClient, anonymous }
 import server/two_worlds { Worlds }
 import ./club {
-  add_match, add_member, double, doubled_matches, enter_score, enter_status, goal, move_match, pick, renew_token,
-  skip_to, steward, with_server, with_token,
+  add_match, add_member, double, doubled_matches, enter_score, enter_status, goal, move_match, pick,
+  renew_token, skip_to, steward, with_server, with_token,
 }
 
 with scenarios
