@@ -10,6 +10,7 @@
 7. What I'm told one more goal would do to my rank is what that goal does.
 8. Once a token has been replaced, it changes nothing more, even by a request that was on its way.
 9. Changing my pick's score never costs me my double.
+10. No new account's name differs from another's only in case, padding or invisible characters.
 
 ## Other rules
 - A database holds one season. What's still carried after its last round goes to nobody.
@@ -20,7 +21,8 @@
 - A steward can replace a member's token and so act as them, but that member's own token then stops working, and their hidden picks are sealed. A sealed pick and its double still count, but until kickoff the new token is answered as if they weren't there. A pick that's on its way as the token is replaced is either sealed or refused.
 - Picking a sealed match again replaces the score and keeps the double, which stays sealed. Marking that match as the double again shows it, marking another that week moves it, and withdrawing the new pick removes both.
 - The routes for picks and doubles ignore `Idempotency-Key`, so a withdrawal that's sent again gets 404.
-- Names have 1 to 100 characters, and two accounts' can't differ only in case or padding. An account can't be renamed or deleted.
+- An account's or a team's name has 1 to 100 characters, is shown as it was typed, and needs one that's neither a space nor invisible. The invisible ones are those that Unicode calls default ignorable. Of those, the marks that change the direction of text are refused in any name.
+- An account can't be renamed or deleted. Accounts and matches go on working even if their names would now be refused, and such an account's name still counts as taken.
 - A member who joins late starts on 0 points.
 - A side has 0 to 999 goals, and a pot has 1 to 1,000,000 points. If a side has 999, its what-if is left out.
 - A kickoff has to be in the future. From that moment the match counts in the table, at 0-0.

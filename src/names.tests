@@ -78,3 +78,87 @@ test "accounts and matches that an older build let in go on working, and their n
     expect steward().patch("/matches/{id}", `{"pot":5}`).text_at("away_team") == "\u{200b}"
   })
 }
+
+// Default_Ignorable_Code_Point, from Unicode's DerivedCoreProperties.txt. This leaves out the marks
+// that change the direction of text, which no name may have.
+const invisible_ranges: [(u32, u32)] = [
+  (0xad, 0xad),
+  (0x34f, 0x34f),
+  (0x115f, 0x1160),
+  (0x17b4, 0x17b5),
+  (0x180b, 0x180f),
+  (0x200b, 0x200d),
+  (0x2060, 0x2065),
+  (0x206a, 0x206f),
+  (0x3164, 0x3164),
+  (0xfe00, 0xfe0f),
+  (0xfeff, 0xfeff),
+  (0xffa0, 0xffa0),
+  (0xfff0, 0xfff8),
+  (0x1bca0, 0x1bca3),
+  (0x1d173, 0x1d17a),
+  (0xe0000, 0xe0fff),
+]
+
+fn character(code: u32) -> Char { Char.of(code) else panic("that isn't a character") }
+
+test "no invisible character makes a twin, or a name that shows as a blank" {
+  var invisible = List<Text>()
+  for (first, last) in invisible_ranges {
+    for code in first..=last { invisible.push("{character(code)}") }
+  }
+
+  with_server(() => {
+    _ = add_member("Ann")
+    for batch in invisible.chunks(97) {
+      expect join("An{batch.join("")}n").status() == 409 and join(batch.join("")).status() == 400
+    }
+  })
+}
+
+// Each accent is a character of its own, so that something can come between it and its letter.
+const words: [Str; 4] = [
+  "ann",
+  "zoe\u{308} o'neill",
+  "\u{3c3}\u{3bf}\u{3c6}\u{3af}\u{3b1}",
+  "\u{c774}\u{bbfc}",
+]
+
+const spaces: [Str; 3] = [" ", "\u{a0}", "\u{3000}"]
+
+type Space = Int where 0 <= it <= 2
+type Range = Int where 0 <= it <= 15
+type Disguise = capitals | compose | pad_start(Space) | pad_end(Space) | hide(at: u8, range: Range)
+type Disguises = List<Disguise> where it.size <= 6
+
+fn disguised(word: Str, disguises: Disguises) -> Text {
+  var name: Text = word
+  for disguise in disguises {
+    name = match disguise {
+      :capitals => unicode.upper(name)
+      :compose => unicode.nfc(name)
+      :pad_start(space) => "{spaces[space]}{name}"
+      :pad_end(space) => "{name}{spaces[space]}"
+      :hide(at, range) => {
+        var letters = name.char_list()
+        letters.insert(Int(at) % (letters.size + 1), character(invisible_ranges[range].0))
+        letters.map(letter => "{letter}").join("")
+      }
+    }
+  }
+
+  name
+}
+
+test "a name is taken just if it's an earlier one with other case, padding or invisible characters" (
+  attempts: [Disguises; 16],
+) {
+  set_time_limit(2m)
+  with_server(() => {
+    for at, disguises in attempts {
+      expected = if at < words.size { 201 } else { 409 }
+      expect join(disguised(words[at % words.size], disguises)).status() == expected
+      expect join(disguised("", disguises)).status() == 400
+    }
+  })
+}
