@@ -98,6 +98,7 @@ The clock is read as a commit begins, so a write that passes in the last instant
 - Picks and doubles are hidden until kickoff (rule 1). Scenes are played twice, with and without a hidden pick or double, and a rival, a steward and a stranger have to get the same replies from every route. That covers counts, order and refusals, but not how long a reply takes.
 - A steward who replaces a member's token learns nothing of their hidden picks from the routes for picks and doubles, even by repeating an idempotency key, or if a pick was on its way.
 - A new score never costs a member their double, even a sealed one (rule 9).
+- No new account's name differs from another's only in case, padding or invisible characters (rule 10), even if an older build added the other.
 - Only stewards change matches and accounts.
 - Each account has just one token that works, which is the last that was handed out.
 - The scoring code is given the right members, matches and picks, cached or not, and its results reach the replies.
@@ -107,5 +108,7 @@ The clock is read as a commit begins, so a write that passes in the last instant
 Generated seasons use every route that changes something, and compare the server with a plain model. They compare each write's status, the table, the picks, the payouts, the months and the what-ifs.
 
 **Rule 1 has limits.** Stewards hand out the tokens, and whoever keeps a copy of one can read the picks that are then made with it. A steward who replaces a token can't read the member's earlier picks, but can overwrite them. Anyone who can read the database sees every pick.
+
+**Rule 10 has a limit.** Look-alike letters from different alphabets stay different, so "Ann" with a Cyrillic A is another name.
 
 test/ has scripts that play a kickoff on two copies of the built program, and load a season of 2,000 members and 600 matches. At that size, on four cores, the first table after a start took about a second, and 200 at once took under 5 s. After that a table took 0.05 s, and a what-if 0.1 s. A pick didn't wait for them. slow/huge-season.sh, which the gate doesn't run, does the same with 10,000 members.

@@ -113,6 +113,20 @@ pub fn accounts(staff: Staff<Login>) -> sql.Rows<Accounts> {
 // Everyone in the contest.
 pub fn members() -> sql.Rows<Member> { Accounts.whole().any_owner_read<Member>("role = 'member'") }
 
+pub data KeyedName is Row { id: Int, name: Text, name_key: Text }
+
+// This and the next are for startup, when there's no caller.
+pub fn keyed_names() -> sql.Rows<KeyedName> { Accounts.whole().any_owner_read<KeyedName>("true") }
+
+// If an older build let twins in, one of them holding the key is enough to keep a third out.
+pub fn set_name_key_if_free(account_id: Int, key: Str) -> sql.Statement {
+  """
+    update {Accounts.whole().shared()} set name_key = {key}
+    where id = {account_id}
+      and not exists (select 1 from {keyed_names()} twin where twin.name_key = {key})
+    """
+}
+
 // ## Matches
 
 pub type Fixtures {}

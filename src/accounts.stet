@@ -2,7 +2,6 @@
 import error
 import json { Json }
 import sql { Row }
-import unicode
 import server/auth
 import server/db { Page, Tx }
 import server/http { Staff }
@@ -24,12 +23,25 @@ fn add_account(steward: Steward, edit tx: Tx, new: NewAccount) -> http.Response 
   token = auth.new_token()
   id = tx.execute_one<Int>("""
     insert into {access.accounts_for_steward(steward)} (name, name_key, role, token_hash)
-    values ({new.name}, {unicode.name_key(new.name)}, {new.role}, {token.hash})
+    values ({new.name}, {names.key(new.name)}, {new.role}, {token.hash})
     on conflict (name_key) do nothing returning id
     """)
     else fail error.conflict("That name is taken.", code: "name_taken")
 
   http.json(201, json.object().put("id", id).finish()).with_token("token", token)
+}
+
+// An older build's keys kept invisible characters, so a new name could be the twin of one of its
+// accounts. This isn't a migration, because SQL can't work out the same keys.
+pub fn refresh_name_keys() {
+  for account in db.all<access.KeyedName>(
+    "select * from {access.keyed_names()} keyed order by id"
+  ) {
+    key = names.key(account.name)
+    if key != account.name_key {
+      db.transaction(tx => tx.execute(access.set_name_key_if_free(account.id, key)))
+    }
+  }
 }
 
 // The account's last token stops working, and the new one doesn't show its hidden picks.
