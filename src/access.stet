@@ -63,32 +63,49 @@ fn check_token(edit tx: Tx, rows: sql.Rows<Accounts>, login: Login) {
   }
 }
 
-// A member whose token still works, as of the handler's transaction. So a pick can't be saved just
-// after its token was replaced, and miss being sealed.
-pub check Player { owner: auth.Owner }
+// The account stays locked until the change ends, so nothing that its token began is saved after a
+// replacement has been answered.
+fn hold_token(edit tx: Tx, rows: sql.Writable<Accounts, any sql.Ownership>, login: Login) {
+  if login.token_hash is not none {
+    _ = tx.one<Int>("select id from {rows} where id = {login.account_id} for no key update")
+  }
+
+  check_token(edit tx, rows.read_only(), login)
+}
+
+// A member whose token works in the handler's snapshot, so it can't show a later token's picks.
+pub check Viewer { owner: auth.Owner }
+
+pub Viewer is verbs.Caller<Login> {
+  checks = ["member", "current token"]
+  may_write = false
+  fn admit(take by: SignedIn<Login>, _: (), edit tx: Tx) -> Viewer {
+    check_plays(by)
+    check_token(edit tx, Accounts.readable(by.owner()), by.id)
+    Viewer { owner: by.owner() }
+  }
+}
+
+// A member whose token works until the change ends. So a pick can't be saved just after its token
+// was replaced, and miss being sealed.
+pub check Player { pub readonly viewer: Viewer }
 
 pub Player is verbs.Caller<Login> {
   checks = ["member", "current token"]
   fn admit(take by: SignedIn<Login>, _: (), edit tx: Tx) -> Player {
     check_plays(by)
-    check_token(edit tx, Accounts.readable(by.owner()), by.id)
-    Player { owner: by.owner() }
+    hold_token(edit tx, Accounts.writable(by.owner()), by.id)
+    Player { viewer: Viewer { owner: by.owner() } }
   }
 }
 
-// A steward whose token still works. Their account stays locked until the change ends, so nothing
-// that they began is saved after a replacement has been answered.
+// A steward whose token works until the change ends.
 pub check Steward { staff: Staff<Login> }
 
 pub Steward is verbs.Caller<Login> {
   checks = ["steward", "current token"]
   fn admit(take by: Staff<Login>, _: (), edit tx: Tx) -> Steward {
-    if by.id.token_hash is not none {
-      rows = Accounts.whole().for_staff(by)
-      _ = tx.one<Int>("select id from {rows} where id = {by.id.account_id} for no key update")
-    }
-
-    check_token(edit tx, accounts(by), by.id)
+    hold_token(edit tx, Accounts.whole().for_staff(by), by.id)
     Steward { staff: by }
   }
 }
@@ -151,21 +168,21 @@ Picks is tables.OfMember {
   member_column = "member_id"
 }
 
-fn all_picks_of(player: Player) -> sql.Writable<Picks> { Picks.writable(player.owner) }
+fn all_picks_of(player: Player) -> sql.Writable<Picks> { Picks.writable(player.viewer.owner) }
 
 pub data OwnPick is Json { match_id: Int, score: Score, is_double: Bool }
 pub OwnPick is Row { match_id as "fixture_id" }
 
 // A steward who replaces a member's token could use the new one. So that seals the member's hidden
 // picks and doubles, which still count, but are left out of these rows until kickoff.
-pub fn own_picks(player: Player) -> sql.Rows<OwnPick> {
+pub fn own_picks(viewer: Viewer) -> sql.Rows<OwnPick> {
   """
     select fixture_id, home_goals, away_goals,
       is_double and (
         not is_double_sealed
         or fixture_id in (select fixture.id from {fixtures()} where fixture.kickoff <= now())
       ) as is_double
-    from {all_picks_of(player)}
+    from {Picks.readable(viewer.owner)}
     where not is_sealed
       or fixture_id in (select fixture.id from {fixtures()} where fixture.kickoff <= now())
     """

@@ -14,7 +14,7 @@ pub fn add_routes(edit router: http.Router<Login>) {
 
 // This moves the week's double from any other pick, unless that one's match has kicked off.
 fn mark_double(player: Player, edit tx: Tx, id: Int) {
-  own = access.own_picks(player)
+  own = access.own_picks(player.viewer)
   fixture = fixtures.find_upcoming(edit tx, id)
   if tx.one<Int>("select fixture_id from {own} own where fixture_id = {id}") is none {
     fail error.conflict("Pick a score for that match first.", code: "no_pick")

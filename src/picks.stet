@@ -6,7 +6,7 @@ import server/http { SignedIn }
 import server/owned
 import server/row
 import server/verbs { Verbs }
-import ./access { Login, OwnPick, Player }
+import ./access { Login, OwnPick, Player, Viewer }
 import ./fixtures
 import ./score { Score }
 
@@ -29,8 +29,8 @@ fn withdraw_pick(player: Player, edit tx: Tx, id: Int) {
   tx.must_change(access.drop_unsealed_pick(player, id))
 }
 
-fn list_own_picks(player: Player, edit tx: Tx, paging: owned.Wanted<500>) -> Page<OwnPick> {
-  tx.page<OwnPick>(access.own_picks(player), "fixture_id", paging.page())
+fn list_own_picks(viewer: Viewer, edit tx: Tx, paging: owned.Wanted<500>) -> Page<OwnPick> {
+  tx.page<OwnPick>(access.own_picks(viewer), "fixture_id", paging.page())
 }
 
 data ShownPick is Json, Row { member_id: Int, name: Text, score: Score, is_double: Bool }
