@@ -11,6 +11,7 @@
 8. Once a token has been replaced, it changes nothing more, even by a request that was on its way.
 9. Changing my pick's score never costs me my double.
 10. No new account's name differs from another's only in case, padding or invisible characters.
+11. Once I've replaced my own token, no token that a steward has seen, or can get, shows my hidden picks or doubles.
 
 ## Other rules
 - A database holds one season. What's still carried after its last round goes to nobody.
@@ -20,6 +21,7 @@
 - Any steward can replace another steward's token, apart from the admin's.
 - A steward can replace a member's token and so act as them, but that member's own token then stops working, and their hidden picks are sealed. A sealed pick and its double still count, but until kickoff the new token is answered as if they weren't there. A pick that's on its way as the token is replaced is either sealed or refused.
 - Picking a sealed match again replaces the score and keeps the double, which stays sealed. Marking that match as the double again shows it, marking another that week moves it, and withdrawing the new pick removes both.
+- Replacing your own token neither seals nor unseals anything. Of two such calls at once, just one succeeds. The new token is never shown again, even for the same `Idempotency-Key`, so if the reply is lost, a steward has to replace it.
 - The routes for picks and doubles ignore `Idempotency-Key`, so a withdrawal that's sent again gets 404.
 - An account's or a team's name has 1 to 100 characters, is shown as it was typed, and needs one that's neither a space nor invisible. The invisible ones are those that Unicode calls default ignorable. Of those, the marks that change the direction of text are refused in any name.
 - An account can't be renamed or deleted. Accounts and matches go on working even if their names would now be refused, and such an account's name still counts as taken.

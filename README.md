@@ -28,6 +28,8 @@ This plays one short match, with curl, jq and GNU date:
 call() { curl -s -X "$2" "127.0.0.1:8080$3" -H "Authorization: Bearer $1" ${4:+--json "$4"}; echo; }
 ann=$(call $ADMIN_TOKEN POST /accounts '{"name":"Ann"}' | jq -r .token)
 bo=$(call $ADMIN_TOKEN POST /accounts '{"name":"Bo"}' | jq -r .token)
+ann=$(call $ann POST /token | jq -r .token)
+bo=$(call $bo POST /token | jq -r .token)
 kickoff=$(date -u -d '+10 seconds' +%FT%TZ)
 call $ADMIN_TOKEN POST /matches '{"home_team":"Rovers","away_team":"City","kickoff":"'$kickoff'"}'
 
@@ -45,8 +47,11 @@ call $bo GET /matches/1/what-if    # an away goal would put Bo first
 
 All but `GET /healthz` need `Authorization: Bearer TOKEN`. Bodies and replies are JSON, and a score is `{"home":2,"away":1}`.
 
+**Members: call `POST /token` before your first pick, and whenever a steward has given you a token.** Until you do, a steward who kept a copy can read the picks that you make.
+
 | For anyone with a token | |
 |-|-|
+| `POST /token` | Replaces your own token, unless you're `admin`. It takes no body, and the reply shows the new `token`, once. That shows just what the old one did, and the old one stops working |
 | `GET /standings` | Every member's `rank`, `points` and `exact_scores`, and the `carry` that waits for the next round |
 | `GET /months` | Each month's `winners`, who are only its leaders until `is_final` |
 | `GET /matches`, `GET /matches/:id` | Matches, each `upcoming`, `live`, `finished` or `abandoned`. `?round=2027-03-06` lists that day's week |
@@ -107,7 +112,7 @@ The clock is read as a commit begins, so a write that passes in the last instant
 
 Generated seasons use every route that changes something, and compare the server with a plain model. They compare each write's status, the table, the picks, the payouts, the months and the what-ifs.
 
-**Rule 1 has limits.** Stewards hand out the tokens, and whoever keeps a copy of one can read the picks that are then made with it. A steward who replaces a token can't read the member's earlier picks, but can overwrite them. Anyone who can read the database sees every pick.
+**Rule 1 has limits.** Stewards hand out the tokens, and whoever keeps a copy of one can read the picks that are then made with it, until its member replaces it by `POST /token`. A steward who makes that call first keeps those picks in view, but the member's token then stops working. A steward who replaces a token can't read the member's earlier picks, but can overwrite them. Anyone who can read the database sees every pick.
 
 **Rule 10 has a limit.** Look-alike letters from different alphabets stay different, so "Ann" with a Cyrillic A is another name.
 

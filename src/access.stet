@@ -110,6 +110,17 @@ pub Steward is verbs.Caller<Login> {
   }
 }
 
+// Anyone whose token works until the change ends. This gives no way to reach a pick.
+pub check TokenHolder { pub readonly account_id: Int, owner: auth.Owner }
+
+pub TokenHolder is verbs.Caller<Login> {
+  checks = ["current token"]
+  fn admit(take by: SignedIn<Login>, _: (), edit tx: Tx) -> TokenHolder {
+    hold_token(edit tx, Accounts.writable(by.owner()), by.id)
+    TokenHolder { account_id: by.id.account_id, owner: by.owner() }
+  }
+}
+
 // ## Accounts
 
 pub type Accounts {}
@@ -125,6 +136,11 @@ pub fn accounts_for_steward(steward: Steward) -> sql.Writable<Accounts, sql.Ever
 
 pub fn accounts(staff: Staff<Login>) -> sql.Rows<Accounts> {
   Accounts.whole().for_staff(staff).read_only()
+}
+
+// This is a whole statement, since the caller mustn't set their own name or role.
+pub fn set_own_token(holder: TokenHolder, token_hash: [u8; 32]) -> sql.Statement {
+  "update {Accounts.writable(holder.owner)} set token_hash = {token_hash}"
 }
 
 // Everyone in the contest.

@@ -37,7 +37,8 @@ fn set_up_member(name: Str) -> Customer {
     ],
     never_changes: [
       ([member], "select * from fixture"),
-      ([member], "select id, name, role, token_hash::text from account"),
+      ([member], "select id, name, role from account"),
+      ([member], "select id, token_hash::text from account where name <> {name}"),
     ],
   }
 }

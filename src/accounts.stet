@@ -1,4 +1,4 @@
-// Stewards add accounts, and hand out their tokens.
+// Stewards add accounts, and hand out their tokens. Their owners can then replace those.
 import error
 import json { Json }
 import sql { Row }
@@ -7,13 +7,14 @@ import server/db { Page, Tx }
 import server/http { Staff }
 import server/owned
 import server/verbs { Verbs }
-import ./access { Login, Role, Steward }
+import ./access { Login, Role, Steward, TokenHolder }
 import ./names { Name }
 
 pub fn add_routes(edit router: http.Router<Login>) {
   // A token is never stored, so a retry can't be sent the same one.
   router.change("POST /accounts", add_account, key: :ignored)
   router.change("POST /accounts/:id/token", replace_token, key: :ignored)
+  router.change("POST /token", replace_own_token, key: :ignored)
   router.read("GET /accounts", list_accounts)
 }
 
@@ -46,16 +47,28 @@ pub fn refresh_name_keys() {
 
 // The account's last token stops working, and the new one doesn't show its hidden picks.
 fn replace_token(steward: Steward, edit tx: Tx, id: Int) -> http.Response {
-  if id == access.admin_id {
-    fail error.conflict("The admin's token is the ADMIN_TOKEN setting.", code: "admin_token")
-  }
-
+  check_has_stored_token(id)
   token = auth.new_token()
   tx.must_change(
     "update {access.accounts_for_steward(steward)} set token_hash = {token.hash} where id = {id}"
   )
   tx.execute(access.seal_picks(steward, id))
   http.json_with_token(201, "token", token)
+}
+
+// Nobody else has seen the new token, and it shows just what the last one did. So this seals
+// nothing, and mustn't unseal anything, since the caller may be a steward with a member's token.
+fn replace_own_token(holder: TokenHolder, edit tx: Tx) -> http.Response {
+  check_has_stored_token(holder.account_id)
+  token = auth.new_token()
+  tx.must_change(access.set_own_token(holder, token.hash))
+  http.json_with_token(201, "token", token)
+}
+
+fn check_has_stored_token(account_id: Int) {
+  if account_id == access.admin_id {
+    fail error.conflict("The admin's token is the ADMIN_TOKEN setting.", code: "admin_token")
+  }
 }
 
 data Account is Json, Row { id: Int, name: Text, role: Role }

@@ -4,8 +4,8 @@ import server/db
 import server/scenarios { TestClient, anonymous }
 import server/test_db
 import ./club {
-  add_match, add_member, add_steward, double, doubled_matches, pick, refusal_of, renew_token,
-  score_json, skip_to, steward, table_text, with_server, with_token,
+  add_match, add_member, add_steward, double, doubled_matches, pick, refusal_of, renew_own_token,
+  renew_token, score_json, skip_to, steward, table_text, with_server, with_token,
 }
 
 with scenarios
@@ -148,6 +148,7 @@ test "a steward can't keep their account by renewing its token as the admin repl
 }
 
 test "a steward's change that was held up isn't saved after their token's replacement is answered" {
+  is_own = each(false, true)
   with_server(() => {
     sam = add_steward("sam")
 
@@ -163,7 +164,7 @@ test "a steward's change that was held up isn't saved after their token's replac
       },
       () => {
         scenarios.wait(400ms)
-        _ = renew_token("successor", 2)
+        _ = if is_own { renew_own_token("successor", sam) } else { renew_token("successor", 2) }
         test_db.rows("select name from account where name_key = 'sam again'").size == 1
       },
     )

@@ -42,6 +42,13 @@ pub fn renew_token(name: Str, account_id: Int) -> TestClient {
   with_token(name, steward().post("/accounts/{account_id}/token", "").text_at("token"))
 }
 
+// The same, where the account's holder asks for it.
+pub fn renew_own_token(name: Str, holder: TestClient) -> TestClient {
+  renewed = holder.post("/token", "")
+  expect renewed.status() == 201
+  with_token(name, renewed.text_at("token"))
+}
+
 pub fn new_match(kickoff: Str, pot: Int = 100) -> Reply {
   teams = json.object().put("home_team", "Rovers").put("away_team", "City")
   steward().post("/matches", teams.put("kickoff", kickoff).put("pot", pot).finish())

@@ -91,6 +91,7 @@ fn try_every_play(member: TestClient, id: Int) {
 const writes: [Str] = [
   "POST /accounts",
   "POST /accounts/:id/token",
+  "POST /token",
   "POST /matches",
   "POST /matches/:id/goals",
   "PUT /matches/:id/score",
