@@ -102,10 +102,11 @@ The clock is read as a commit begins, so a write that passes in the last instant
 **Only tested:**
 - Picks and doubles are hidden until kickoff (rule 1). Scenes are played twice, with and without a hidden pick or double, and a rival, a steward and a stranger have to get the same replies from every route. That covers counts, order and refusals, but not how long a reply takes.
 - A steward who replaces a member's token learns nothing of their hidden picks from the routes for picks and doubles, even by repeating an idempotency key, or if a pick was on its way.
+- Once a member has replaced their own token, none that a steward has seen or can get shows their hidden picks or doubles (rule 11). That call changes no pick, and seals and unseals nothing.
 - A new score never costs a member their double, even a sealed one (rule 9).
 - No new account's name differs from another's only in case, padding or invisible characters (rule 10), even if an older build added the other.
 - Only stewards change matches and accounts.
-- Each account has just one token that works, which is the last that was handed out.
+- Each account has just one token that works, which is the last that was handed out. Of two calls at once to `POST /token`, just one succeeds. A change that was held up isn't saved after its token's replacement has been answered.
 - The scoring code is given the right members, matches and picks, cached or not, and its results reach the replies.
 - Each copy reads an old match's picks once, however many ask at the same time.
 - Which week and month a match is in, and which month it is now.

@@ -39,7 +39,13 @@ type Edit =
   | correct(Few, Few)
   | set_state(State)
 
-type Action = member(Who, MatchId, Play) | steward(MatchId, Edit) | join | renew_token(Who)
+type Action =
+  | member(Who, MatchId, Play)
+  | steward(MatchId, Edit)
+  | join
+  | renew_token(Who)
+  | renew_own_token(Who)
+
 type Actions = List<Action> where it.size <= 16
 
 // ## The model
@@ -90,6 +96,7 @@ fn Model.apply(edit self, action: Action) -> u16 {
 
       201
     }
+    :renew_own_token(who) => if who < @members { 201 } else { 401 }
   }
 }
 
@@ -258,6 +265,7 @@ fn send(edit clients: List<TestClient>, action: Action) -> Reply {
     :join => hand_out(edit clients, 3, club.steward().post("/accounts", `{"name":"di"}`))
     :renew_token(who) =>
       hand_out(edit clients, who, club.steward().post("/accounts/{account_id(who)}/token", ""))
+    :renew_own_token(who) => hand_out(edit clients, who, clients[who].post("/token", ""))
   }
 }
 

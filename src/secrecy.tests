@@ -4,7 +4,7 @@ import server/scenarios { TestClient, anonymous }
 import server/two_worlds { Worlds }
 import ./club {
   add_match, add_member, double, doubled_matches, enter_score, enter_status, goal, move_match, pick,
-  renew_token, skip_to, steward, with_server, with_token,
+  renew_own_token, renew_token, skip_to, steward, with_server, with_token,
 }
 
 with scenarios
@@ -150,7 +150,9 @@ test "a steward who replaces a member's token learns nothing by acting as them" 
     // The outsiders have to be named before the token exists, so the scene sends its requests.
     hide(edit worlds, secret, ann, [steward(), with_token("impostor", "not issued yet")])
     expect ann.get("/picks").status() == 200
-    impostor = renew_token("impostor", 2)
+    var impostor = renew_token("impostor", 2)
+    expect impostor.get("/picks").int_at("items.size") == 1
+    impostor = renew_own_token("impostor", impostor)
     expect impostor.get("/picks").int_at("items.size") == 1
     for id in [on_sunday, imminent] {
       expect impostor.delete("/matches/{id}/double").status() == 404
@@ -164,6 +166,8 @@ test "a steward who replaces a member's token learns nothing by acting as them" 
       expect impostor.delete("/matches/{id}/double").status() == 404
     }
 
+    expect doubled_matches(impostor).is_empty()
+    impostor = renew_own_token("impostor", impostor)
     expect doubled_matches(impostor).is_empty()
     for id in [on_sunday, imminent] { expect double(impostor, id).status() == 204 }
   })

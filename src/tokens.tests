@@ -1,11 +1,12 @@
 // Hands out tokens by every way that there is, and tries what the old and the new ones can do.
+import json
 import tasks
 import server/db
 import server/scenarios { TestClient, anonymous }
 import server/test_db
 import ./club {
-  add_match, add_member, add_steward, double, goal, pick, renew_own_token, renew_token, skip_to,
-  steward, table_text, with_server, with_token,
+  add_match, add_member, add_steward, double, doubled_matches, goal, pick, renew_own_token,
+  renew_token, skip_to, steward, table_text, with_server, with_token,
 }
 
 with scenarios
@@ -38,6 +39,25 @@ test "a steward can't unseal a member's pick by replacing the token again as tha
     skip_to(kickoff)
     _ = goal(1, "home")
     expect table_text() == "1 ann 200 1"
+  })
+}
+
+test "replacing your own token seals and unseals nothing, whatever is sealed already" {
+  with_server(() => {
+    first = add_member("ann")
+    ids = ["06", "13", "20", "27"].map(day => add_match("2027-03-{day}T15:00:00Z"))
+    for id in ids[..3] { _ = [pick(first, id, 1, 0), double(first, id)] }
+
+    // That leaves a sealed pick, a sealed double, a double that was marked again and a new one.
+    ann = renew_token("ann", 2)
+    for id in ids[1..] { _ = pick(ann, id, 2, 0) }
+    for id in ids[2..] { _ = double(ann, id) }
+    (shown, stored) =
+      (ann.get("/picks").body, test_db.rows("select * from pick order by fixture_id"))
+
+    renewed = renew_own_token("ann", ann)
+    expect renewed.get("/picks").body == shown and doubled_matches(renewed) == ids[2..]
+    expect test_db.rows("select * from pick order by fixture_id") == stored
   })
 }
 
@@ -99,7 +119,7 @@ test "whoever has a lost token can't keep the account by replacing it as a stewa
 // The admin, a steward and a member, in the order of their ids.
 type Who = Int where 0 <= it <= 2
 type WhichSteward = Int where 0 <= it <= 1
-type Step = replace_token(WhichSteward, Who) | change_admin_setting
+type Step = replace_token(WhichSteward, Who) | replace_own_token(Who) | change_admin_setting
 type Steps = List<Step> where it.size <= 6
 
 test "each account has just one token that works, and it's the last that was handed out" (
@@ -116,6 +136,11 @@ test "each account has just one token that works, and it's the last that was han
           if owner == 0 and reply.status() == 409 { continue }
           (owner, reply.text_at("token"))
         }
+        :replace_own_token(owner) => {
+          reply = current[owner].post("/token", "")
+          if owner == 0 and reply.status() == 409 { continue }
+          (owner, reply.text_at("token"))
+        }
         :change_admin_setting => {
           setting = "the admin's token from step {at}"
           scenarios.start(["ADMIN_TOKEN={setting}"])
@@ -126,6 +151,59 @@ test "each account has just one token that works, and it's the last that was han
       ended.push(replace(edit current[who], with_token("step {at}", token)))
       for client in current { expect client.get("/matches").status() == 200 }
       for client in ended { expect client.get("/matches").status() == 401 }
+    }
+  })
+}
+
+// The first two matches are in one week, and the last is in the next.
+type MatchId = Int where 1 <= it <= 3
+data Play { id: MatchId, is_double: Bool }
+type Plays = List<Play> where it.size <= 3
+type Trick = pick(MatchId) | replace_as_member | replace_as_steward
+type Tricks = List<Trick> where it.size <= 4
+
+// The steward only ever picks 9-9, and marks no double. So anything else would be Ann's.
+fn expect_no_secrets(copies: [TestClient]) {
+  for client in copies {
+    reply = client.get("/picks")
+    if reply.status() == 401 { continue }
+    listed = json.parse(reply.body)
+    for item in listed.at("items").items() {
+      expect item.at("score").at("home").int() == 9 and not item.at("is_double").bool()
+    }
+  }
+}
+
+// In each turn Ann is given a token, replaces it and plays. The steward then takes the account
+// back.
+test "once a member has replaced their token, none that a steward has or gets shows their play" (
+  turns: [(Plays, Tricks); 4],
+) {
+  set_time_limit(2m)
+  with_server(() => {
+    var latest = add_member("ann"), copies = List<TestClient>()
+    for day in ["06", "07", "08"] { _ = add_match("2027-03-{day}T15:00:00Z") }
+
+    for (plays, tricks) in turns {
+      ann = renew_own_token("ann", latest)
+      for Play { id, is_double } in plays {
+        expect pick(ann, id, 1, 0).status() == 200
+        if is_double { expect double(ann, id).status() == 204 }
+      }
+
+      expect_no_secrets([latest])
+      copies.push(replace(edit latest, renew_token("steward", 2)))
+      for trick in tricks {
+        expect_no_secrets([latest])
+        match trick {
+          :pick(id) => expect pick(latest, id, 9, 9).status() == 200
+          :replace_as_member =>
+            copies.push(replace(edit latest, renew_own_token("steward", latest)))
+          :replace_as_steward => copies.push(replace(edit latest, renew_token("steward", 2)))
+        }
+      }
+
+      expect_no_secrets(copies + [latest])
     }
   })
 }
