@@ -35,13 +35,10 @@ fn add_account(steward: Steward, edit tx: Tx, new: NewAccount) -> http.Response 
 // An older build's keys kept invisible characters, so a new name could be the twin of one of its
 // accounts. This isn't a migration, because SQL can't work out the same keys.
 pub fn refresh_name_keys() {
-  for account in db.all<access.KeyedName>(
-    "select * from {access.keyed_names()} keyed order by id"
-  ) {
+  stored = db.all<access.KeyedName>("select * from {access.keyed_names()} keyed order by id")
+  for account in stored {
     key = names.key(account.name)
-    if key != account.name_key {
-      db.transaction(tx => tx.execute(access.set_name_key_if_free(account.id, key)))
-    }
+    if key != account.name_key { _ = db.execute(access.set_name_key_if_free(account.id, key)) }
   }
 }
 
