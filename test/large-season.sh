@@ -39,6 +39,9 @@ alter table pick enable trigger user;
 analyze account, fixture, pick;
 SQL
 
+ann=$(call "$ann" POST /token | jq -er .token)
+call "$ADMIN_TOKEN" POST /accounts '{"name":"mem\u200bber 2"}' | check '.code == "name_taken"'
+
 # A crowd arrives while nothing is cached, as after a restart on a match day.
 curl --no-progress-meter --fail --fail-early --parallel --parallel-immediate --parallel-max 200 \
   -H "Authorization: Bearer $ann" -o 'cold-#1.json' "$URL/standings?n=[1-200]"

@@ -35,6 +35,18 @@ at_once() {
 for n in $(seq $crowd); do
   tokens[n]=$(call "$n" "$ADMIN_TOKEN" POST /accounts "{\"name\":\"member $n\"}" | jq -er .token)
 done
+
+# Each token is sent to both copies at once, to be replaced. Just one of them may hand out another.
+replace_token() {
+  call "$1" "${tokens[($1 + 1) / 2]}" POST /token > "token-$1.json" 2> /dev/null || true
+}
+at_once $((2 * crowd)) replace_token
+for n in $(seq $crowd); do
+  replies=$(jq -s . "token-$((2 * n - 1)).json" "token-$((2 * n)).json")
+  check 'map(.token | type) | sort == ["null", "string"]' <<< "$replies"
+  tokens[n]=$(jq -r '.[].token // empty' <<< "$replies")
+done
+
 call 0 "$ADMIN_TOKEN" POST /matches \
   '{"home_team":"Rovers","away_team":"City","kickoff":"2999-01-01T15:00:00Z"}' | check '.id == 1'
 
