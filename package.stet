@@ -9,3 +9,7 @@ limits src/main.stet
   only src/access may use server/tables
   only src/season may use src/pick_cache.PickCache.keep
   nobody may use db.unchecked
+
+  // These write accounts with no caller, so they're kept to startup.
+  only src/main may use src/accounts.refresh_name_keys
+  only src/accounts may use src/access.set_name_key_if_free
