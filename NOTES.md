@@ -12,6 +12,9 @@
 9. Changing my pick's score never costs me my double.
 10. No new account's name differs from another's only in case, padding or invisible characters.
 11. Once I've replaced my own token, no token that a steward has seen, or can get, shows my hidden picks or doubles.
+12. My card is saved whole or not at all, even if a kickoff, a postponement or another card comes at the same moment.
+13. A card lets nobody change or learn anything about a pick or a double that the single routes wouldn't.
+14. The points on my card add up to my points in that round's table, and my rounds add up to my points in the season's.
 
 ## Other rules
 - A database holds one season. What's still carried after its last round goes to nobody.
@@ -22,10 +25,14 @@
 - A steward can replace a member's token and so act as them, but that member's own token then stops working, and their hidden picks are sealed. A sealed pick and its double still count, but until kickoff the new token is answered as if they weren't there. A pick that's on its way as the token is replaced is either sealed or refused.
 - Picking a sealed match again replaces the score and keeps the double, which stays sealed. Marking that match as the double again shows it, marking another that week moves it, and withdrawing the new pick removes both.
 - Replacing your own token neither seals nor unseals anything. Of two such calls at once, just one succeeds. The new token is never shown again, even for the same `Idempotency-Key`, so if the reply is lost, a steward has to replace it.
-- The routes for picks and doubles ignore `Idempotency-Key`, so a withdrawal that's sent again gets 404.
+- The routes for picks, doubles and cards ignore `Idempotency-Key`, so a withdrawal that's sent again gets 404.
+- A card sets its picks and then its double, each as its single route would, and withdraws nothing. A `double` of null is the same as none.
+- A card may repeat the pick or the double that I have on a match that has kicked off, even an abandoned one. That changes nothing.
+- A card that's refused with 409 names one match at fault. For `double_used`, that's the one that it tried to double.
+- A round's table counts its matches at what they pay in the season, carry included, and is ranked like the season. A round is in my season once it has a live or finished match.
 - An account's or a team's name has 1 to 100 characters, is shown as it was typed, and needs one that's neither a space nor invisible. The invisible ones are those that Unicode calls default ignorable. Of those, the marks that change the direction of text are refused in any name.
 - An account can't be renamed or deleted. Accounts and matches go on working even if their names would now be refused, and such an account's name still counts as taken.
-- A member who joins late starts on 0 points.
+- A member who joins late starts on 0 points, and is ranked on 0 in the rounds before they joined.
 - A side has 0 to 999 goals, and a pot has 1 to 1,000,000 points. If a side has 999, its what-if is left out.
 - A kickoff has to be in the future. From that moment the match counts in the table, at 0-0.
 - If nobody called the outcome, or there are more winners than points, the whole pot is carried. The carry passes over weeks with no match, and of matches that open a round together, the one that was added first gets it.
@@ -36,6 +43,6 @@
 - A move whose commit stalls for over five seconds can reopen picks that were shown. README.md gives that limit.
 - A match that's moved keeps its picks. If it goes to another week, its doubles are handed back. A canceled match's picks are deleted.
 - An abandoned match pays nothing, and its own pot isn't carried. Its picks stay visible, and a double on it stays spent. A replay is a new match.
-- The service is meant for up to 2,000 members, but enforces no limit on members or their requests. If too many wait for the table, the months, a payout or a what-if, some get a 503, and can ask again.
+- The service is meant for up to 2,000 members, but enforces no limit on members or their requests. If too many wait for a table, the months, a payout, a what-if, or to see their card or their rounds, some get a 503, and can ask again.
 - A correction changes the table, later carries and even a final month's winners.
 - A month is ranked like the season, on the matches that kicked off in it. Everyone in first place wins, unless nobody scored. It's final once it's over, and no match in it or before it is still live.
