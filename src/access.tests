@@ -46,7 +46,12 @@ fn set_up_member(name: Str) -> Customer {
 // This finds each route by itself, including any that's added later.
 test "no route lets a member see or change another's picks, or do a steward's work" {
   set_time_limit(5m)
-  access_test.run(with_season, set_up_member, [:shared("/standings")], read_rows: test_db.rows)
+  access_test.run(
+    with_season,
+    set_up_member,
+    [:shared("/standings"), :shared("/rounds/:day/standings")],
+    read_rows: test_db.rows,
+  )
 }
 
 test "only a steward changes a match, and nothing is shown without a token" {

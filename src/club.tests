@@ -115,3 +115,36 @@ pub fn rows_text(rows_json: Str) -> Text {
 }
 
 pub fn table_text() -> Text { rows_text(steward().get("/standings").json_at("standings")) }
+
+pub fn round_table_text(day: Str) -> Text {
+  rows_text(steward().get("/rounds/{day}/standings").json_at("standings"))
+}
+
+// ## Two rounds
+// Matches 1 and 2 are in the first round, and match 3 is in the second.
+
+pub const first_round: Str = "2030-03-04"
+pub const second_round: Str = "2030-03-11"
+
+pub const kickoffs: [Str; 3] = [
+  "2030-03-09T15:00:00Z", "2030-03-10T15:00:00Z", "2030-03-16T15:00:00Z",
+]
+
+// Returns Ann, Bo and Cy, who have picked nothing.
+pub fn add_two_rounds() -> (TestClient, TestClient, TestClient) {
+  for kickoff in kickoffs { _ = add_match(kickoff) }
+  (add_member("ann"), add_member("bo"), add_member("cy"))
+}
+
+// Match 1 ends 2-0, match 2 ends 0-2, and match 3 is live at 0-1.
+pub fn play_two_rounds() -> (TestClient, TestClient, TestClient) {
+  (ann, bo, cy) = add_two_rounds()
+  _ = [pick(ann, 1, 2, 0), double(ann, 1), pick(ann, 2, 1, 1), pick(ann, 3, 0, 1)]
+  _ = [pick(bo, 1, 1, 0), pick(bo, 2, 0, 1), pick(bo, 3, 1, 0), double(bo, 3)]
+  _ = [pick(cy, 1, 3, 1), pick(cy, 2, 0, 2)]
+
+  skip_to(kickoffs[2])
+  _ = [enter_score(1, 2, 0), enter_score(2, 0, 2), goal(3, "away")]
+  for id in [1, 2] { _ = enter_status(id, "finished") }
+  (ann, bo, cy)
+}

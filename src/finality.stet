@@ -27,9 +27,10 @@ pub proof fn no_goal_changes_a_final_month(
     if game.month < before[at].month { game.round <= before[at].round }
   }
 
-  claim exact_scores_in(after, month, member_id) == exact_scores_in(before, month, member_id)
-  claim points_due(after, paid_after, month, member_id)
-    == points_due(before, paid_before, month, member_id)
+  claim exact_scores_in(after, :month(month), member_id)
+    == exact_scores_in(before, :month(month), member_id)
+  claim points_due(after, paid_after, :month(month), member_id)
+    == points_due(before, paid_before, :month(month), member_id)
 
   only_later_rounds_change(before, after, paid_before, paid_after, at, before.size)
   prove every i, game in before {

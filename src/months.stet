@@ -51,7 +51,7 @@ fn winners_of(
 ) -> List<Standing> {
   claim are_winners(result, members, games, payouts, month)
 
-  rows = standings.rank_members(members, games, payouts, month)
+  rows = standings.rank_members(members, games, payouts, :month(month))
   prove every row in rows {
     (row.rank == 1 and row.points > 0) == has_won(row.member_id, members, games, payouts, month)
   } by {
@@ -81,8 +81,8 @@ spec fn are_winners(
   })
     and every row in winners {
       members.any(member => member.id == row.member_id and member.name == row.name)
-        and row.points == points_due(games, payouts, month, row.member_id)
-        and row.exact_scores == exact_scores_in(games, month, row.member_id)
+        and row.points == points_due(games, payouts, :month(month), row.member_id)
+        and row.exact_scores == exact_scores_in(games, :month(month), row.member_id)
     }
 }
 
@@ -94,10 +94,11 @@ spec fn has_won(
   payouts: [Payout],
   month: YearMonth,
 ) -> Bool {
-  points = points_due(games, payouts, month, id)
+  points = points_due(games, payouts, :month(month), id)
   points > 0 and every rival in members {
-    points_due(games, payouts, month, rival.id) < points
-      or (points_due(games, payouts, month, rival.id) == points
-        and exact_scores_in(games, month, rival.id) <= exact_scores_in(games, month, id))
+    points_due(games, payouts, :month(month), rival.id) < points
+      or (points_due(games, payouts, :month(month), rival.id) == points
+        and exact_scores_in(games, :month(month), rival.id)
+          <= exact_scores_in(games, :month(month), id))
   }
 }

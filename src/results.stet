@@ -1,6 +1,7 @@
 // The routes that say how the contest stands, if the current scores hold.
 import error
 import json { Json }
+import time { Date }
 import server/http { SignedIn }
 import server/verbs { Verbs }
 import ./access { Login }
@@ -8,12 +9,14 @@ import ./calendar
 import ./fixtures
 import ./months { Month }
 import ./pots { Payout }
+import ./rounds { RoundTable }
 import ./season { Table }
 import ./what_if { Outlook }
 
 pub fn add_routes(edit router: http.Router<Login>) {
   router.read("GET /standings", show_standings)
   router.read("GET /months", show_months)
+  router.read("GET /rounds/:day/standings", show_round_table)
   router.read("GET /matches/:id/payout", show_payout)
   router.read("GET /matches/:id/what-if", show_what_if)
 }
@@ -31,6 +34,11 @@ fn show_months(_: SignedIn<Login>, request: http.Request) -> Months {
   so_far = season.load(_ => {})
   this_month = calendar.day_of(so_far.now).year_month()
   request.compute(() => Months { months: months.list(so_far.members, so_far.games, this_month) })
+}
+
+fn show_round_table(_: SignedIn<Login>, request: http.Request, day: Date) -> RoundTable {
+  so_far = season.load(_ => {})
+  request.compute(() => rounds.table_of(so_far, day.monday()))
 }
 
 fn show_payout(_: SignedIn<Login>, request: http.Request, id: Int) -> Payout {

@@ -1,7 +1,7 @@
 // Adds up each member's points, and ranks the members.
 import json { Json }
 import sql { Row }
-import time { YearMonth }
+import time { Date, YearMonth }
 import ./pots { Match, Payout, Pick, Points }
 
 pub data Member is Row { id: Int, name: Text }
@@ -14,13 +14,23 @@ pub data Standing is Json {
   exact_scores: Size,
 }
 
+// The matches that a table counts, each at what it pays in the season.
+pub type Period = season | month(YearMonth) | round(Date)
+
+fn Period.has(self, game: Match) -> Bool {
+  match self {
+    :season => true
+    :month(month) => game.month == month
+    :round(round) => game.round == round
+  }
+}
+
 // Returns a row for each member, best first. Those who are level stay in the order given.
-// With a `month`, only that month's matches count.
 pub fn rank_members(
   members: [Member],
   games: [Match],
   payouts: [Payout],
-  month: YearMonth? = none,
+  period: Period = :season,
 ) -> List<Standing> {
   require games.size == payouts.size
 
@@ -34,11 +44,11 @@ pub fn rank_members(
   }
 
   claim every row in result {
-    row.points == points_due(games, payouts, month, row.member_id)
+    row.points == points_due(games, payouts, period, row.member_id)
   }
 
   claim every row in result {
-    row.exact_scores == exact_scores_in(games, month, row.member_id)
+    row.exact_scores == exact_scores_in(games, period, row.member_id)
   }
 
   claim every row in result { row.rank == 1 + result.count(other => is_ahead(other, row)) }
@@ -51,7 +61,7 @@ pub fn rank_members(
     }
   }
 
-  tallies = add_up(games, payouts, month)
+  tallies = add_up(games, payouts, period)
   rows = ranked(members.map(member => {
     Tally { points, exact_scores } = tally_of(tallies, member.id)
     Standing { rank: 0, member_id: member.id, name: member.name, points, exact_scores }
@@ -76,20 +86,20 @@ fn tally_of(tallies: Map<Int, Tally>, member_id: Int) -> Tally {
   tallies.get(member_id) else Tally {}
 }
 
-fn add_up(games: [Match], payouts: [Payout], month: YearMonth?) -> Map<Int, Tally> {
+fn add_up(games: [Match], payouts: [Payout], period: Period) -> Map<Int, Tally> {
   require games.size == payouts.size
   claim every id: Int {
-    tally_of(result, id).points == points_due(games, payouts, month, id)
+    tally_of(result, id).points == points_due(games, payouts, period, id)
   }
 
   claim every id: Int {
-    tally_of(result, id).exact_scores == exact_scores_in(games, month, id)
+    tally_of(result, id).exact_scores == exact_scores_in(games, period, id)
   }
 
   var tallies = Map<Int, Tally>()
   for at, game in games {
     invariant every id: Int {
-      tally_of(tallies, id).points == range_list(0, at).sum(i => if is_in(games[i], month) {
+      tally_of(tallies, id).points == range_list(0, at).sum(i => if is_in(games[i], period) {
         points_in(games[i], payouts[i].share, id)
       } else {
         0
@@ -97,10 +107,10 @@ fn add_up(games: [Match], payouts: [Payout], month: YearMonth?) -> Map<Int, Tall
     }
 
     invariant every id: Int {
-      tally_of(tallies, id).exact_scores == exact_scores_in(games[..at], month, id)
+      tally_of(tallies, id).exact_scores == exact_scores_in(games[..at], period, id)
     }
 
-    if month is none or month == game.month { add_match(edit tallies, game, payouts[at].share) }
+    if period.has(game) { add_match(edit tallies, game, payouts[at].share) }
   }
 
   tallies
@@ -135,15 +145,16 @@ fn add_match(edit tallies: Map<Int, Tally>, game: Match, share: Points) {
   }
 }
 
-spec fn is_in(game: Match, month: YearMonth?) -> Bool { month is none or month == game.month }
+spec fn is_in(game: Match, period: Period) -> Bool {
+  match period {
+    :season => true
+    :month(month) => game.month == month
+    :round(round) => game.round == round
+  }
+}
 
-pub spec fn points_due(
-  games: [Match],
-  payouts: [Payout],
-  month: YearMonth?,
-  member_id: Int,
-) -> Int {
-  range_list(0, games.size).sum(at => if is_in(games[at], month) {
+pub spec fn points_due(games: [Match], payouts: [Payout], period: Period, member_id: Int) -> Int {
+  range_list(0, games.size).sum(at => if is_in(games[at], period) {
     points_in(games[at], payouts[at].share, member_id)
   } else {
     0
@@ -159,8 +170,8 @@ spec fn points_for(pick: Pick, game: Match, share: Int, member_id: Int) -> Int {
   if pick.is_double { 2 * share } else { share }
 }
 
-pub spec fn exact_scores_in(games: [Match], month: YearMonth?, member_id: Int) -> Int {
-  games.sum(game => if is_in(game, month) {
+pub spec fn exact_scores_in(games: [Match], period: Period, member_id: Int) -> Int {
+  games.sum(game => if is_in(game, period) {
     game.picks.count(pick => is_exact(pick, game, member_id))
   } else {
     0
