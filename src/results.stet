@@ -9,13 +9,14 @@ import ./calendar
 import ./fixtures
 import ./months { Month }
 import ./pots { Payout }
-import ./rounds { RoundTable }
+import ./rounds { History, RoundTable }
 import ./season { Table }
 import ./what_if { Outlook }
 
 pub fn add_routes(edit router: http.Router<Login>) {
   router.read("GET /standings", show_standings)
   router.read("GET /months", show_months)
+  router.read("GET /rounds", show_history)
   router.read("GET /rounds/:day/standings", show_round_table)
   router.read("GET /matches/:id/payout", show_payout)
   router.read("GET /matches/:id/what-if", show_what_if)
@@ -34,6 +35,13 @@ fn show_months(_: SignedIn<Login>, request: http.Request) -> Months {
   so_far = season.load(_ => {})
   this_month = calendar.day_of(so_far.now).year_month()
   request.compute(() => Months { months: months.list(so_far.members, so_far.games, this_month) })
+}
+
+fn show_history(caller: SignedIn<Login>, request: http.Request) -> History {
+  access.check_plays(caller)
+  so_far = season.load(_ => {})
+  member_id = caller.id.account_id
+  request.compute(() => rounds.history_of(so_far, member_id))
 }
 
 fn show_round_table(_: SignedIn<Login>, request: http.Request, day: Date) -> RoundTable {

@@ -1,7 +1,8 @@
-import server/scenarios
+import json
+import server/scenarios { TestClient }
 import ./club {
   add_member, add_two_rounds, enter_score, enter_status, first_round, play_two_rounds,
-  round_table_text, second_round, steward, with_server,
+  round_table_text, second_round, kickoffs, skip_to, steward, with_server,
 }
 
 with scenarios
@@ -45,5 +46,36 @@ test "any day stands for its week, and everyone is level in a week with no match
     for day in ["2030-02-30", "2030-3-4", "today"] {
       expect steward().get("/rounds/{day}/standings").status() == 404
     }
+  })
+}
+
+// Each is a round, its points, exact scores and rank, and then the season's points and rank.
+fn history_text(member: TestClient) -> List<Text> {
+  json.decode<History>(member.get("/rounds").body).rounds.map(it => {
+    "{it.round}: {it.points} {it.exact_scores} #{it.rank}, {it.season_points} #{it.season_rank}"
+  })
+}
+
+test "a member's season has their place in each round, and in the season up to then" {
+  with_server(() => {
+    (ann, bo, _) = play_two_rounds()
+    expect history_text(ann) == ["2030-03-04: 66 1 #3, 66 #3", "2030-03-11: 101 1 #1, 167 #1"]
+    expect history_text(bo) == ["2030-03-04: 83 0 #2, 83 #2", "2030-03-11: 0 0 #2, 83 #3"]
+    expect history_text(add_member("di"))
+      == ["2030-03-04: 0 0 #4, 0 #4", "2030-03-11: 0 0 #2, 0 #4"]
+  })
+}
+
+test "only a member has a season, which lists just the rounds with a live or finished match" {
+  with_server(() => {
+    (ann, _, _) = add_two_rounds()
+    expect ann.get("/rounds").body == `{"member_id":2,"rounds":[]}`
+    expect steward().get("/rounds").status() == 403
+
+    skip_to(kickoffs[0])
+    expect history_text(ann) == ["2030-03-04: 0 0 #1, 0 #1"]
+    skip_to(kickoffs[2])
+    for id in [1, 2] { _ = enter_status(id, "abandoned") }
+    expect history_text(ann) == ["2030-03-11: 0 0 #1, 0 #1"]
   })
 }

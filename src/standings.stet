@@ -80,13 +80,13 @@ pub fn rank_members(
 
 // ## Adding up
 
-data Tally { points: Points = 0, exact_scores: Size = 0 }
+pub data Tally { points: Points = 0, exact_scores: Size = 0 }
 
-fn tally_of(tallies: Map<Int, Tally>, member_id: Int) -> Tally {
+pub fn tally_of(tallies: Map<Int, Tally>, member_id: Int) -> Tally {
   tallies.get(member_id) else Tally {}
 }
 
-fn add_up(games: [Match], payouts: [Payout], period: Period) -> Map<Int, Tally> {
+pub fn add_up(games: [Match], payouts: [Payout], period: Period) -> Map<Int, Tally> {
   require games.size == payouts.size
   claim every id: Int {
     tally_of(result, id).points == points_due(games, payouts, period, id)
@@ -116,7 +116,7 @@ fn add_up(games: [Match], payouts: [Payout], period: Period) -> Map<Int, Tally> 
   tallies
 }
 
-fn add_match(edit tallies: Map<Int, Tally>, game: Match, share: Points) {
+pub fn add_match(edit tallies: Map<Int, Tally>, game: Match, share: Points) {
   claim every id: Int {
     tally_of(tallies, id).points == tally_of(old tallies, id).points + points_in(game, share, id)
   }
@@ -186,6 +186,15 @@ spec fn is_exact(pick: Pick, game: Match, member_id: Int) -> Bool {
 
 pub spec fn is_ahead(a: Standing, b: Standing) -> Bool {
   a.points > b.points or (a.points == b.points and a.exact_scores > b.exact_scores)
+}
+
+// One member's rank, which takes far less work than sorting everyone.
+pub fn rank_of(members: [Member], tallies: Map<Int, Tally>, member_id: Int) -> Int {
+  own = tally_of(tallies, member_id)
+  1 + members.count(rival => {
+    theirs = tally_of(tallies, rival.id)
+    (theirs.points, theirs.exact_scores) > (own.points, own.exact_scores)
+  })
 }
 
 proof fn fewer_are_ahead(rows: [Standing], a: Standing, b: Standing) {
