@@ -120,6 +120,27 @@ pub fn round_table_text(day: Str) -> Text {
   rows_text(steward().get("/rounds/{day}/standings").json_at("standings"))
 }
 
+// Its points and how many are left to pick, and then each match, as in "1 2-0 double 66 exact".
+pub fn card_text(member: TestClient, day: Str) -> Text {
+  card = json.parse(member.get("/rounds/{day}/card").body)
+  var parts: List<Text> = ["{card.at("points").int()} points, {card.at("to_pick").int()} to pick"]
+  for line in card.at("matches").items() {
+    var part = "{line.at("id").int()}"
+    if line.at("pick").at("home").opt_int() is some(home) {
+      part.add(" {home}-{line.at("pick").at("away").int()}")
+    }
+
+    if line.at("is_double").bool() { part.add(" double") }
+    if line.at("points").opt_int() is some(points) {
+      part.add(" {points}{if line.at("is_exact").bool() { " exact" } else { "" }}")
+    }
+
+    parts.push(part)
+  }
+
+  parts.join("; ")
+}
+
 // ## Two rounds
 // Matches 1 and 2 are in the first round, and match 3 is in the second.
 

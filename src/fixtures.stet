@@ -74,6 +74,14 @@ pub fn find_live(edit tx: Tx, id: Int) -> Fixture {
   fixture
 }
 
+// The date is sent as a number of days, since Postgres refuses one in the year 0.
+pub fn list_round(edit tx: Tx, round: Date) -> List<Fixture> {
+  tx.all<Fixture>("""
+    select * from {all()} listed
+    where round = date '1970-01-01' + {round.day_number()}::int order by kickoff, id
+    """)
+}
+
 // Any day of a round's week stands for that round.
 data Filter is http.Query { round: Date? = none }
 

@@ -12,6 +12,7 @@ import server/http
 import ./access { Login, Role }
 import ./accounts
 import ./calendar
+import ./cards
 import ./database
 import ./doubles
 import ./finality
@@ -34,6 +35,7 @@ fn add_routes(edit router: http.Router<Login>) {
   goals.add_routes(edit router)
   picks.add_routes(edit router)
   doubles.add_routes(edit router)
+  cards.add_routes(edit router)
   results.add_routes(edit router)
   router.health("/healthz", () => true)
 }

@@ -7,7 +7,7 @@ import server/owned
 import server/row
 import server/verbs { Verbs }
 import ./access { Login, OwnPick, Player, Viewer }
-import ./fixtures
+import ./fixtures { Fixture }
 import ./score { Score }
 
 pub fn add_routes(edit router: http.Router<Login>) {
@@ -31,6 +31,14 @@ fn withdraw_pick(player: Player, edit tx: Tx, id: Int) {
 
 fn list_own_picks(viewer: Viewer, edit tx: Tx, paging: owned.Wanted<500>) -> Page<OwnPick> {
   tx.page<OwnPick>(access.own_picks(viewer), "fixture_id", paging.page())
+}
+
+// What GET /picks shows for just these matches.
+pub fn own_among(viewer: Viewer, edit tx: Tx, listed: [Fixture]) -> List<OwnPick> {
+  ids = listed.map(fixture => fixture.id.value)
+  tx.all<OwnPick>(
+    "select * from {access.own_picks(viewer)} own where fixture_id = any({ids}) order by fixture_id"
+  )
 }
 
 data ShownPick is Json, Row { member_id: Int, name: Text, score: Score, is_double: Bool }

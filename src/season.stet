@@ -61,10 +61,13 @@ data Played is Row {
 }
 
 // `check` may refuse the request, and sees the matches at the same moment as the result does.
-pub fn load(check: fn(edit Tx) fails error.Error) -> Season {
-  (now, members, played) = db.snapshot(tx => {
-    check(edit tx)
+pub fn load(check: fn(edit Tx) fails error.Error) -> Season { load_with(check).0 }
+
+// The same, and it also returns whatever else was read at that moment.
+pub fn load_with<T: Owned>(read_more: fn(edit Tx) -> T fails error.Error) -> (Season, T) {
+  (more, now, members, played) = db.snapshot(tx => {
     (
+      read_more(edit tx),
       fixtures.now(edit tx),
       tx.all<Member>("select * from {access.members()} order by id"),
       list_played(edit tx),
@@ -78,7 +81,7 @@ pub fn load(check: fn(edit Tx) fails error.Error) -> Season {
     games.push(Match { id, kickoff, round, month: day.year_month(), pot, score, is_live, picks })
   }
 
-  Season { now, members, games: pots.in_order(games) }
+  (Season { now, members, games: pots.in_order(games) }, more)
 }
 
 fn list_played(edit tx: Tx) -> List<Played> {
