@@ -120,6 +120,22 @@ pub fn round_table_text(day: Str) -> Text {
   rows_text(steward().get("/rounds/{day}/standings").json_at("standings"))
 }
 
+// Each pick is a match's id, and the home and away goals.
+pub fn send_card(
+  member: TestClient,
+  picks: [(Int, Int, Int)],
+  doubled: Int? = none,
+  day: Str = first_round,
+) -> Reply {
+  items = picks.map(((id, home, away)) => {
+    json.object().put("match_id", id).raw("score", score_json(home, away)).finish()
+  })
+
+  var body = json.object().raw("picks", "[{items.join(",")}]")
+  if doubled is some(id) { body = body.put("double", id) }
+  member.put("/rounds/{day}/card", body.finish())
+}
+
 // Its points and how many are left to pick, and then each match, as in "1 2-0 double 66 exact".
 pub fn card_text(member: TestClient, day: Str) -> Text {
   card = json.parse(member.get("/rounds/{day}/card").body)

@@ -4,7 +4,7 @@ import server/db { Tx }
 import server/http
 import server/verbs { Verbs }
 import ./access { Login, Player }
-import ./fixtures
+import ./fixtures { Fixture }
 
 pub fn add_routes(edit router: http.Router<Login>) {
   // As with a pick, a remembered key would tell the account's next token about a sealed double.
@@ -12,25 +12,32 @@ pub fn add_routes(edit router: http.Router<Login>) {
   router.change("DELETE /matches/:id/double", unmark_double, key: :ignored)
 }
 
-// This moves the week's double from any other pick, unless that one's match has kicked off.
 fn mark_double(player: Player, edit tx: Tx, id: Int) {
-  own = access.own_picks(player.viewer)
   fixture = fixtures.find_upcoming(edit tx, id)
+  move_to(player, edit tx, fixture) catch Refusal(refusal) {
+    fail error.conflict("{refusal.reason}", code: "{refusal}")
+  }
+}
+
+pub table Refusal | reason: Literal {
+  no_pick         | "Pick a score for that match first."
+  double_used     | "That week's double is on a match that has kicked off."
+}
+
+// This moves the week's double from any other pick, unless that one's match has kicked off.
+pub fn move_to(player: Player, edit tx: Tx, upcoming: Fixture) {
+  (id, round) = (upcoming.id.value, upcoming.round)
+  own = access.own_picks(player.viewer)
   if tx.one<Int>("select fixture_id from {own} own where fixture_id = {id}") is none {
-    fail error.conflict("Pick a score for that match first.", code: "no_pick")
+    fail Refusal.no_pick
   }
 
   revealed = access.own_revealed_picks(player)
-  spent = tx.one<Int>("select fixture_id from {revealed} where double_round = {fixture.round}")
-  if spent is not none {
-    fail error.conflict(
-      "That week's double is on a match that has kicked off.",
-      code: "double_used",
-    )
-  }
+  spent = tx.one<Int>("select fixture_id from {revealed} where double_round = {round}")
+  if spent is not none { fail Refusal.double_used }
 
-  tx.execute(access.take_off_double(player, fixture.round))
-  tx.must_change(access.put_on_double(player, id, fixture.round))
+  tx.execute(access.take_off_double(player, round))
+  tx.must_change(access.put_on_double(player, id, round))
 }
 
 fn unmark_double(player: Player, edit tx: Tx, id: Int) {

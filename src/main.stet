@@ -22,6 +22,7 @@ import ./pick_cache { Filling, PickCache }
 import ./picks
 import ./rescheduling
 import ./results
+import ./sent_cards
 
 // No route saves anything until it has checked a token in the same transaction.
 claim before db.Tx.execute inside db.change { access.check_token returned _ }
@@ -36,6 +37,7 @@ fn add_routes(edit router: http.Router<Login>) {
   picks.add_routes(edit router)
   doubles.add_routes(edit router)
   cards.add_routes(edit router)
+  sent_cards.add_routes(edit router)
   results.add_routes(edit router)
   router.health("/healthz", () => true)
 }
