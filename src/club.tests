@@ -4,7 +4,7 @@ import json
 import sql
 import time
 import server/db { Schema }
-import server/scenarios { Reply, TestClient, as_user, checkpoint, move_clock }
+import server/scenarios { Reply, TestClient, as_user, checkpoint, move_clock, wait }
 import server/test_db
 import ./database
 import ./main
@@ -103,6 +103,16 @@ pub fn refusal_of(statement: sql.Statement) -> u16? {
   none
 }
 
+// Makes anyone who changes a pick wait.
+pub fn hold_picks(duration: Duration) {
+  with db.Pool = db.new_pool(), db.Db = test_db.of_scene() {
+    db.transaction_no_retry(tx => {
+      _ = tx.all<Int>("select fixture_id from pick for update")
+      wait(duration)
+    })
+  }
+}
+
 pub fn move_match(id: Int, kickoff: Str) -> Reply {
   steward().patch("/matches/{id}", json.object().put("kickoff", kickoff).finish())
 }
@@ -134,6 +144,12 @@ pub fn send_card(
   var body = json.object().raw("picks", "[{items.join(",")}]")
   if doubled is some(id) { body = body.put("double", id) }
   member.put("/rounds/{day}/card", body.finish())
+}
+
+// A card's 409 names a match at fault.
+pub fn expect_refused(reply: Reply, code: Str, match_id: Int) {
+  expect reply.status() == 409 and reply.text_at("code") == code
+  expect reply.text_at("error").starts_with("Match {match_id} ")
 }
 
 // Its points and how many are left to pick, and then each match, as in "1 2-0 double 66 exact".

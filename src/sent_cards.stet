@@ -3,8 +3,8 @@ import error
 import json { Json }
 import time { Date }
 import server/db { Tx }
-import server/http
-import server/verbs { Verbs }
+import server/http { SignedIn }
+import server/verbs { Caller, Verbs }
 import ./access { Login, OwnPick, Player }
 import ./doubles
 import ./fixtures { Fixture }
@@ -12,19 +12,40 @@ import ./picks
 import ./score { Score }
 
 pub fn add_routes(edit router: http.Router<Login>) {
-  // As with a pick, a remembered key would let the account's next token check a guess.
-  router.change("PUT /rounds/:day/card", save_card, key: :ignored)
+  // A `change` couldn't catch a refusal of its commit. A `write` also remembers no idempotency key,
+  // by which the account's next token could check a guess at a sealed pick.
+  router.write("PUT /rounds/:day/card", save_card)
 }
 
 data SentPick is Json { match_id: Int, score: Score }
 data SentCard is Json { picks: List<SentPick>, double: Int? = none }
 data SavedCard is Json { picks: List<OwnPick> }
 
+fn save_card(caller: SignedIn<Login>, day: Date, body: http.Later<SentCard>) -> SavedCard {
+  access.check_plays(caller)
+  card = body.read()
+  check_has_no_repeats(card.picks)
+
+  // If a match kicks off while the card is being saved, the database refuses the commit, and
+  // doesn't say for which match. A second try begins after that kickoff, so it can.
+  commit(caller, day.monday(), card) catch e {
+    if e.status != 409 or e.source is not :store { fail e }
+    commit(caller, day.monday(), card)
+  }
+}
+
+fn commit(caller: SignedIn<Login>, round: Date, card: SentCard) -> SavedCard {
+  db.change(tx => {
+    player = Player.admit(copy caller, (), edit tx)
+    tx.record(())  // A change has to leave a note, and this program's are all empty.
+    save(player, edit tx, round, card)
+  })
+}
+
 // Whatever the card repeats isn't written, so it can be sent again after a kickoff. That goes by
 // what this token is shown, so it's no way to check a guess at something that's sealed.
-fn save_card(player: Player, edit tx: Tx, day: Date, card: SentCard) -> SavedCard {
-  check_has_no_repeats(card.picks)
-  listed = fixtures.list_round(edit tx, day.monday())
+fn save(player: Player, edit tx: Tx, round: Date, card: SentCard) -> SavedCard {
+  listed = fixtures.list_round(edit tx, round)
   shown = picks.own_among(player.viewer, edit tx, listed)
 
   for SentPick { match_id, score } in card.picks {

@@ -1,8 +1,8 @@
 import json
 import server/scenarios { Reply }
 import ./club {
-  add_two_rounds, card_text, enter_score, enter_status, first_round, kickoffs, move_match,
-  renew_token, second_round, send_card, skip_to, steward, with_server,
+  add_two_rounds, card_text, enter_score, enter_status, expect_refused, first_round, kickoffs,
+  move_match, renew_token, second_round, send_card, skip_to, steward, with_server,
 }
 
 with scenarios
@@ -14,11 +14,6 @@ fn picks_text(reply: Reply) -> Text {
       it => "{it.match_id} {it.score.home}-{it.score.away}{if it.is_double { " double" } else { "" }}"
     )
     .join("; ")
-}
-
-fn expect_refused(reply: Reply, code: Str, match_id: Int) {
-  expect reply.status() == 409 and reply.text_at("code") == code
-  expect reply.text_at("error").starts_with("Match {match_id} ")
 }
 
 test "a card saves its picks and its double, and leaves the rest as they were" {

@@ -1,12 +1,11 @@
 // Hands out tokens by every way that there is, and tries what the old and the new ones can do.
 import json
 import tasks
-import server/db
 import server/scenarios { TestClient, anonymous }
 import server/test_db
 import ./club {
-  add_match, add_member, add_steward, double, doubled_matches, goal, pick, renew_own_token,
-  renew_token, skip_to, steward, table_text, with_server, with_token,
+  add_match, add_member, add_steward, double, doubled_matches, goal, hold_picks, pick,
+  renew_own_token, renew_token, skip_to, steward, table_text, with_server, with_token,
 }
 
 with scenarios
@@ -208,16 +207,6 @@ test "once a member has replaced their token, none that a steward has or gets sh
   })
 }
 
-// Makes anyone who changes a pick wait.
-fn hold_picks(duration: Duration) {
-  with db.Pool = db.new_pool(), db.Db = test_db.of_scene() {
-    db.transaction_no_retry(tx => {
-      _ = tx.all<Int>("select fixture_id from pick for update")
-      scenarios.wait(duration)
-    })
-  }
-}
-
 fn stored_picks() -> List<List<Text?>> {
   test_db.rows("select fixture_id, home_goals, is_double from pick order by fixture_id")
 }
@@ -228,6 +217,7 @@ test "a member's change that was held up isn't saved after their token's replace
     ("DELETE", "/matches/1/pick", ""),
     ("PUT", "/matches/2/double", ""),
     ("DELETE", "/matches/1/double", ""),
+    ("PUT", "/rounds/2027-03-06/card", `{"picks":[{"match_id":1,"score":{"home":9,"away":9}}]}`),
   )
   is_own = each(false, true)
   with_server(() => {
