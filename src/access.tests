@@ -2,7 +2,9 @@ import server/access_test { Customer }
 import server/db
 import server/scenarios
 import server/test_db
-import ./club { add_match, add_member, double, goal, pick, skip_to, steward, with_server }
+import ./club {
+  add_match, add_member, double, goal, pick, send_card, skip_to, steward, with_server,
+}
 
 with scenarios
 
@@ -23,6 +25,8 @@ fn with_season(scene: fn()) {
 fn set_up_member(name: Str) -> Customer {
   member = add_member(name)
   _ = [pick(member, 2, 1, 0), pick(member, 3, 2, 2), double(member, 2)]
+  _ = send_card(member, [(2, 1, 0), (3, 3, 3)], 2, "2027-09-04")
+  _ = member.get("/rounds/2027-09-04/card")
   _ = member.get("/picks?after={member.get("/picks?limit=1").text_at("next")}")
   Customer {
     people: [member],
@@ -69,6 +73,10 @@ test "only a steward changes a match, and nothing is shown without a token" {
     }
 
     for path in ["/standings", "/months", "/matches", "/matches/1/picks", "/matches/1/payout"] {
+      expect scenarios.anonymous().get(path).status() == 401
+    }
+
+    for path in ["/rounds", "/rounds/2027-03-06/card", "/rounds/2027-03-06/standings"] {
       expect scenarios.anonymous().get(path).status() == 401
     }
   })

@@ -3,8 +3,9 @@
 import server/scenarios { TestClient, anonymous }
 import server/two_worlds { Worlds }
 import ./club {
-  add_match, add_member, double, doubled_matches, enter_score, enter_status, goal, move_match, pick,
-  renew_own_token, renew_token, skip_to, steward, with_server, with_token,
+  add_match, add_member, card_text, double, doubled_matches, enter_score, enter_status,
+  expect_refused, goal, move_match, pick, renew_own_token, renew_token, send_card, skip_to, steward,
+  with_server, with_token,
 }
 
 with scenarios
@@ -13,6 +14,7 @@ with scenarios
 const live = 1
 const imminent = 2
 const on_sunday = 3
+const week: Str = "2027-03-01"
 
 // Ann and Bo have picked a match that's live, so the table, the payout and the what-if all have
 // something to show. Bo has also picked the next, which is a minute away.
@@ -29,6 +31,7 @@ fn start_weekend() -> (TestClient, TestClient) {
 type Secret = same_as_rival | only_pick | which_score | doubled | which_doubled | withdrawn
 
 fn hide(edit worlds: Worlds, secret: Secret, ann: TestClient, outsiders: [TestClient]) {
+  worlds.also_get(["/rounds/{week}/card", "/rounds/{week}/standings"])
   if secret is not :same_as_rival | :only_pick {
     _ = [pick(ann, imminent, 2, 0), pick(ann, on_sunday, 0, 1)]
   }
@@ -64,7 +67,7 @@ test "no reply to a rival, a steward or a stranger depends on a hidden pick or d
   })
 }
 
-type Play = pick_alike | pick_unlike | withdraw | double | undouble
+type Play = pick_alike | pick_unlike | withdraw | double | undouble | card
 
 fn send(member: TestClient, id: Int, play: Play) {
   _ = match play {
@@ -73,6 +76,7 @@ fn send(member: TestClient, id: Int, play: Play) {
     :withdraw => member.delete("/matches/{id}/pick")
     :double => double(member, id)
     :undouble => member.delete("/matches/{id}/double")
+    :card => send_card(member, [(id, 2, 0)], id, week)
   }
 }
 
@@ -100,6 +104,7 @@ const writes: [Str] = [
   "DELETE /matches/:id/pick",
   "PUT /matches/:id/double",
   "DELETE /matches/:id/double",
+  "PUT /rounds/:day/card",
   "PATCH /matches/:id",
   "DELETE /matches/:id",
 ]
@@ -170,5 +175,31 @@ test "a steward who replaces a member's token learns nothing by acting as them" 
     impostor = renew_own_token("impostor", impostor)
     expect doubled_matches(impostor).is_empty()
     for id in [on_sunday, imminent] { expect double(impostor, id).status() == 204 }
+  })
+}
+
+// The guesses are the scores that Ann may have picked, so a card that repeats them mustn't differ.
+test "a steward who replaces a member's token learns nothing from their card, or by sending one" {
+  set_time_limit(5m)
+  secret = each(Secret.all)
+  two_worlds.run(in_utc, except: writes, worlds => {
+    (ann, _) = start_weekend()
+    hide(edit worlds, secret, ann, [steward(), with_token("impostor", "not issued yet")])
+    expect ann.get("/picks").status() == 200
+    impostor = renew_token("impostor", 2)
+    expect card_text(impostor, week) == "100 points, 2 to pick; 1 1-0 100 exact; 2; 3"
+    for id in [on_sunday, imminent] {
+      expect_refused(send_card(impostor, [], id, week), "no_pick", id)
+    }
+
+    for _ in 0..2 {
+      expect send_card(impostor, [(imminent, 2, 0), (on_sunday, 0, 1)], day: week).status() == 200
+      expect card_text(impostor, week) == "100 points, 0 to pick; 1 1-0 100 exact; 2 2-0; 3 0-1"
+    }
+
+    for id in [imminent, on_sunday] {
+      expect send_card(impostor, [], id, week).status() == 200
+      expect doubled_matches(impostor) == [id]
+    }
   })
 }
