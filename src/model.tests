@@ -39,8 +39,17 @@ type Edit =
   | correct(Few, Few)
   | set_state(State)
 
+// Random matches would seldom be in a card's round. So a card is for the week in which a pair of
+// matches began, and it names one as 0 or 1. A 2 is a match from another week, or none at all.
+type CardPicks = List<(Few, Few, Few)> where it.size <= 2
+data Card { pair: Few, picks: CardPicks, double: Few? }
+
+fn Card.slot(self) -> Slot { slots[5 - 2 * @pair] }
+fn Card.id_of(self, which: Few) -> Int { 2 * @pair + 1 + which }
+
 type Action =
   | member(Who, MatchId, Play)
+  | card(Who, Card)
   | steward(MatchId, Edit)
   | join
   | renew_token(Who)
@@ -74,10 +83,17 @@ fn Model.shows_double(self, guess: Guess) -> Bool {
   guess.is_double and (not guess.is_double_sealed or @has_started(guess.id))
 }
 
-// Returns the status that the server should reply with, as the next two do.
+fn Model.shown_guess(self, who: Int, id: Int) -> Guess? {
+  guess = try @guesses.first_where(it => it.who == who and it.id == id)
+  if guess.is_sealed and not @has_started(id) { return none }
+  Guess { ..guess, is_double: @shows_double(guess) }
+}
+
+// Returns the status that the server should reply with, as the next three do.
 fn Model.apply(edit self, action: Action) -> u16 {
   match action {
     :member(who, id, play) => @apply_play(who, id, play)
+    :card(who, card) => @apply_card(who, card)
     :steward(id, change) => @apply_edit(id, change)
     :join => {
       if @members == names.size { return 409 }
@@ -137,6 +153,31 @@ fn Model.apply_play(edit self, who: Int, id: Int, play: Play) -> u16 {
   204
 }
 
+// A card is its single plays in turn, which are kept only if none of them is refused.
+fn Model.apply_card(edit self, who: Int, card: Card) -> u16 {
+  if who >= @members { return 401 }
+  if card.picks.size == 2 and card.picks[0].0 == card.picks[1].0 { return 400 }
+
+  var plays: List<(Few, Play)> =
+    card.picks.map(((which, home, away)) => (which, Play.pick(home, away)))
+  if card.double is some(which) { plays.push((which, :double)) }
+
+  var next = copy self
+  for (which, play) in plays {
+    id = card.id_of(which)
+    if not @games.has(id) or @week_of(id) != card.slot().week { return 409 }
+    if @has_started(id) and @shown_guess(who, id) is some(guess) {
+      if play is :pick(home, away) and (home, away) == (guess.home, guess.away) { continue }
+      if play is :double and guess.is_double { continue }
+    }
+
+    if next.apply_play(who, id, play) == 409 { return 409 }
+  }
+
+  self = next
+  200
+}
+
 fn Model.apply_edit(edit self, id: Int, change: Edit) -> u16 {
   if not @games.has(id) { return 404 }
   is_allowed = match change {
@@ -184,8 +225,20 @@ data Paid is json.Json { carried_in: Int, winners: Int, share: Int, remainder: I
 // `totals` has each member's points and exact scores, and `paid` is by match.
 data Outcome { totals: List<(Int, Int)>, paid: Map<Int, Paid>, carry: Int }
 
-// With a `month`, only its matches add to the totals.
-fn Model.outcome(self, month: Int? = none) -> Outcome {
+// The matches that add to the totals.
+type Span = all | month(Int) | week(Int) | up_to_week(Int) | only(Int)
+
+fn Model.is_in(self, span: Span, id: Int) -> Bool {
+  match span {
+    :all => true
+    :month(month) => @month_of(id) == month
+    :week(week) => @week_of(id) == week
+    :up_to_week(week) => @week_of(id) <= week
+    :only(only) => id == only
+  }
+}
+
+fn Model.outcome(self, span: Span = :all) -> Outcome {
   var totals = List.filled(@members, (0, 0)), paid = Map<Int, Paid>(), from_earlier_weeks = 0
   for week in 1..=5 {
     var left_over = 0
@@ -205,7 +258,7 @@ fn Model.outcome(self, month: Int? = none) -> Outcome {
 
       paid[id] = Paid { carried_in, winners: right.size, share, remainder: pot }
       left_over += pot
-      if month is some(only) and @month_of(id) != only { continue }
+      if not @is_in(span, id) { continue }
       for guess in right {
         totals[guess.who].0 += if guess.is_double { 2 * share } else { share }
         if guess.home == game.home and guess.away == game.away { totals[guess.who].1 += 1 }
@@ -219,15 +272,15 @@ fn Model.outcome(self, month: Int? = none) -> Outcome {
 }
 
 // Returns a member's rank, points and exact scores.
-fn Model.place(self, who: Int, month: Int? = none) -> (Int, Int, Int) {
-  totals = @outcome(month).totals
+fn Model.place(self, who: Int, span: Span = :all) -> (Int, Int, Int) {
+  totals = @outcome(span).totals
   (1 + totals.count(other => other > totals[who]), totals[who].0, totals[who].1)
 }
 
 fn Model.winners_text(self, month: Int) -> Text {
   var winners = List<Text>()
   for who, name in names[..@members] {
-    (rank, points, exact_scores) = @place(who, month)
+    (rank, points, exact_scores) = @place(who, :month(month))
     if rank == 1 and points > 0 { winners.push("1 {name} {points} {exact_scores}") }
   }
 
@@ -253,6 +306,12 @@ fn send(edit clients: List<TestClient>, action: Action) -> Reply {
       :double => club.double(clients[who], id)
       :undouble => clients[who].delete("/matches/{id}/double")
     }
+    :card(who, card) => club.send_card(
+      clients[who],
+      card.picks.map(((which, home, away)) => (card.id_of(which), Int(home), Int(away))),
+      card.double.map(which => card.id_of(which)),
+      card.slot().kickoff[..10],
+    )
     :steward(id, change) => match change {
       :move(slot) => club.move_match(id, slots[slot].kickoff)
       :set_pot(pot) => club.steward().patch("/matches/{id}", json.object().put("pot", pot).finish())
@@ -365,6 +424,53 @@ fn compare_what_ifs(model: Model, member: TestClient, who: Int) {
   }
 }
 
+const mondays: [(Int, Str); 3] = [(1, "2027-03-01"), (2, "2027-03-08"), (5, "2027-03-29")]
+
+fn Model.card_text(self, who: Int, week: Int) -> Text {
+  ids = @games.keys().filter(id => @week_of(id) == week).sorted_by(id => (@games[id].slot, id))
+  to_pick = ids.count(id => not @has_started(id) and @shown_guess(who, id) is none)
+  var text = "{@place(who, :week(week)).1} points, {to_pick} to pick"
+  for id in ids {
+    text.add("; {id}")
+    if @shown_guess(who, id) is some(guess) {
+      text.add(" {guess.home}-{guess.away}{if guess.is_double { " double" } else { "" }}")
+    }
+
+    (_, points, exact_scores) = @place(who, :only(id))
+    if @has_started(id) { text.add(" {points}{" exact".repeat(exact_scores)}") }
+  }
+
+  text
+}
+
+fn compare_rounds(model: Model, member: TestClient, who: Int) {
+  for (week, monday) in mondays {
+    expect club.card_text(member, monday) == model.card_text(who, week)
+    shown = json.parse(member.get("/rounds/{monday}/standings").body)
+    expect shown.at("standings")
+        .items()
+        .map(row => (row.at("member_id").int(), place_in(row)))
+        .sorted()
+      == List.filled_by(
+        model.members,
+        each_one => (account_id(each_one), model.place(each_one, :week(week))),
+      )
+  }
+
+  history = json.parse(member.get("/rounds").body)
+  rounds = history.at("rounds").items()
+  played = mondays.filter(((week, _)) => model.played().any(id => model.week_of(id) == week))
+  expect history.at("member_id").int() == account_id(who) and rounds.count() == played.size
+  for at, (week, monday) in played {
+    round = history.at("rounds").item(at)
+    (rank, points, _) = model.place(who, :up_to_week(week))
+    expect round.at("round").text() == monday and place_in(round) == model.place(who, :week(week))
+    expect (round.at("season_rank").int(), round.at("season_points").int()) == (rank, points)
+  }
+
+  expect rounds.map(round => round.at("points").int()).sum() == model.place(who).1
+}
+
 // `days` has what happens before each slot, and after the last.
 test "the server agrees with a plain model" (
   pots: [SmallPot; 6],
@@ -403,6 +509,7 @@ test "the server agrees with a plain model" (
       who = asker % model.members
       compare_what_ifs(model, clients[who], who)
       compare_months(model, slots[max(day - 1, 0)].month)
+      compare_rounds(model, clients[who], who)
       compare_payouts(model)
       compare_picks(model, clients)
     }
