@@ -70,3 +70,26 @@ for job in $crowd; do wait "$job"; done
 for n in $(seq 20); do
   check ".standings[] | select(.name == \"ann\") | [.rank, .points] == $promised" < "table-$n.json"
 done
+
+# Ann's rounds add up to her season, and her last card to her row in that round's table.
+own='.standings[] | select(.name == "ann")'
+call "$ann" GET /rounds > rounds.json
+check "(.rounds | length) == $matches / 10 and ([.rounds[].points] | add) == $promised[1]
+  and (.rounds[-1] | [.season_rank, .season_points]) == $promised" < rounds.json
+round=$(jq -er '.rounds[-1].round' rounds.json)
+place=$(jq -ce '.rounds[-1] | [.rank, .points]' rounds.json)
+call "$ann" GET "/rounds/$round/standings" |
+  check "(.standings | length) == $members and ($own | [.rank, .points]) == $place"
+call "$ann" GET "/rounds/$round/card" |
+  check ".points == $place[1] and ([.matches[].points] | add) == .points"
+
+# A card as large as a request can be, which is more than a page of matches.
+psql -q -v ON_ERROR_STOP=1 "$DATABASE_URL" <<SQL
+insert into fixture (home_team, away_team, kickoff, day, round, pot)
+  select 'Rovers', 'City', day, day, date_trunc('week', day), 100
+  from generate_series(1, 1400), lateral (select date '2999-01-01' as day) week
+SQL
+card=$(call "$ann" GET /rounds/2999-01-01/card |
+  jq -ce '{picks: [.matches[] | {match_id: .id, score: {home: 1, away: 0}}], double: .matches[0].id}')
+call "$ann" PUT /rounds/2999-01-01/card "$card" | check '.picks | length == 1400 and .[0].is_double'
+call "$ann" GET /rounds/2999-01-01/card | check '.to_pick == 0 and (.matches | length) == 1400'

@@ -101,3 +101,18 @@ for n in 0 1; do
   call $n "${tokens[1]}" GET /standings > "table-$n.json"
 done
 cmp table-0.json table-1.json
+
+# Every member sends two cards at once, one to each copy. They end up with one of them, whole.
+for n in $(seq 10); do
+  call "$n" "$ADMIN_TOKEN" POST /matches \
+    '{"home_team":"Rovers","away_team":"City","kickoff":"2999-01-01T15:00:00Z"}' > /dev/null
+done
+for n in 0 1; do
+  cards[n]=$(jq -nc "{double: (3 + $n), picks: [range(3; 13) | {match_id: ., score: {home: $n, away: 0}}]}")
+done
+send_card() { call "$1" "${tokens[($1 + 1) / 2]}" PUT /rounds/2999-01-01/card "${cards[$1 % 2]}"; }
+at_once $((2 * crowd)) send_card
+for n in $(seq $crowd); do
+  call "$n" "${tokens[n]}" GET /rounds/2999-01-01/card | check '.matches |
+    [(map(.pick.home) | unique), map(select(.is_double).id)] | IN([[0], [3]], [[1], [4]])'
+done
