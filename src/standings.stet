@@ -15,13 +15,14 @@ pub data Standing is Json {
 }
 
 // The matches that a table counts, each at what it pays in the season.
-pub type Period = season | month(YearMonth) | round(Date)
+pub type Period = season | month(YearMonth) | round(Date) | through_round(Date)
 
 fn Period.has(self, game: Match) -> Bool {
   match self {
     :season => true
     :month(month) => game.month == month
     :round(round) => game.round == round
+    :through_round(round) => game.round <= round
   }
 }
 
@@ -52,6 +53,10 @@ pub fn rank_members(
   }
 
   claim every row in result { row.rank == 1 + result.count(other => is_ahead(other, row)) }
+  claim every row in result {
+    row.rank == rank_due(members, games, payouts, period, row.member_id)
+  }
+
   claim every at in 1..result.size { not is_ahead(result[at], result[at - 1]) }
 
   // Nobody is ranked level with, or below, someone who has fewer points.
@@ -62,10 +67,17 @@ pub fn rank_members(
   }
 
   tallies = add_up(games, payouts, period)
-  rows = ranked(members.map(member => {
+  unranked = members.map(member => {
     Tally { points, exact_scores } = tally_of(tallies, member.id)
     Standing { rank: 0, member_id: member.id, name: member.name, points, exact_scores }
-  }))
+  })
+
+  rows = ranked(copy unranked)
+  prove every row in rows {
+    row.rank == rank_due(members, games, payouts, period, row.member_id)
+  } by {
+    counts_rivals(unranked, row, members, games, payouts, period)
+  }
 
   prove every a in rows {
     every b in rows {
@@ -145,15 +157,18 @@ pub fn add_match(edit tallies: Map<Int, Tally>, game: Match, share: Points) {
   }
 }
 
-spec fn is_in(game: Match, period: Period) -> Bool {
+pub spec fn is_in(game: Match, period: Period) -> Bool {
   match period {
     :season => true
     :month(month) => game.month == month
     :round(round) => game.round == round
+    :through_round(round) => game.round <= round
   }
 }
 
 pub spec fn points_due(games: [Match], payouts: [Payout], period: Period, member_id: Int) -> Int {
+  require games.size == payouts.size
+
   range_list(0, games.size).sum(at => if is_in(games[at], period) {
     points_in(games[at], payouts[at].share, member_id)
   } else {
@@ -161,7 +176,7 @@ pub spec fn points_due(games: [Match], payouts: [Payout], period: Period, member
   })
 }
 
-spec fn points_in(game: Match, share: Int, member_id: Int) -> Int {
+pub spec fn points_in(game: Match, share: Int, member_id: Int) -> Int {
   game.picks.sum(pick => points_for(pick, game, share, member_id))
 }
 
@@ -188,6 +203,24 @@ pub spec fn is_ahead(a: Standing, b: Standing) -> Bool {
   a.points > b.points or (a.points == b.points and a.exact_scores > b.exact_scores)
 }
 
+// One more than the members who have more points, or as many points and more exact scores.
+pub spec fn rank_due(
+  members: [Member],
+  games: [Match],
+  payouts: [Payout],
+  period: Period,
+  member_id: Int,
+) -> Int {
+  require games.size == payouts.size
+
+  points = points_due(games, payouts, period, member_id)
+  1 + members.count(rival => {
+    points_due(games, payouts, period, rival.id) > points
+      or (points_due(games, payouts, period, rival.id) == points
+        and exact_scores_in(games, period, rival.id) > exact_scores_in(games, period, member_id))
+  })
+}
+
 // One member's rank, which takes far less work than sorting everyone.
 pub fn rank_of(members: [Member], tallies: Map<Int, Tally>, member_id: Int) -> Int {
   own = tally_of(tallies, member_id)
@@ -195,6 +228,30 @@ pub fn rank_of(members: [Member], tallies: Map<Int, Tally>, member_id: Int) -> I
     theirs = tally_of(tallies, rival.id)
     (theirs.points, theirs.exact_scores) > (own.points, own.exact_scores)
   })
+}
+
+proof fn counts_rivals(
+  rows: [Standing],
+  own: Standing,
+  members: [Member],
+  games: [Match],
+  payouts: [Payout],
+  period: Period,
+) {
+  require games.size == payouts.size, rows.size == members.size
+  require own.points == points_due(games, payouts, period, own.member_id)
+  require own.exact_scores == exact_scores_in(games, period, own.member_id)
+  require every at, row in rows {
+    row.points == points_due(games, payouts, period, members[at].id)
+      and row.exact_scores == exact_scores_in(games, period, members[at].id)
+  }
+
+  claim 1 + rows.count(other => is_ahead(other, own))
+    == rank_due(members, games, payouts, period, own.member_id)
+
+  if rows.size > 0 {
+    counts_rivals(rows[..rows.size - 1], own, members[..rows.size - 1], games, payouts, period)
+  }
 }
 
 proof fn fewer_are_ahead(rows: [Standing], a: Standing, b: Standing) {
@@ -205,6 +262,10 @@ proof fn fewer_are_ahead(rows: [Standing], a: Standing, b: Standing) {
 
 // Sorts the rows, and fills in their ranks.
 fn ranked(take rows: List<Standing>) -> List<Standing> {
+  claim every row in result {
+    row.rank == 1 + (old rows).count(other => is_ahead(other, row))
+  }
+
   rows.sort_by(row => (-row.points, -row.exact_scores))
   ranks = ranks_of(rows)
   numbered = List.filled_by(rows.size, at => Standing { ..rows[at], rank: ranks[at] })
