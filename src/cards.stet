@@ -10,6 +10,7 @@ import ./picks
 import ./pots { Match, Payout, Points }
 import ./score { Score }
 import ./season { Season }
+import ./standings { points_due }
 
 pub fn add_routes(edit router: http.Router<Login>) {
   // A query would hold its connection while it waited for the season's picks. So this is a read,
@@ -22,8 +23,8 @@ data Line is Json {
   fixture: Flat<Fixture>,
   pick: Score?,
   is_double: Bool,
-  points: Points?,
-  is_exact: Bool?,
+  points: Points? = none,
+  is_exact: Bool? = none,
 }
 
 data Card is Json { round: Date, points: Points, to_pick: Size, matches: List<Line> }
@@ -40,20 +41,15 @@ fn show_card(caller: SignedIn<Login>, request: http.Request, day: Date) -> Card 
 }
 
 fn card_of(so_far: Season, member_id: Int, round: Date, listed: [Fixture], own: [OwnPick]) -> Card {
-  payouts = pots.settle(so_far.games).payouts
-  matches = listed.map(fixture => {
-    shown = own.first_where(pick => pick.match_id == fixture.id.value)
-    (points, is_exact) = earned(so_far.games, payouts, fixture.id.value, member_id)
-    has_started = fixture.status is not :upcoming
-    Line {
-      fixture: Flat(fixture),
-      pick: shown?.score,
-      is_double: shown?.is_double else false,
-      points: if has_started { points } else { none },
-      is_exact: if has_started { is_exact } else { none },
-    }
-  })
+  spec paid = pots.settle(so_far.games).payouts
+  claim result.points == result.matches.sum(line => line.points else 0)
+  claim if is_listing_of(round, listed, so_far.games) {
+    result.points == points_due(so_far.games, paid, :round(round), member_id)
+  }
 
+  payouts = pots.settle(so_far.games).payouts
+  matches = listed.map(fixture => line_of(fixture, own, so_far.games, payouts, member_id))
+  proof lines_add_up(listed, so_far.games, payouts, round, member_id, so_far.games.size)
   Card {
     round,
     points: matches.sum(line => line.points else 0),
@@ -62,14 +58,80 @@ fn card_of(so_far: Season, member_id: Int, round: Date, listed: [Fixture], own: 
   }
 }
 
-// Returns what a match pays the member, and whether their pick is exact. This goes by the picks
-// that the table counts, so that the two agree. An abandoned match isn't among `games`.
-fn earned(games: [Match], payouts: [Payout], match_id: Int, member_id: Int) -> (Points, Bool) {
-  at = games.find_where(game => game.id == match_id) else return (0, false)
-  game = games[at]
-  counted = game.picks.filter(pick => pick.member_id == member_id)
-  (
-    counted.sum(pick => pick.points(game.score, payouts[at].share)),
-    counted.any(pick => pick.score == game.score),
-  )
+// The points come from the picks that the table counts, and not from `own`, so that the two agree.
+// An abandoned match isn't among `games`, so it pays nothing.
+fn line_of(
+  fixture: Fixture,
+  own: [OwnPick],
+  games: [Match],
+  payouts: [Payout],
+  member_id: Int,
+) -> Line {
+  proved require games.size == payouts.size
+  claim (result.points else 0)
+    == if fixture.status is :upcoming {
+      0
+    } else {
+      points_due(games, payouts, :one_match(fixture.id.value), member_id)
+    }
+
+  shown = own.first_where(pick => pick.match_id == fixture.id.value)
+  line = Line { fixture: Flat(fixture), pick: shown?.score, is_double: shown?.is_double else false }
+  if fixture.status is :upcoming { return line }
+
+  tallies = standings.add_up(games, payouts, :one_match(fixture.id.value))
+  earned = standings.tally_of(tallies, member_id)
+  Line { ..line, points: earned.points, is_exact: earned.exact_scores > 0 }
+}
+
+// ## Proving that the lines add up
+
+// Of the matches that count, just the round's are listed as having kicked off, and once each.
+spec fn is_listing_of(round: Date, listed: [Fixture], games: [Match]) -> Bool {
+  every game in games { times_listed(listed, game) == Int(game.round == round) }
+}
+
+spec fn times_listed(listed: [Fixture], game: Match) -> Int {
+  listed.count(fixture => fixture.id.value == game.id and fixture.status is not :upcoming)
+}
+
+spec fn points_listed(listed: [Fixture], games: [Match], paid: [Payout], id: Int) -> Int {
+  require games.size == paid.size
+
+  listed.sum(fixture => if fixture.status is :upcoming {
+    0
+  } else {
+    points_due(games, paid, :one_match(fixture.id.value), id)
+  })
+}
+
+proof fn lines_add_up(
+  listed: [Fixture],
+  games: [Match],
+  paid: [Payout],
+  round: Date,
+  id: Int,
+  count: Int,
+) {
+  require games.size == paid.size, 0 <= count <= games.size
+  claim if is_listing_of(round, listed, games) {
+    points_listed(listed, games[..count], paid[..count], id)
+      == points_due(games[..count], paid[..count], :round(round), id)
+  }
+
+  if count > 0 {
+    lines_add_up(listed, games, paid, round, id, count - 1)
+    one_more_match(listed, games, paid, id, count - 1)
+  }
+}
+
+proof fn one_more_match(listed: [Fixture], games: [Match], paid: [Payout], id: Int, at: Int) {
+  require games.size == paid.size, 0 <= at < games.size
+  claim points_listed(listed, games[..at + 1], paid[..at + 1], id)
+    == points_listed(listed, games[..at], paid[..at], id)
+      + times_listed(listed, games[at]) * standings.points_in(games[at], paid[at].share, id)
+
+  if listed.size > 0 {
+    one_more_match(listed[..listed.size - 1], games, paid, id, at)
+  }
 }

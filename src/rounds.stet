@@ -129,6 +129,8 @@ fn result_of(
   }
 }
 
+// ## Proving that the running totals are right
+
 spec fn is_due(
   entry: RoundResult,
   members: [Member],

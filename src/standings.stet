@@ -15,7 +15,7 @@ pub data Standing is Json {
 }
 
 // The matches that a table counts, each at what it pays in the season.
-pub type Period = season | month(YearMonth) | round(Date) | through_round(Date)
+pub type Period = season | month(YearMonth) | round(Date) | through_round(Date) | one_match(Int)
 
 fn Period.has(self, game: Match) -> Bool {
   match self {
@@ -23,6 +23,7 @@ fn Period.has(self, game: Match) -> Bool {
     :month(month) => game.month == month
     :round(round) => game.round == round
     :through_round(round) => game.round <= round
+    :one_match(id) => game.id == id
   }
 }
 
@@ -163,6 +164,7 @@ pub spec fn is_in(game: Match, period: Period) -> Bool {
     :month(month) => game.month == month
     :round(round) => game.round == round
     :through_round(round) => game.round <= round
+    :one_match(id) => game.id == id
   }
 }
 
