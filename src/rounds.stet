@@ -164,8 +164,6 @@ proof fn totals_of_run(games: [Match], paid: [Payout], period: Period, start: In
   claim every id: Int {
     exact_scores_in(games, period, id)
       == exact_scores_in(games[..end], :season, id) - exact_scores_in(games[..start], :season, id)
-  } by {
-    run_so_far(games, paid, period, start, end, id, games.size)
   }
 }
 

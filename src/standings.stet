@@ -68,16 +68,13 @@ pub fn rank_members(
   }
 
   tallies = add_up(games, payouts, period)
-  unranked = members.map(member => {
+  rows = ranked(members.map(member => {
     Tally { points, exact_scores } = tally_of(tallies, member.id)
     Standing { rank: 0, member_id: member.id, name: member.name, points, exact_scores }
-  })
+  }))
 
-  rows = ranked(copy unranked)
   prove every row in rows {
     row.rank == rank_due(members, games, payouts, period, row.member_id)
-  } by {
-    counts_rivals(unranked, row, members, games, payouts, period)
   }
 
   prove every a in rows {
@@ -111,6 +108,7 @@ pub fn add_up(games: [Match], payouts: [Payout], period: Period) -> Map<Int, Tal
 
   var tallies = Map<Int, Tally>()
   for at, game in games {
+    // Each tally has the totals of the period's matches so far.
     invariant every id: Int {
       tally_of(tallies, id).points == range_list(0, at).sum(i => if is_in(games[i], period) {
         points_in(games[i], payouts[i].share, id)
@@ -230,30 +228,6 @@ pub fn rank_of(members: [Member], tallies: Map<Int, Tally>, member_id: Int) -> I
     theirs = tally_of(tallies, rival.id)
     (theirs.points, theirs.exact_scores) > (own.points, own.exact_scores)
   })
-}
-
-proof fn counts_rivals(
-  rows: [Standing],
-  own: Standing,
-  members: [Member],
-  games: [Match],
-  payouts: [Payout],
-  period: Period,
-) {
-  require games.size == payouts.size, rows.size == members.size
-  require own.points == points_due(games, payouts, period, own.member_id)
-  require own.exact_scores == exact_scores_in(games, period, own.member_id)
-  require every at, row in rows {
-    row.points == points_due(games, payouts, period, members[at].id)
-      and row.exact_scores == exact_scores_in(games, period, members[at].id)
-  }
-
-  claim 1 + rows.count(other => is_ahead(other, own))
-    == rank_due(members, games, payouts, period, own.member_id)
-
-  if rows.size > 0 {
-    counts_rivals(rows[..rows.size - 1], own, members[..rows.size - 1], games, payouts, period)
-  }
 }
 
 proof fn fewer_are_ahead(rows: [Standing], a: Standing, b: Standing) {
