@@ -2,7 +2,7 @@
 
 An HTTP service, on Postgres, for a supporters' club's season-long contest to predict match scores.
 
-Members pick scores, and mark one pick a week to count double. Each match's pot is shared equally, in whole points, among those who called its outcome (home win, draw or away win), and what's left is carried to the next round. A steward enters the goals, and the service shows the table as if the current scores held, each month's winners, and what one more goal would do to your rank. NOTES.md has the choices that were made where SPEC.md is silent.
+Members pick scores, and mark one pick a week to count double. Each match's pot is shared equally, in whole points, among those who called its outcome (home win, draw or away win), and what's left is carried to the next round. A steward enters the goals, and the service shows the table as if the current scores held, each round's table, each month's winners, and what one more goal would do to your rank. You can play a whole round on one card, which also shows where your points came from. NOTES.md has the choices that were made where SPEC.md is silent.
 
 ## Running it
 
@@ -45,7 +45,7 @@ call $bo GET /matches/1/what-if    # an away goal would put Bo first
 
 ## Routes
 
-All but `GET /healthz` need `Authorization: Bearer TOKEN`. Bodies and replies are JSON, and a score is `{"home":2,"away":1}`.
+All but `GET /healthz` need `Authorization: Bearer TOKEN`. Bodies and replies are JSON, and a score is `{"home":2,"away":1}`. A round is a week, and `:day` is any date in it, such as 2030-03-09.
 
 **Members: call `POST /token` before your first pick, and whenever a steward has given you a token.** Until you do, a steward who kept a copy can read the picks that you make.
 
@@ -53,6 +53,7 @@ All but `GET /healthz` need `Authorization: Bearer TOKEN`. Bodies and replies ar
 |-|-|
 | `POST /token` | Replaces your own token, unless you're `admin`. It takes no body, and the reply shows the new `token`, once. That shows just what the old one did, and the old one stops working |
 | `GET /standings` | Every member's `rank`, `points` and `exact_scores`, and the `carry` that waits for the next round |
+| `GET /rounds/:day/standings` | The `round`, which is its Monday, and the same rows for just its matches, carry included |
 | `GET /months` | Each month's `winners`, who are only its leaders until `is_final` |
 | `GET /matches`, `GET /matches/:id` | Matches, each `upcoming`, `live`, `finished` or `abandoned`. `?round=2027-03-06` lists that day's week |
 | `GET /matches/:id/picks` | Everyone's picks, from kickoff |
@@ -63,6 +64,9 @@ All but `GET /healthz` need `Authorization: Bearer TOKEN`. Bodies and replies ar
 | `PUT`, `DELETE /matches/:id/pick` | Sets your pick to a score, or withdraws it, until kickoff. A new score keeps the pick's double |
 | `PUT`, `DELETE /matches/:id/double` | Moves that week's double to this pick, or takes it off, until kickoff |
 | `GET /picks` | Your own picks |
+| `GET /rounds/:day/card` | Your `points` in the round, how many upcoming matches are left `to_pick`, and all of its `matches`. Each has your `pick` if any and `is_double`, and from kickoff its `points` and `is_exact` |
+| `PUT /rounds/:day/card` | Saves several picks and the double together, as below, and replies with all of your `picks` in that round |
+| `GET /rounds` | Your `member_id`, and the `rounds` that have a live or finished match, oldest first. Each has your `points`, `exact_scores` and `rank`, and your `season_points` and `season_rank` up to and including it |
 | `GET /matches/:id/what-if` | For a live match, your rank and points `now`, after a `home_goal` and after an `away_goal` |
 
 | For stewards | |
@@ -75,7 +79,9 @@ All but `GET /healthz` need `Authorization: Bearer TOKEN`. Bodies and replies ar
 | `PUT /matches/:id/score` | Corrects the score, even after full time |
 | `PUT /matches/:id/status` | Sets the `status` to `finished`, `abandoned` or back to `live` |
 
-Accounts, matches and picks are listed as `items`, up to 500 at a time. If the reply has a `next`, pass it as `?after=`. A refusal has an `error` in words, and usually a `code`, such as `kicked_off`, `not_started` or `double_used`. One that comes too early or too late in a match is a 409.
+A card is sent as `{"picks":[{"match_id":1,"score":{"home":2,"away":0}}],"double":1}`. Its `picks` may be empty, its `double` may be left out, and it withdraws nothing. It may repeat the pick or the double that you have on a match that has kicked off, so Saturday's card can be sent again on Sunday. If any part is refused, nothing is saved. A match that's picked twice gets 400, and a 409 names a match in its `error`, with the code `kicked_off`, `no_pick`, `double_used` or `not_in_round`.
+
+Outside a card, accounts, matches and picks are listed as `items`, up to 500 at a time. If the reply has a `next`, pass it as `?after=`. A refusal has an `error` in words, and usually a `code`, such as `kicked_off`, `not_started` or `double_used`. One that comes too early or too late in a match is a 409.
 
 ## What's proved, and what's tested
 
@@ -84,9 +90,11 @@ The rules' numbers are those in NOTES.md.
 **Proved,** for any members, matches and picks that the scoring code is given:
 - Everyone who called a match's outcome gets the same whole share, or twice that for a double, and nobody else gets anything (rule 4). The share is as large as the pot allows, so a call never pays less because fewer made it.
 - The shares and the carry add up to the pots (rule 5), and a double's second share is paid on top. Matches are always settled in order of round and kickoff. A round's first match gets all that earlier rounds didn't share out, and its other matches get none of it.
-- Every member has a row in the table, whose points and exact scores are the totals of their picks, for the season or for a month.
+- Every member has a row in the table, whose points and exact scores are the totals of their picks, for the season, a month or a round.
 - A member's rank is one more than the number who have more points, or as many points and more exact scores. So those who are level on both share a rank (rule 6).
 - A what-if is worked out for the member who asked, and the match that they asked about. It gives their row in the table as it would be with one more goal for that side, and nothing else changed (rule 7). The route for goals adds one to that side of the score that it read. Saving that score is only tested.
+- A member's season lists just the rounds that have a match that counts, oldest first. Each has their points, exact scores and rank in that round's table, and their points and rank over the rounds up to it. Their rounds add up to their points in the season's table (rule 14).
+- A card's points are the sum of its matches' points, and each of those is what that match pays the member. If the card is given just that round's matches, that's also their points in the round's table (rule 14). Finding those matches is only tested.
 - A month's winners are just the members who scored in it and have nobody ahead of them. It's final exactly when it's over, and no match in it or before it is live.
 - No goal in a live match changes anyone's totals for a final month. That assumes that a match in an earlier month is never in a later round, which holds because both come from its day. Correcting, reopening or abandoning a match can still change them.
 - A route saves nothing until it has checked a token in the same transaction (rule 8). That the check refuses a replaced one is only tested.
@@ -103,6 +111,8 @@ The clock is read as a commit begins, so a write that passes in the last instant
 - Picks and doubles are hidden until kickoff (rule 1). Scenes are played twice, with and without a hidden pick or double, and a rival, a steward and a stranger have to get the same replies from every route. That covers counts, order and refusals, but not how long a reply takes.
 - A steward who replaces a member's token learns nothing of their hidden picks from the routes for picks and doubles, even by repeating an idempotency key, or if a pick was on its way.
 - Once a member has replaced their own token, none that a steward has seen or can get shows their hidden picks or doubles (rule 11). That call changes no pick, and seals and unseals nothing.
+- A card is saved whole or not at all (rule 12), even with a kickoff, a postponement, a cancellation, another card or a crash at the same moment. One that a kickoff overtakes is answered as if it had come just after.
+- A card changes and shows only what the single routes would (rule 13), even to a steward who has replaced the member's token. Its picks, doubles, `is_exact` and `to_pick` are right.
 - A new score never costs a member their double, even a sealed one (rule 9).
 - No new account's name differs from another's only in case, padding or invisible characters (rule 10), even if an older build added the other.
 - Only stewards change matches and accounts.
@@ -111,10 +121,10 @@ The clock is read as a commit begins, so a write that passes in the last instant
 - Each copy reads an old match's picks once, however many ask at the same time.
 - Which week and month a match is in, and which month it is now.
 
-Generated seasons use every route that changes something, and compare the server with a plain model. They compare each write's status, the table, the picks, the payouts, the months and the what-ifs.
+Generated seasons use every route that changes something, and compare the server with a plain model. They compare each write's status, the table, the picks, the payouts, the months, the what-ifs, the cards and the rounds.
 
 **Rule 1 has limits.** Stewards hand out the tokens, and whoever keeps a copy of one can read the picks that are then made with it, until its member replaces it by `POST /token`. A steward who makes that call first keeps those picks in view, but the member's token then stops working. A steward who replaces a token can't read the member's earlier picks, but can overwrite them. Anyone who can read the database sees every pick.
 
 **Rule 10 has a limit.** Look-alike letters from different alphabets stay different, so "Ann" with a Cyrillic A is another name.
 
-test/ has scripts that play a kickoff on two copies of the built program, and load a season of 2,000 members and 600 matches. At that size, on four cores, the first table after a start took about a second, and 200 at once took under 5 s. After that a table took 0.05 s, and a what-if 0.1 s. A pick didn't wait for them. slow/huge-season.sh, which the gate doesn't run, does the same with 10,000 members.
+test/ has scripts that play a kickoff on two copies of the built program, and load a season of 2,000 members and 600 matches. At that size, on four cores, the first table after a start took about a second, and 200 at once took under 5 s. After that a table took 0.05 s, a what-if 0.1 s, a member's rounds 0.07 s, and a card or a round's table about 0.02 s. A pick or a card that was sent didn't wait for them. slow/huge-season.sh, which the gate doesn't run, does the same with 10,000 members.
