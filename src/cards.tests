@@ -83,3 +83,20 @@ test "a card that's read as its token is replaced doesn't show the next token's 
     expect read.status() == 401 or read.int_at("to_pick") == 2
   })
 }
+
+// The request signs in at once, and its handler runs when its body has arrived.
+test "an old token can't see the next one's pick by finishing a request for the card late" {
+  with_server(() => {
+    (ann, _, _) = add_two_rounds()
+    (read, picked) = tasks.all(
+      () => ann.with_slow_body(1s).call("GET", "/rounds/{first_round}/card", `{"wait":true}`),
+      () => {
+        scenarios.wait(300ms)
+        pick(renew_own_token("successor", ann), 1, 2, 0)
+      },
+    )
+
+    expect picked.status() == 200
+    expect read.status() == 401 and read.text_at("code") == "token_replaced"
+  })
+}
