@@ -1,5 +1,8 @@
 # Notes
 
+## Open questions
+- Should `to_pick` be left off another member's card? Their true count would tell whether they've picked a match that hasn't kicked off, against rules 1 and 13. For now the field is there, and counts every upcoming match.
+
 ## Rules that must always hold
 1. Nobody sees my pick or my double before kickoff, not even a steward.
 2. Nobody adds, changes or withdraws a pick or a double once its match has kicked off.
@@ -14,7 +17,8 @@
 11. Once I've replaced my own token, no token that a steward has seen, or can get, shows my hidden picks or doubles.
 12. My card is saved whole or not at all, even if a kickoff, a postponement or another card comes at the same moment.
 13. A card lets nobody change or learn anything about a pick or a double that the single routes wouldn't.
-14. The points on my card add up to my points in that round's table, and my rounds add up to my points in the season's.
+14. The points on my card add up to my points in that round's table, whoever reads it, and my rounds add up to my points in the season's.
+15. Reading a card changes nothing.
 
 ## Other rules
 - A database holds one season. What's still carried after its last round goes to nobody.
@@ -29,6 +33,7 @@
 - A card sets its picks and then its double, each as its single route would, and withdraws nothing. A `double` of null is the same as none.
 - A card may repeat the pick or the double that I have on a match that has kicked off, even an abandoned one. That changes nothing.
 - A card that's refused with 409 names one match at fault. For `double_used`, that's the one that it tried to double.
+- To anyone else, even a steward, my card shows each upcoming match as if I hadn't picked it. With my own id, I see just what my own card shows.
 - A round's table counts its matches at what they pay in the season, carry included, and is ranked like the season. A round is in my season once it has a live or finished match.
 - An account's or a team's name has 1 to 100 characters, is shown as it was typed, and needs one that's neither a space nor invisible. The invisible ones are those that Unicode calls default ignorable. Of those, the marks that change the direction of text are refused in any name.
 - An account can't be renamed or deleted. Accounts and matches go on working even if their names would now be refused, and such an account's name still counts as taken.
@@ -43,6 +48,6 @@
 - A move whose commit stalls for over five seconds can reopen picks that were shown. README.md gives that limit.
 - A match that's moved keeps its picks. If it goes to another week, its doubles are handed back. A canceled match's picks are deleted.
 - An abandoned match pays nothing, and its own pot isn't carried. Its picks stay visible, and a double on it stays spent. A replay is a new match.
-- The service is meant for up to 2,000 members, but enforces no limit on members or their requests. If too many wait for a table, the months, a payout, a what-if, or to see their card or their rounds, some get a 503, and can ask again.
+- The service is meant for up to 2,000 members, but enforces no limit on members or their requests. If too many wait for a table, the months, a payout, a what-if, or to see a card or their rounds, some get a 503, and can ask again.
 - A correction changes the table, later carries and even a final month's winners.
 - A month is ranked like the season, on the matches that kicked off in it. Everyone in first place wins, unless nobody scored. It's final once it's over, and no match in it or before it is still live.
