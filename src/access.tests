@@ -53,7 +53,7 @@ test "no route lets a member see or change another's picks, or do a steward's wo
   access_test.run(
     with_season,
     set_up_member,
-    [:shared("/standings"), :shared("/rounds/:day/standings")],
+    [:shared("/standings"), :shared("/rounds/:day/standings"), :shared("/rounds/:day/cards/:id")],
     read_rows: test_db.rows,
   )
 }

@@ -1,4 +1,5 @@
 // A member's card: a round's matches, with their picks and what those pay.
+import error
 import format { Flat }
 import json { Json }
 import time { Date }
@@ -10,12 +11,13 @@ import ./picks
 import ./pots { Match, Payout, Points }
 import ./score { Score }
 import ./season { Season }
-import ./standings { points_due }
+import ./standings { Member, points_due }
 
 pub fn add_routes(edit router: http.Router<Login>) {
-  // A query would hold its connection while it waited for the season's picks. So this is a read,
-  // which admits its Viewer in the snapshot that has their picks.
+  // A query would hold its connection while it waited for the season's picks. So these are reads,
+  // which admit their Viewer in the snapshot that has their picks.
   router.read("GET /rounds/:day/card", show_card)
+  router.read("GET /rounds/:day/cards/:id", show_member_card)
 }
 
 // `points` and `is_exact` are none until kickoff.
@@ -40,7 +42,41 @@ fn show_card(caller: SignedIn<Login>, request: http.Request, day: Date) -> Card 
   request.compute(() => card_of(so_far, member_id, round, listed, own))
 }
 
-fn card_of(so_far: Season, member_id: Int, round: Date, listed: [Fixture], own: [OwnPick]) -> Card {
+data MemberCard is Json { member_id: Int, name: Text, card: Flat<Card> }
+
+// Another member's card is made from just their revealed picks. So nothing on it depends on a
+// hidden one, not even `to_pick`.
+fn show_member_card(
+  caller: SignedIn<Login>,
+  request: http.Request,
+  day: Date,
+  id: Int,
+) -> MemberCard {
+  round = day.monday()
+  (so_far, (member, listed, shown)) = season.load_with(tx => {
+    found = error.found(tx.one<Member>("select * from {access.members()} member where id = {id}"))
+    in_round = fixtures.list_round(edit tx, round)
+    visible = if id == caller.id.account_id {
+      picks.own_among(Viewer.admit(copy caller, (), edit tx), edit tx, in_round)
+    } else {
+      picks.revealed_among(edit tx, id, in_round)
+    }
+
+    (found, in_round, visible)
+  })
+
+  card = request.compute(() => card_of(so_far, id, round, listed, shown))
+  MemberCard { member_id: id, name: member.name, card: Flat(card) }
+}
+
+// `shown` has those of the member's picks that the reader may see.
+fn card_of(
+  so_far: Season,
+  member_id: Int,
+  round: Date,
+  listed: [Fixture],
+  shown: [OwnPick],
+) -> Card {
   spec paid = pots.settle(so_far.games).payouts
   claim result.points == result.matches.sum(line => line.points else 0)
   claim if is_listing_of(round, listed, so_far.games) {
@@ -48,7 +84,7 @@ fn card_of(so_far: Season, member_id: Int, round: Date, listed: [Fixture], own: 
   }
 
   payouts = pots.settle(so_far.games).payouts
-  matches = listed.map(fixture => line_of(fixture, own, so_far.games, payouts, member_id))
+  matches = listed.map(fixture => line_of(fixture, shown, so_far.games, payouts, member_id))
   proof lines_add_up(listed, so_far.games, payouts, round, member_id, so_far.games.size)
   Card {
     round,
@@ -58,11 +94,11 @@ fn card_of(so_far: Season, member_id: Int, round: Date, listed: [Fixture], own: 
   }
 }
 
-// The points come from the picks that the table counts, and not from `own`, so that the two agree.
-// An abandoned match isn't among `games`, so it pays nothing.
+// The points come from the picks that the table counts, and not from `shown`, so that the two
+// agree. An abandoned match isn't among `games`, so it pays nothing.
 fn line_of(
   fixture: Fixture,
-  own: [OwnPick],
+  shown: [OwnPick],
   games: [Match],
   payouts: [Payout],
   member_id: Int,
@@ -75,8 +111,8 @@ fn line_of(
       points_due(games, payouts, :one_match(fixture.id.value), member_id)
     }
 
-  shown = own.first_where(pick => pick.match_id == fixture.id.value)
-  line = Line { fixture: Flat(fixture), pick: shown?.score, is_double: shown?.is_double else false }
+  pick = shown.first_where(each => each.match_id == fixture.id.value)
+  line = Line { fixture: Flat(fixture), pick: pick?.score, is_double: pick?.is_double else false }
   if fixture.status is :upcoming { return line }
 
   tallies = standings.add_up(games, payouts, :one_match(fixture.id.value))

@@ -152,9 +152,17 @@ pub fn expect_refused(reply: Reply, code: Str, match_id: Int) {
   expect reply.text_at("error").starts_with("Match {match_id} ")
 }
 
-// Its points and how many are left to pick, and then each match, as in "1 2-0 double 66 exact".
 pub fn card_text(member: TestClient, day: Str) -> Text {
-  card = json.parse(member.get("/rounds/{day}/card").body)
+  describe_card(member.get("/rounds/{day}/card"))
+}
+
+pub fn member_card_text(reader: TestClient, day: Str, member_id: Int) -> Text {
+  describe_card(reader.get("/rounds/{day}/cards/{member_id}"))
+}
+
+// Its points and how many are left to pick, and then each match, as in "1 2-0 double 66 exact".
+fn describe_card(reply: Reply) -> Text {
+  card = json.parse(reply.body)
   var parts: List<Text> = ["{card.at("points").int()} points, {card.at("to_pick").int()} to pick"]
   for line in card.at("matches").items() {
     var part = "{line.at("id").int()}"
@@ -182,6 +190,11 @@ pub const second_round: Str = "2030-03-11"
 pub const kickoffs: [Str; 3] = [
   "2030-03-09T15:00:00Z", "2030-03-10T15:00:00Z", "2030-03-16T15:00:00Z",
 ]
+
+// The admin's account is the first.
+pub const ann_id = 2
+pub const bo_id = 3
+pub const cy_id = 4
 
 // Returns Ann, Bo and Cy, who have picked nothing.
 pub fn add_two_rounds() -> (TestClient, TestClient, TestClient) {

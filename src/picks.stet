@@ -41,6 +41,15 @@ pub fn own_among(viewer: Viewer, edit tx: Tx, listed: [Fixture]) -> List<OwnPick
   )
 }
 
+// What anyone may see of a member's picks for these matches.
+pub fn revealed_among(edit tx: Tx, member_id: Int, listed: [Fixture]) -> List<OwnPick> {
+  ids = listed.map(fixture => fixture.id.value)
+  tx.all<OwnPick>("""
+    select fixture_id, home_goals, away_goals, is_double from {access.revealed_picks()} revealed
+    where member_id = {member_id} and fixture_id = any({ids})
+    """)
+}
+
 data ShownPick is Json, Row { member_id: Int, name: Text, score: Score, is_double: Bool }
 
 fn list_revealed_picks(
