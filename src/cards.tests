@@ -1,7 +1,7 @@
 import tasks
 import server/scenarios
 import ./club {
-  add_two_rounds, card_text, double, enter_status, first_round, goal, kickoffs, pick,
+  add_two_rounds, ann_id, card_text, double, enter_status, first_round, goal, kickoffs, pick,
   play_two_rounds, renew_own_token, renew_token, second_round, skip_to, steward, table_text,
   with_server,
 }
@@ -70,14 +70,17 @@ test "a card shows a sealed pick and its double only from kickoff" {
   })
 }
 
+// Ann can read her own card at either.
+fn each_path_to_card() -> Text {
+  each("/rounds/{first_round}/card", "/rounds/{first_round}/cards/{ann_id}")
+}
+
 test "a card that's read as its token is replaced doesn't show the next token's pick" {
+  path = each_path_to_card()
   with_server(() => {
     (ann, _, _) = add_two_rounds()
     (read, _) = simulate(only: [], () => {
-      tasks.all(
-        () => ann.get("/rounds/{first_round}/card"),
-        () => pick(renew_own_token("successor", ann), 1, 2, 0),
-      )
+      tasks.all(() => ann.get(path), () => pick(renew_own_token("successor", ann), 1, 2, 0))
     })
 
     expect read.status() == 401 or read.int_at("to_pick") == 2
@@ -86,10 +89,11 @@ test "a card that's read as its token is replaced doesn't show the next token's 
 
 // The request signs in at once, and its handler runs when its body has arrived.
 test "an old token can't see the next one's pick by finishing a request for the card late" {
+  path = each_path_to_card()
   with_server(() => {
     (ann, _, _) = add_two_rounds()
     (read, picked) = tasks.all(
-      () => ann.with_slow_body(1s).call("GET", "/rounds/{first_round}/card", `{"wait":true}`),
+      () => ann.with_slow_body(1s).call("GET", path, `{"wait":true}`),
       () => {
         scenarios.wait(300ms)
         pick(renew_own_token("successor", ann), 1, 2, 0)

@@ -3,9 +3,9 @@
 import server/scenarios { TestClient, anonymous }
 import server/two_worlds { Worlds }
 import ./club {
-  add_match, add_member, card_text, double, doubled_matches, enter_score, enter_status,
-  expect_refused, goal, move_match, pick, renew_own_token, renew_token, send_card, skip_to, steward,
-  with_server, with_token,
+  add_match, add_member, ann_id, member_card_text, card_text, double, doubled_matches, enter_score,
+  enter_status, expect_refused, goal, move_match, pick, renew_own_token, renew_token, send_card,
+  skip_to, steward, with_server, with_token,
 }
 
 with scenarios
@@ -31,7 +31,11 @@ fn start_weekend() -> (TestClient, TestClient) {
 type Secret = same_as_rival | only_pick | which_score | doubled | which_doubled | withdrawn
 
 fn hide(edit worlds: Worlds, secret: Secret, ann: TestClient, outsiders: [TestClient]) {
-  worlds.also_get(["/rounds/{week}/card", "/rounds/{week}/standings"])
+  worlds.also_get([
+    "/rounds/{week}/card",
+    "/rounds/{week}/cards/{ann_id}",
+    "/rounds/{week}/standings",
+  ])
   if secret is not :same_as_rival | :only_pick {
     _ = [pick(ann, imminent, 2, 0), pick(ann, on_sunday, 0, 1)]
   }
@@ -143,6 +147,7 @@ test "a pick stays hidden when its match is postponed, and the first kickoff pas
     expect move_match(imminent, "2027-03-14T15:00:00Z").status() == 200
     skip_to("2027-03-06T18:00:00Z")
     expect double(bo, imminent).status() == 204
+    expect member_card_text(bo, "2027-03-14", ann_id) == "0 points, 1 to pick; 2"
   })
 }
 
@@ -188,6 +193,7 @@ test "a steward who replaces a member's token learns nothing from their card, or
     expect ann.get("/picks").status() == 200
     impostor = renew_token("impostor", 2)
     expect card_text(impostor, week) == "100 points, 2 to pick; 1 1-0 100 exact; 2; 3"
+    expect member_card_text(impostor, week, ann_id) == card_text(impostor, week)
     for id in [on_sunday, imminent] {
       expect_refused(send_card(impostor, [], id, week), "no_pick", id)
     }
@@ -195,6 +201,7 @@ test "a steward who replaces a member's token learns nothing from their card, or
     for _ in 0..2 {
       expect send_card(impostor, [(imminent, 2, 0), (on_sunday, 0, 1)], day: week).status() == 200
       expect card_text(impostor, week) == "100 points, 0 to pick; 1 1-0 100 exact; 2 2-0; 3 0-1"
+      expect member_card_text(impostor, week, ann_id) == card_text(impostor, week)
     }
 
     for id in [imminent, on_sunday] {
