@@ -426,13 +426,18 @@ fn compare_what_ifs(model: Model, member: TestClient, who: Int) {
 
 const mondays: [(Int, Str); 3] = [(1, "2027-03-01"), (2, "2027-03-08"), (5, "2027-03-29")]
 
-fn Model.card_text(self, who: Int, week: Int) -> Text {
+// Until kickoff, nobody else sees a member's guess. `reader` is none for a steward.
+fn Model.guess_seen_by(self, reader: Int?, who: Int, id: Int) -> Guess? {
+  if reader == who or @has_started(id) { @shown_guess(who, id) } else { none }
+}
+
+fn Model.card_text(self, reader: Int?, who: Int, week: Int) -> Text {
   ids = @games.keys().filter(id => @week_of(id) == week).sorted_by(id => (@games[id].slot, id))
-  to_pick = ids.count(id => not @has_started(id) and @shown_guess(who, id) is none)
+  to_pick = ids.count(id => not @has_started(id) and @guess_seen_by(reader, who, id) is none)
   var text = "{@place(who, :week(week)).1} points, {to_pick} to pick"
   for id in ids {
     text.add("; {id}")
-    if @shown_guess(who, id) is some(guess) {
+    if @guess_seen_by(reader, who, id) is some(guess) {
       text.add(" {guess.home}-{guess.away}{if guess.is_double { " double" } else { "" }}")
     }
 
@@ -445,7 +450,7 @@ fn Model.card_text(self, who: Int, week: Int) -> Text {
 
 fn compare_rounds(model: Model, member: TestClient, who: Int) {
   for (week, monday) in mondays {
-    expect club.card_text(member, monday) == model.card_text(who, week)
+    expect club.card_text(member, monday) == model.card_text(who, who, week)
     shown = json.parse(member.get("/rounds/{monday}/standings").body)
     expect shown.at("standings")
         .items()
@@ -469,6 +474,19 @@ fn compare_rounds(model: Model, member: TestClient, who: Int) {
   }
 
   expect rounds.map(round => round.at("points").int()).sum() == model.place(who).1
+}
+
+// The member reads everyone's cards, and a steward reads theirs.
+fn compare_member_cards(model: Model, member: TestClient, who: Int) {
+  for (week, monday) in mondays {
+    for whose in 0..model.members {
+      expect club.member_card_text(member, monday, account_id(whose))
+        == model.card_text(who, whose, week)
+    }
+
+    expect club.member_card_text(club.steward(), monday, account_id(who))
+      == model.card_text(none, who, week)
+  }
 }
 
 // `days` has what happens before each slot, and after the last.
@@ -510,6 +528,7 @@ test "the server agrees with a plain model" (
       compare_what_ifs(model, clients[who], who)
       compare_months(model, slots[max(day - 1, 0)].month)
       compare_rounds(model, clients[who], who)
+      compare_member_cards(model, clients[who], who)
       compare_payouts(model)
       compare_picks(model, clients)
     }
