@@ -78,10 +78,20 @@ check "(.rounds | length) == $matches / 10 and ([.rounds[].points] | add) == $pr
   and (.rounds[-1] | [.season_rank, .season_points]) == $promised" < rounds.json
 round=$(jq -er '.rounds[-1].round' rounds.json)
 place=$(jq -ce '.rounds[-1] | [.rank, .points]' rounds.json)
-call "$ann" GET "/rounds/$round/standings" |
-  check "(.standings | length) == $members and ($own | [.rank, .points]) == $place"
+call "$ann" GET "/rounds/$round/standings" > round.json
+check "(.standings | length) == $members and ($own | [.rank, .points]) == $place" < round.json
 call "$ann" GET "/rounds/$round/card" |
   check ".points == $place[1] and ([.matches[].points] | add) == .points"
+
+# So do the cards of the round's winner and of its last member, for Ann and for a steward.
+for at in 0 -1; do
+  row=$(jq -ce ".standings[$at] | [.member_id, .name, .points]" round.json)
+  for reader in "$ann" "$ADMIN_TOKEN"; do
+    call "$reader" GET "/rounds/$round/cards/$(jq -n "$row[0]")" |
+      check "[.member_id, .name, .points] == $row and ([.matches[].points] | add) == .points
+        and (.matches | length == 10 and all(.pick))"
+  done
+done
 
 # A card as large as a request can be, which is more than a page of matches.
 psql -q -v ON_ERROR_STOP=1 "$DATABASE_URL" <<SQL
@@ -93,3 +103,9 @@ card=$(call "$ann" GET /rounds/2999-01-01/card |
   jq -ce '{picks: [.matches[] | {match_id: .id, score: {home: 1, away: 0}}], double: .matches[0].id}')
 call "$ann" PUT /rounds/2999-01-01/card "$card" | check '.picks | length == 1400 and .[0].is_double'
 call "$ann" GET /rounds/2999-01-01/card | check '.to_pick == 0 and (.matches | length) == 1400'
+
+# Only Ann sees those picks, since none of their matches has kicked off.
+path=/rounds/2999-01-01/cards/$(jq -er .member_id rounds.json)
+call "$ann" GET "$path" | check '.to_pick == 0 and (.matches | length == 1400 and all(.pick))'
+call "$ADMIN_TOKEN" GET "$path" |
+  check '.to_pick == 1400 and (.matches | length == 1400 and all(.pick or .is_double | not))'
