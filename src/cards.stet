@@ -52,6 +52,13 @@ fn show_member_card(
   day: Date,
   id: Int,
 ) -> MemberCard {
+  // It's about the member and the round that were asked for, whoever asks.
+  claim before card_of(_, whose, week, _, _) { whose == id and week == day.monday() }
+  claim if succeeds { result.member_id == id }
+
+  // The caller's own picks, which may be hidden, only go on the caller's own card.
+  claim before picks.own_among(_, _, _) { id == caller.id.account_id }
+
   round = day.monday()
   (so_far, (member, listed, shown)) = season.load_with(tx => {
     found = error.found(tx.one<Member>("select * from {access.members()} member where id = {id}"))
