@@ -2,7 +2,7 @@
 
 An HTTP service, on Postgres, for a supporters' club's season-long contest to predict match scores.
 
-Members pick scores, and mark one pick a week to count double. Each match's pot is shared equally, in whole points, among those who called its outcome (home win, draw or away win), and what's left is carried to the next round. A steward enters the goals, and the service shows the table as if the current scores held, each round's table, each month's winners, and what one more goal would do to your rank. You can play a whole round on one card, which also shows where your points came from. NOTES.md has the choices that were made where SPEC.md is silent.
+Members pick scores, and mark one pick a week to count double. Each match's pot is shared equally, in whole points, among those who called its outcome (home win, draw or away win), and what's left is carried to the next round. A steward enters the goals, and the service shows the table as if the current scores held, each round's table, each month's winners, and what one more goal would do to your rank. You can play a whole round on one card, which also shows where your points came from, and look at anyone else's. NOTES.md has the choices that were made where SPEC.md is silent.
 
 ## Running it
 
@@ -54,6 +54,7 @@ All but `GET /healthz` need `Authorization: Bearer TOKEN`. Bodies and replies ar
 | `POST /token` | Replaces your own token, unless you're `admin`. It takes no body, and the reply shows the new `token`, once. That shows just what the old one did, and the old one stops working |
 | `GET /standings` | Every member's `rank`, `points` and `exact_scores`, and the `carry` that waits for the next round |
 | `GET /rounds/:day/standings` | The `round`, which is its Monday, and the same rows for just its matches, carry included |
+| `GET /rounds/:day/cards/:id` | That member's `member_id` and `name`, and the same fields as your own card, below. Unless the id is yours, an upcoming match has no `pick`, isn't doubled and counts in `to_pick`, whatever they've picked. An id that isn't a member's gets 404 |
 | `GET /months` | Each month's `winners`, who are only its leaders until `is_final` |
 | `GET /matches`, `GET /matches/:id` | Matches, each `upcoming`, `live`, `finished` or `abandoned`. `?round=2027-03-06` lists that day's week |
 | `GET /matches/:id/picks` | Everyone's picks, from kickoff |
@@ -94,12 +95,14 @@ The rules' numbers are those in NOTES.md.
 - A member's rank is one more than the number who have more points, or as many points and more exact scores. So those who are level on both share a rank (rule 6).
 - A what-if is worked out for the member who asked, and the match that they asked about. It gives their row in the table as it would be with one more goal for that side, and nothing else changed (rule 7). The route for goals adds one to that side of the score that it read. Saving that score is only tested.
 - A member's season lists just the rounds that have a match that counts, oldest first. Each has their points, exact scores and rank in that round's table, and their points and rank over the rounds up to it. Their rounds add up to their points in the season's table (rule 14).
-- A card's points are the sum of its matches' points, and each of those is what that match pays the member. If the card is given just that round's matches, that's also their points in the round's table (rule 14). Finding those matches is only tested.
+- A card's points are the sum of its matches' points, and each of those is what that match pays the member. If the card is given just that round's matches, that's also their points in the round's table (rule 14). That holds whichever picks its reader is shown, and a card that's asked for by id is worked out for that member and that week. Finding those matches is only tested.
 - A month's winners are just the members who scored in it and have nobody ahead of them. It's final exactly when it's over, and no match in it or before it is live.
 - No goal in a live match changes anyone's totals for a final month. That assumes that a match in an earlier month is never in a later round, which holds because both come from its day. Correcting, reopening or abandoning a match can still change them.
 - A route saves nothing until it has checked a token in the same transaction (rule 8). That the check refuses a replaced one is only tested.
 
 The proofs stop at the database and at the reply. They don't see what a statement reads or writes, the cache of picks, or the JSON that's sent. They say nothing of a request that panics, which gets a 500.
+
+**Checked by the compiler,** and tested: reading a card saves nothing (rule 15).
 
 **Checked by the database on every write,** and tested:
 - A pick or a double can't be added, changed or withdrawn after kickoff, even by a request that began before it (rule 2). A match that has kicked off can't be moved, deleted or given another pot.
@@ -113,6 +116,7 @@ The clock is read as a commit begins, so a write that passes in the last instant
 - Once a member has replaced their own token, none that a steward has seen or can get shows their hidden picks or doubles (rule 11). That call changes no pick, and seals and unseals nothing.
 - A card is saved whole or not at all (rule 12), even with a kickoff, a postponement, a cancellation, another card or a crash at the same moment. One that a kickoff overtakes is answered as if it had come just after.
 - A card changes and shows only what the single routes would (rule 13), even to a steward who has replaced the member's token. Its picks, doubles, `is_exact` and `to_pick` are right.
+- A card that's read by id shows its owner what their own card does, and shows everyone else only the picks and doubles of matches that have kicked off. Not even its `to_pick` tells them of the rest (rules 1 and 13).
 - A new score never costs a member their double, even a sealed one (rule 9).
 - No new account's name differs from another's only in case, padding or invisible characters (rule 10), even if an older build added the other.
 - Only stewards change matches and accounts.
@@ -127,4 +131,4 @@ Generated seasons use every route that changes something, and compare the server
 
 **Rule 10 has a limit.** Look-alike letters from different alphabets stay different, so "Ann" with a Cyrillic A is another name.
 
-test/ has scripts that play a kickoff on two copies of the built program, and load a season of 2,000 members and 600 matches. At that size, on four cores, the first table after a start took about a second, and 200 at once took under 5 s. After that a table took 0.05 s, a what-if 0.1 s, a member's rounds 0.07 s, and a card or a round's table about 0.02 s. A pick or a card that was sent didn't wait for them. slow/huge-season.sh, which the gate doesn't run, does the same with 10,000 members.
+test/ has scripts that play a kickoff on two copies of the built program, and load a season of 2,000 members and 600 matches. At that size, on four cores, the first table after a start took about a second, and 200 at once took under 5 s. After that a table took 0.05 s, a what-if 0.1 s, a member's rounds 0.07 s, and anyone's card or a round's table about 0.02 s. A pick or a card that was sent didn't wait for them. slow/huge-season.sh, which the gate doesn't run, does the same with 10,000 members.
