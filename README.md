@@ -93,14 +93,15 @@ The rules' numbers are those in NOTES.md.
 - The shares and the carry add up to the pots (rule 5), and a double's second share is paid on top. Matches are always settled in order of round and kickoff. A round's first match gets all that earlier rounds didn't share out, and its other matches get none of it.
 - Every member has a row in the table, whose points and exact scores are the totals of their picks, for the season, a month or a round.
 - A member's rank is one more than the number who have more points, or as many points and more exact scores. So those who are level on both share a rank (rule 6).
-- A what-if is worked out for the member who asked, and the match that they asked about. It gives their row in the table as it would be with one more goal for that side, and nothing else changed (rule 7). The route for goals adds one to that side of the score that it read. Saving that score is only tested.
-- A member's season lists just the rounds that have a match that counts, oldest first. Each has their points, exact scores and rank in that round's table, and their points and rank over the rounds up to it. Their rounds add up to their points in the season's table (rule 14).
-- A card's points are the sum of its matches' points, and each of those is what that match pays the member. If the card is given just that round's matches, that's also their points in the round's table (rule 14). That holds whichever picks its reader is shown, and a card that's asked for by id is worked out for that member and that week. Finding those matches is only tested.
+- A what-if is for the member who asked, and the match that they asked about. It gives their row in the table as it would be with one more goal for that side, and nothing else changed (rule 7). Entering a goal adds one to that side's score, but saving the new score is only tested.
+- A member's season lists each round that has a live or finished match, oldest first. Each has their points, exact scores and rank in that round's table, and their points and rank in the season up to then. Their rounds add up to their points in the season's table (rule 14).
+- Each match on a card has the points that it pays the member, and the card's points are their sum, whoever reads it. That sum is the member's points in the round's table (rule 14), as long as the card lists the right matches. Finding those is only tested.
+- A card that's asked for by id is worked out for that member and that week.
 - A month's winners are just the members who scored in it and have nobody ahead of them. It's final exactly when it's over, and no match in it or before it is live.
-- No goal in a live match changes anyone's totals for a final month. That assumes that a match in an earlier month is never in a later round, which holds because both come from its day. Correcting, reopening or abandoning a match can still change them.
-- A route saves nothing until it has checked a token in the same transaction (rule 8). That the check refuses a replaced one is only tested.
+- No goal in a live match changes anyone's totals for a final month. Correcting, reopening or abandoning a match still can. The proof assumes that a match in an earlier month is never in a later round, which holds because its day decides both.
+- A route's transaction saves nothing until it has checked a token (part of rule 8). That the check refuses a replaced token is only tested. Every route saves in such a transaction today, but the proof wouldn't notice one that didn't.
 
-The proofs stop at the database and at the reply. They don't see what a statement reads or writes, the cache of picks, or the JSON that's sent. They say nothing of a request that panics, which gets a 500.
+The proofs stop at the database and at the reply. They don't see what a statement reads or writes, the cache of picks, or the JSON that's sent. Apart from the what-if and a card by id, it's only tested that a reply is about the member, week or match that was asked for. The proofs also say nothing of a request that panics, which gets a 500.
 
 **Checked by the compiler,** and tested: reading a card saves nothing (rule 15).
 
