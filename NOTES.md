@@ -19,6 +19,7 @@
 13. A card lets nobody change or learn anything about a pick or a double that the single routes wouldn't.
 14. The points on my card add up to my points in that round's table, whoever reads it, and my rounds add up to my points in the season's.
 15. Reading a card changes nothing.
+16. Another member's flood of changes never gets my pick, double or card refused.
 
 ## Other rules
 - A database holds one season. What's still carried after its last round goes to nobody.
@@ -48,6 +49,7 @@
 - A move whose commit stalls for over five seconds can reopen picks that were shown. README.md gives that limit.
 - A match that's moved keeps its picks. If it goes to another week, its doubles are handed back. A canceled match's picks are deleted.
 - An abandoned match pays nothing, and its own pot isn't carried. Its picks stay visible, and a double on it stays spent. A replay is a new match.
-- The service is meant for up to 2,000 members, but enforces no limit on members or their requests. If too many wait for a table, the months, a payout, a what-if, or to see a card or their rounds, some get a 503, and can ask again.
+- The service is meant for up to 2,000 members, but enforces no limit on members, on reading or on stewards' requests. If too many wait for a table, the months, a payout, a what-if, or to see a card or their rounds, some get a 503, and can ask again.
+- On each copy of the server, a member's changes are saved one at a time. They may have 20 going, and any more get 429 `too_many_changes`. A change counts from when its body has arrived.
 - A correction changes the table, later carries and even a final month's winners.
 - A month is ranked like the season, on the matches that kicked off in it. Everyone in first place wins, unless nobody scored. It's final once it's over, and no match in it or before it is still live.

@@ -82,7 +82,7 @@ All but `GET /healthz` need `Authorization: Bearer TOKEN`. Bodies and replies ar
 
 A card is sent as `{"picks":[{"match_id":1,"score":{"home":2,"away":0}}],"double":1}`. Its `picks` may be empty, its `double` may be left out, and it withdraws nothing. It may repeat the pick or the double that you have on a match that has kicked off, so Saturday's card can be sent again on Sunday. If any part is refused, nothing is saved. A match that's picked twice gets 400, and a 409 names a match in its `error`, with the code `kicked_off`, `no_pick`, `double_used` or `not_in_round`.
 
-Outside a card, accounts, matches and picks are listed as `items`, up to 500 at a time. If the reply has a `next`, pass it as `?after=`. A refusal has an `error` in words, and usually a `code`, such as `kicked_off`, `not_started` or `double_used`. One that comes too early or too late in a match is a 409.
+Outside a card, accounts, matches and picks are listed as `items`, up to 500 at a time. If the reply has a `next`, pass it as `?after=`. A refusal has an `error` in words, and usually a `code`, such as `kicked_off`, `not_started` or `double_used`. One that comes too early or too late in a match is a 409. A member who already has 20 changes on their way gets 429 `too_many_changes` for another.
 
 ## What's proved, and what's tested
 
@@ -120,6 +120,7 @@ The clock is read as a commit begins, so a write that passes in the last instant
 - A card that's read by id shows its owner what their own card does, and shows everyone else only the picks and doubles of matches that have kicked off. Not even its `to_pick` tells them of the rest (rules 1 and 13).
 - A new score never costs a member their double, even a sealed one (rule 9).
 - No new account's name differs from another's only in case, padding or invisible characters (rule 10), even if an older build added the other.
+- Another member's flood of changes, with up to 1,000 going at once, doesn't get my pick, double or card refused (rule 16).
 - Only stewards change matches and accounts.
 - Each account has just one token that works, which is the last that was handed out. Of two calls at once to `POST /token`, just one succeeds. A change that was held up isn't saved after its token's replacement has been answered.
 - The scoring code is given the right members, matches and picks, cached or not, and its results reach the replies.
@@ -132,4 +133,4 @@ Generated seasons use every route that changes something, and compare the server
 
 **Rule 10 has a limit.** Look-alike letters from different alphabets stay different, so "Ann" with a Cyrillic A is another name.
 
-test/ has scripts that play a kickoff on two copies of the built program, and load a season of 2,000 members and 600 matches. At that size, on four cores, the first table after a start took about a second, and 200 at once took under 5 s. After that a table took 0.05 s, a what-if 0.1 s, a member's rounds 0.07 s, and anyone's card or a round's table about 0.02 s. A pick or a card that was sent didn't wait for them. slow/huge-season.sh, which the gate doesn't run, does the same with 10,000 members.
+test/ has scripts that play a kickoff on two copies of the built program, flood it with one member's picks, send 2,000 members' cards at once, and load a season of 2,000 members and 600 matches. At that size, on four cores, the first table after a start took about a second, and 200 at once took under 5 s. After that a table took 0.05 s, a what-if 0.1 s, a member's rounds 0.07 s, and anyone's card or a round's table about 0.02 s. A pick or a card that was sent didn't wait for them. slow/huge-season.sh, which the gate doesn't run, does the same with 10,000 members.

@@ -26,7 +26,12 @@ pub Role is Row
 pub const admin_id = 1
 
 // The admin's token is a setting, so it has no hash. Every other is stored as one.
-pub type Login { pub readonly account_id: Int, token_hash: [u8; 32]? }
+pub type Login { pub readonly account_id: Int, role: Role, token_hash: [u8; 32]? }
+
+// This is none for a steward.
+pub fn Login.member_id(self) -> Int? {
+  if @role is :member { @account_id } else { none }
+}
 
 data TokenOwner is Row { id: Int, role: Role }
 
@@ -36,7 +41,7 @@ pub fn sign_in(request: http.SignInRequest, admin_token: keys.Key) -> auth.SignI
   }
 
   if proof is not none {
-    admin = Login { account_id: admin_id, token_hash: none }
+    admin = Login { account_id: admin_id, role: :steward, token_hash: none }
     return auth.by_proof_lookup_with_id(proof, _ => :found(admin, Int(Role.steward)), account_of)
   }
 
@@ -45,7 +50,7 @@ pub fn sign_in(request: http.SignInRequest, admin_token: keys.Key) -> auth.SignI
 
 fn find_login(token_hash: [u8; 32]) -> auth.LookupResult<Login> {
   owner = Accounts.whole().find_by_token<TokenOwner>("token_hash", token_hash) else return :unknown
-  :found(Login { account_id: owner.id, token_hash }, Int(owner.role))
+  :found(Login { account_id: owner.id, role: owner.role, token_hash }, Int(owner.role))
 }
 
 fn account_of(login: Login) -> Text { "{login.account_id}" }

@@ -2,7 +2,8 @@
 import tasks
 import server/scenarios { Reply, TestClient, wait }
 import ./club {
-  add_two_rounds, card_text, double, first_round, hold_picks, pick, send_card, skip_to, with_server,
+  add_steward, add_two_rounds, bo_id, card_text, double, first_round, hold_picks, pick, renew_token,
+  send_card, skip_to, with_server,
 }
 
 with scenarios
@@ -23,7 +24,8 @@ fn send(member: TestClient, change: Change) -> Reply {
 type Mix = List<Change> where 1 <= it.size <= 4
 type Going = Int where 1 <= it <= 1000
 
-// Bo's changes are held up until after a kickoff, so any of Ann's that waited for them would be late.
+// Bo's changes are held up until after a kickoff, so any of Ann's that waited for them would be
+// late.
 fn expect_ann_plays_despite(mix: Mix, going: Going) {
   with_server(() => {
     (ann, bo, _) = add_two_rounds()
@@ -53,4 +55,61 @@ test "whatever changes another member has going, my pick, double and card are sa
 ) {
   set_time_limit(5m)
   expect_ann_plays_despite(mix, going)
+}
+
+test "a member may have 20 changes going, and any more get 429 until those have ended" {
+  with_server(() => {
+    bo = add_two_rounds().1
+    _ = send(bo, :pick)
+    (_, statuses, _) = tasks.all(
+      () => hold_picks(1s),
+      () => {
+        wait(100ms)
+        tasks.map_index(20, _ => send(bo, :pick).status())
+      },
+      () => {
+        wait(500ms)
+        for change in Change.all {
+          refused = send(bo, change)
+          expect refused.status() == 429 and refused.text_at("code") == "too_many_changes"
+        }
+
+        expect bo.get("/picks").status() == 200
+      },
+    )
+
+    expect statuses == List.filled(20, 200) and send(bo, :card).status() == 200
+  })
+}
+
+test "a steward may have more changes going than a member" {
+  with_server(() => {
+    sue = add_steward("sue")
+    statuses = tasks.map_index(30, at => sue.post("/accounts", "\{\"name\":\"{at}\"\}").status())
+    expect statuses == List.filled(30, 201)
+  })
+}
+
+// Whoever sends them may have a token that has since been replaced.
+test "a member's changes don't wait for any whose bodies haven't arrived" {
+  with_server(() => {
+    finder = add_two_rounds().1.with_slow_body(1s)
+    (statuses, picked) = tasks.all(
+      () => tasks.map_index(20, _ => send(finder, :pick).status()),
+      () => {
+        wait(500ms)
+        pick(renew_token("bo", bo_id), 1, 1, 0)
+      },
+    )
+
+    expect picked.status() == 200 and statuses == List.filled(20, 401)
+  })
+}
+
+test "a member's body that's too large is refused after their role is" {
+  with_server(() => {
+    (bo, body) = (add_two_rounds().1, " ".repeat(65_537))
+    expect bo.put("/matches/1/pick", body).status() == 413
+    expect bo.post("/matches", body).status() == 403
+  })
 }

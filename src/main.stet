@@ -9,6 +9,7 @@ import system
 import server/config
 import server/db { Db }
 import server/http
+import server/slots { Slots }
 import ./access { Login, Role }
 import ./accounts
 import ./calendar
@@ -23,6 +24,7 @@ import ./picks
 import ./rescheduling
 import ./results
 import ./sent_cards
+import ./turns
 
 // No route saves anything until it has checked a token in the same transaction.
 claim before db.Tx.execute inside db.change { access.check_token returned _ }
@@ -66,7 +68,9 @@ fn main() {
 
   // Up to four cores serve requests. They share what's created above, and the database's
   // connections. Each has its own copy of anything that's created inside this call.
-  with PickCache = pick_cache.empty(), Filling = semaphore.Semaphore.new(1) {
+  with PickCache = pick_cache.empty(),
+      Filling = semaphore.Semaphore.new(1),
+      Slots = slots.SlotTable.new() {
     cores.each(config.core_count(port), _ => {
       with Db = opened, settings.Given = club_calendar {
         http.serve(
@@ -76,6 +80,7 @@ fn main() {
           request => access.sign_in(request, admin_token),
           http.json_errors,
           add_routes,
+          order: turns.MembersTakeTurns { max_body: http_config.max_body },
         )
       }
     })
