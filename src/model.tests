@@ -59,14 +59,16 @@ type Actions = List<Action> where it.size <= 16
 
 // ## The model
 
+// A double is marked for a week, and is on its guess whenever the match is in that week.
+data Mark { week: Int, is_sealed: Bool = false }
+
 data Guess {
   who: Int,
   id: Int,
   home: Int,
   away: Int,
-  is_double: Bool = false,
   is_sealed: Bool = false,
-  is_double_sealed: Bool = false,
+  marks: List<Mark> = [],
 }
 
 data Game { slot: Int, pot: Int, home: Int = 0, away: Int = 0, state: State = :live }
@@ -79,14 +81,20 @@ fn Model.is_live(self, id: Int) -> Bool { @has_started(id) and @games[id].state 
 fn Model.month_of(self, id: Int) -> Int { slots[@games[id].slot].month }
 fn Model.week_of(self, id: Int) -> Int { slots[@games[id].slot].week }
 
+fn Model.is_double(self, guess: Guess) -> Bool {
+  guess.marks.any(mark => mark.week == @week_of(guess.id))
+}
+
 fn Model.shows_double(self, guess: Guess) -> Bool {
-  guess.is_double and (not guess.is_double_sealed or @has_started(guess.id))
+  guess.marks.any(mark => {
+    mark.week == @week_of(guess.id) and (not mark.is_sealed or @has_started(guess.id))
+  })
 }
 
 fn Model.shown_guess(self, who: Int, id: Int) -> Guess? {
   guess = try @guesses.first_where(it => it.who == who and it.id == id)
   if guess.is_sealed and not @has_started(id) { return none }
-  Guess { ..guess, is_double: @shows_double(guess) }
+  guess
 }
 
 // Returns the status that the server should reply with, as the next three do.
@@ -106,7 +114,7 @@ fn Model.apply(edit self, action: Action) -> u16 {
       for edit guess in @guesses {
         if guess.who == who and not started.has(guess.id) {
           guess.is_sealed = true
-          guess.is_double_sealed = true
+          for edit mark in guess.marks { mark.is_sealed = true }
         }
       }
 
@@ -122,6 +130,7 @@ fn Model.apply_play(edit self, who: Int, id: Int, play: Play) -> u16 {
   if @has_started(id) { return 409 }
 
   own = @guesses.find_where(it => it.who == who and it.id == id and not it.is_sealed)
+  week = @week_of(id)
   match play {
     :pick(home, away) => {
       if @guesses.find_where(it => it.who == who and it.id == id) is some(at) {
@@ -134,19 +143,18 @@ fn Model.apply_play(edit self, who: Int, id: Int, play: Play) -> u16 {
     }
     :withdraw => _ = @guesses.remove(own else return 404)
     :double => {
-      that_week = @guesses.filter(it => it.who == who and @week_of(it.id) == @week_of(id))
-      if own is none or that_week.any(it => it.is_double and @has_started(it.id)) { return 409 }
+      that_week = @guesses.filter(it => it.who == who and @week_of(it.id) == week)
+      if own is none or that_week.any(it => @is_double(it) and @has_started(it.id)) { return 409 }
       for edit guess in @guesses {
-        if that_week.has(guess) {
-          guess.is_double = guess.id == id
-          guess.is_double_sealed = false
-        }
+        if guess.who != who { continue }
+        guess.marks.retain(mark => mark.week != week)
+        if guess.id == id { guess.marks.push(Mark { week }) }
       }
     }
     :undouble => {
       at = own else return 404
       if not @shows_double(@guesses[at]) { return 404 }
-      @guesses[at].is_double = false
+      @guesses[at].marks.retain(mark => mark.week != week)
     }
   }
 
@@ -168,7 +176,7 @@ fn Model.apply_card(edit self, who: Int, card: Card) -> u16 {
     if not @games.has(id) or @week_of(id) != card.slot().week { return 409 }
     if @has_started(id) and @shown_guess(who, id) is some(guess) {
       if play is :pick(home, away) and (home, away) == (guess.home, guess.away) { continue }
-      if play is :double and guess.is_double { continue }
+      if play is :double and @shows_double(guess) { continue }
     }
 
     if next.apply_play(who, id, play) == 409 { return 409 }
@@ -190,12 +198,6 @@ fn Model.apply_edit(edit self, id: Int, change: Edit) -> u16 {
   match change {
     :move(slot) => {
       if slot < @passed { return 400 }
-      if slots[slot].week != @week_of(id) {
-        for edit guess in @guesses {
-          if guess.id == id { guess.is_double = false }
-        }
-      }
-
       @games[id].slot = slot
     }
     :set_pot(pot) => @games[id].pot = pot
@@ -260,7 +262,7 @@ fn Model.outcome(self, span: Span = :all) -> Outcome {
       left_over += pot
       if not @is_in(span, id) { continue }
       for guess in right {
-        totals[guess.who].0 += if guess.is_double { 2 * share } else { share }
+        totals[guess.who].0 += if @is_double(guess) { 2 * share } else { share }
         if guess.home == game.home and guess.away == game.away { totals[guess.who].1 += 1 }
       }
     }
@@ -408,7 +410,7 @@ fn compare_picks(model: Model, clients: [TestClient]) {
     if model.has_started(id) {
       revealed = model.guesses.filter(it => it.id == id)
       expect picks_in(shown, "member_id")
-        == revealed.map(it => (account_id(it.who), it.home, it.away, it.is_double)).sorted()
+        == revealed.map(it => (account_id(it.who), it.home, it.away, model.is_double(it))).sorted()
     } else {
       expect shown.status() == 409
     }
@@ -438,7 +440,7 @@ fn Model.card_text(self, reader: Int?, who: Int, week: Int) -> Text {
   for id in ids {
     text.add("; {id}")
     if @guess_seen_by(reader, who, id) is some(guess) {
-      text.add(" {guess.home}-{guess.away}{if guess.is_double { " double" } else { "" }}")
+      text.add(" {guess.home}-{guess.away}{if @shows_double(guess) { " double" } else { "" }}")
     }
 
     (_, points, exact_scores) = @place(who, :only(id))
@@ -541,6 +543,52 @@ test "the server agrees with a plain model" (
       compare_months(model, 5)
     }
 
+    compare_tables(model)
+  })
+}
+
+// A whole season seldom moves one match again and again. So here there are just two members and two
+// matches, which go between three weeks.
+type OneOfTwo = Int where 0 <= it <= 1
+
+type Turn =
+  | move(OneOfTwo, Few)
+  | play(OneOfTwo, OneOfTwo, Play)
+  | double_by_card(OneOfTwo, OneOfTwo)
+  | renew_token(OneOfTwo)
+
+fn action_of(turn: Turn) -> Action {
+  match turn {
+    :move(which, pair) => :steward(which + 1, :move(5 - 2 * pair))
+    :play(who, which, played) => :member(who, which + 1, played)
+    :double_by_card(who, which) =>
+      :card(who, Card { pair: 0, picks: [(which, 1, 0)], double: which })
+    :renew_token(who) => :renew_token(who)
+  }
+}
+
+test "however matches are moved, the doubles that show and count are the model's" (
+  turns: [Turn; 20],
+) {
+  set_time_limit(5m)
+  club.with_server(() => {
+    var clients = names[..2].map(name => club.add_member(name))
+    var model = Model { games: Map(), members: 2 }
+    for who in 0..2 {
+      model.games[club.add_match(slots[5].kickoff, 12)] = Game { slot: 5, pot: 12 }
+      play(edit model, edit clients, action_of(:double_by_card(who, who)))
+    }
+
+    // Last, both matches go back to where they began.
+    for turn in turns.map(turn => turn) + [Turn.move(0, 0), Turn.move(1, 0)] {
+      play(edit model, edit clients, action_of(turn))
+      compare_picks(model, clients)
+    }
+
+    club.skip_to(slots[5].kickoff)
+    model.passed = slots.size
+    for id in [1, 2] { play(edit model, edit clients, :steward(id, :home_goal)) }
+    compare_picks(model, clients)
     compare_tables(model)
   })
 }

@@ -1,5 +1,6 @@
 // A double is handed back when its match leaves the week, and is on it again if that returns.
 import server/scenarios { TestClient }
+import server/test_db
 import ./club {
   add_two_rounds, ann_id, double, doubled_matches, enter_score, kickoffs, move_match, pick,
   renew_token, send_card, skip_to, table_text, with_server,
@@ -68,5 +69,53 @@ test "a double returns sealed if a steward replaced the token while it was away"
 
     play_match_1()
     expect doubled_matches(ann) == [1] and table_text().starts_with("1 ann 200 0,")
+  })
+}
+
+// Each is a play of Ann's on one of the three matches, or a steward's replacing her token.
+type MatchId = Int where 1 <= it <= 3
+type Play = pick(MatchId) | double(MatchId) | lose_token
+type Plays = List<Play> where it.size <= 8
+
+type Stop = first_week | second_week | week_before | next_year
+type Stops = List<Stop> where it.size <= 4
+
+table kickoff_at(stop: Stop) -> Str {
+  :first_week  => "2030-03-04T00:00:00Z"
+  :second_week => "2030-03-11T00:00:00Z"
+  :week_before => "2030-03-03T23:59:59Z"
+  :next_year   => next_year
+}
+
+// What Ann is shown, and what counts.
+fn picks_of(ann: TestClient) -> (Text, List<List<Text?>>) {
+  (
+    ann.get("/picks").body,
+    test_db.rows("select fixture_id, home_goals, away_goals, is_double from pick order by 1"),
+  )
+}
+
+test "moving a match away and back leaves every pick and double as it was" (
+  plays: Plays,
+  trips: [Stops; 3],
+) {
+  set_time_limit(2m)
+  with_server(() => {
+    var ann = add_two_rounds().0
+    for id in 1..=3 { _ = [pick(ann, id, 1, 0), double(ann, id)] }
+    for play in plays {
+      match play {
+        :pick(id) => _ = pick(ann, id, 2, 0)
+        :double(id) => _ = double(ann, id)
+        :lose_token => ann = renew_token("ann", ann_id)
+      }
+    }
+
+    before = picks_of(ann)
+    for at, stops in trips {
+      for stop in stops { expect move_match(at + 1, kickoff_at(stop)).status() == 200 }
+      expect move_match(at + 1, kickoffs[at]).status() == 200
+      expect picks_of(ann) == before
+    }
   })
 }
