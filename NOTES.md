@@ -20,6 +20,7 @@
 14. The points on my card add up to my points in that round's table, whoever reads it, and my rounds add up to my points in the season's.
 15. Reading a card changes nothing.
 16. Another member's flood of changes never gets my pick, double or card refused.
+17. Moving a match away and back, with nothing else done, leaves every pick and double as it was.
 
 ## Other rules
 - A database holds one season. What's still carried after its last round goes to nobody.
@@ -47,7 +48,9 @@
 - A double needs a pick, and goes if that's withdrawn. It can be moved within its week until its own match kicks off.
 - A match can't be moved in the last five seconds before its kickoff. Until then a steward can bring the kickoff forward without notice, and its picks are shown and fixed from the new time.
 - A move whose commit stalls for over five seconds can reopen picks that were shown. README.md gives that limit.
-- A match that's moved keeps its picks. If it goes to another week, its doubles are handed back. A canceled match's picks are deleted.
+- A match that's moved keeps its picks. If it goes to another week, its doubles are handed back, and neither show nor count. A canceled match's picks are deleted.
+- If a match returns to a week, by however many moves, a double that was handed back in that week is on it again. It stays off if its member has since withdrawn the pick, or doubled another match in that week, even if they took that double off again. It returns sealed if a steward has replaced their token since they marked it. One that an older build handed back stays lost.
+- A match that has been moved can be doubled in its new week too. Marking or taking off that double does nothing to one that was handed back in another week.
 - An abandoned match pays nothing, and its own pot isn't carried. Its picks stay visible, and a double on it stays spent. A replay is a new match.
 - The service is meant for up to 2,000 members, but enforces no limit on members, on reading or on stewards' requests. If too many wait for a table, the months, a payout, a what-if, or to see a card or their rounds, some get a 503, and can ask again.
 - On each copy of the server, a member's changes are saved one at a time. They may have 20 going, and any more get 429 `too_many_changes`. A change counts from when its body has arrived.

@@ -75,7 +75,7 @@ All but `GET /healthz` need `Authorization: Bearer TOKEN`. Bodies and replies ar
 | `POST /accounts` | Takes a `name`, and a `role` of `member` (the default) or `steward`. The reply shows the token, once |
 | `GET /accounts`, `POST /accounts/:id/token` | Lists the accounts, or replaces the token of any but `admin`. The new token doesn't show earlier picks or doubles until kickoff, though they still count |
 | `POST /matches` | Takes `home_team`, `away_team`, an RFC 3339 `kickoff`, and optionally a `pot` |
-| `PATCH`, `DELETE /matches/:id` | Changes the `kickoff` or the `pot`, or cancels the match, until kickoff. The `kickoff` itself is fixed five seconds earlier |
+| `PATCH`, `DELETE /matches/:id` | Changes the `kickoff` or the `pot`, or cancels the match, until kickoff. The `kickoff` itself is fixed five seconds earlier. A match that leaves its week hands its doubles back, and gets them again if it returns |
 | `POST /matches/:id/goals` | Adds a goal for a `side`, `home` or `away`. Send an `Idempotency-Key` header, so that a retry counts once |
 | `PUT /matches/:id/score` | Corrects the score, even after full time |
 | `PUT /matches/:id/status` | Sets the `status` to `finished`, `abandoned` or back to `live` |
@@ -119,6 +119,7 @@ The clock is read as a commit begins, so a write that passes in the last instant
 - A card changes and shows only what the single routes would (rule 13), even to a steward who has replaced the member's token. Its picks, doubles, `is_exact` and `to_pick` are right.
 - A card that's read by id shows its owner what their own card does, and shows everyone else only the picks and doubles of matches that have kicked off. Not even its `to_pick` tells them of the rest (rules 1 and 13).
 - A new score never costs a member their double, even a sealed one (rule 9).
+- Moving a match away and back leaves every pick and double as it was (rule 17). A double that returns is sealed if a steward has replaced its member's token since it was marked.
 - No new account's name differs from another's only in case, padding or invisible characters (rule 10), even if an older build added the other.
 - Another member's flood of changes, with up to 1,000 going at once, doesn't get my pick, double or card refused (rule 16).
 - Only stewards change matches and accounts.

@@ -50,6 +50,7 @@ fn replace_token(steward: Steward, edit tx: Tx, id: Int) -> http.Response {
     "update {access.accounts_for_steward(steward)} set token_hash = {token.hash} where id = {id}"
   )
   tx.execute(access.seal_picks(steward, id))
+  tx.execute(access.seal_waiting_doubles(steward, id))
   http.json_with_token(201, "token", token)
 }
 

@@ -143,5 +143,21 @@ pub Migrations is db.Schema {
       "add_pick_double_seal",
       "alter table pick add is_double_sealed boolean not null default false",
     ).block_rollback(),
+
+    // A double waits here while its match is out of the week that it was marked for. An older build
+    // wouldn't seal it, or drop it when another match is doubled that week.
+    db.step(
+      "create_waiting_double",
+      """
+        create table waiting_double (
+          member_id bigint not null,
+          round date not null,
+          fixture_id bigint not null,
+          is_sealed boolean not null,
+          primary key (member_id, round),
+          foreign key (fixture_id, member_id) references pick on delete cascade);
+        create index waiting_double_by_pick on waiting_double (fixture_id, member_id)
+        """,
+    ).block_rollback(),
   ]
 }

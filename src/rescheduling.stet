@@ -6,6 +6,7 @@ import server/http
 import server/verbs { Verbs }
 import ./access { Login, Steward }
 import ./calendar
+import ./doubles
 import ./fixtures { Fixture }
 import ./pots { Pot }
 
@@ -22,15 +23,16 @@ fn change_fixture(steward: Steward, edit tx: Tx, id: Int, patch: http.Patch<Term
   Terms { kickoff, pot } = patch.applied_to(Terms { kickoff: fixture.kickoff, pot: fixture.pot })
   fixtures.check_is_ahead(edit tx, kickoff)
 
-  // A double belongs to its week, so it's handed back rather than moved to one that may have its
-  // own.
   day = calendar.day_of(kickoff)
-  if day.monday() != fixture.round { tx.execute(access.hand_back_doubles(steward, id)) }
+  changes_week = day.monday() != fixture.round
+  if changes_week { doubles.hand_back(steward, edit tx, id) }
 
   tx.must_change("""
     update {access.fixtures_for_steward(steward)}
     set kickoff = {kickoff}, day = {day}, round = {day.monday()}, pot = {pot} where id = {id}
     """)
+  if changes_week { doubles.bring_back(steward, edit tx, id, day.monday()) }
+
   fixtures.find(edit tx, id)
 }
 

@@ -1,9 +1,10 @@
 // A double is handed back when its match leaves the week, and is on it again if that returns.
+import tasks
 import server/scenarios { TestClient }
 import server/test_db
 import ./club {
   add_two_rounds, ann_id, double, doubled_matches, enter_score, kickoffs, move_match, pick,
-  renew_token, send_card, skip_to, table_text, with_server,
+  renew_token, send_card, skip_to, steward, table_text, with_server,
 }
 
 with scenarios
@@ -69,6 +70,55 @@ test "a double returns sealed if a steward replaced the token while it was away"
 
     play_match_1()
     expect doubled_matches(ann) == [1] and table_text().starts_with("1 ann 200 0,")
+  })
+}
+
+test "a double stays off even if the one that took its place has been taken off" {
+  with_server(() => {
+    ann = ann_with_match_away()
+    expect double(ann, 2).status() == 204 and ann.delete("/matches/2/double").status() == 204
+    move_back()
+    expect doubled_matches(ann).is_empty()
+  })
+}
+
+test "a match that was doubled in two weeks is doubled in whichever it returns to" {
+  with_server(() => {
+    ann = ann_with_match_away()
+    expect double(ann, 1).status() == 204
+    for (kickoff, doubled) in [(kickoffs[2], 0), (kickoffs[0], 1), (next_year, 1)] {
+      expect move_match(1, kickoff).status() == 200 and doubled_matches(ann).size == doubled
+    }
+
+    expect steward().delete("/matches/1").status() == 204
+  })
+}
+
+test "a double that's marked as the last one's match returns is the week's only one" {
+  with_server(() => {
+    ann = ann_with_match_away()
+    (marked, _) = simulate(only: [], () => tasks.all(() => double(ann, 2), () => move_back()))
+    expect marked.status() == 204 and doubled_matches(ann) == [2]
+  })
+}
+
+test "a double returns sealed if a steward replaced the token as its match was moved" {
+  is_leaving = each(false, true)
+  with_server(() => {
+    _ = ann_with_match_away()
+    if is_leaving { move_back() }
+    (ann, moved) = simulate(only: [], () => {
+      tasks.all(
+        () => renew_token("ann", ann_id),
+        () => move_match(1, if is_leaving { next_year } else { kickoffs[0] }),
+      )
+    })
+
+    expect moved.status() == 200 and pick(ann, 1, 2, 0).status() == 200
+    move_back()
+    expect doubled_matches(ann).is_empty()
+    play_match_1()
+    expect doubled_matches(ann) == [1]
   })
 }
 

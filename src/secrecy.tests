@@ -126,7 +126,7 @@ test "no write to a match that has a hidden pick or double is answered different
     for id in [imminent, on_sunday] {
       _ = [goal(id, "home"), enter_score(id, 2, 0), enter_status(id, "abandoned")]
       expect steward().patch("/matches/{id}", `{"pot":7}`).status() == 200
-      for day in ["07", "14"] {
+      for day in ["07", "14", "07"] {
         expect move_match(id, "2027-03-{day}T18:00:00Z").status() == 200
       }
 
@@ -180,6 +180,25 @@ test "a steward who replaces a member's token learns nothing by acting as them" 
     impostor = renew_own_token("impostor", impostor)
     expect doubled_matches(impostor).is_empty()
     for id in [on_sunday, imminent] { expect double(impostor, id).status() == 204 }
+  })
+}
+
+test "a steward who replaces a member's token learns nothing from a double that returns" {
+  set_time_limit(5m)
+  (secret, is_replaced_first) = (each(Secret.doubled, Secret.which_doubled), each(false, true))
+  two_worlds.run(in_utc, except: writes, worlds => {
+    (ann, _) = start_weekend()
+    hide(edit worlds, secret, ann, [steward(), with_token("impostor", "not issued yet")])
+    expect ann.get("/picks").status() == 200
+    early = if is_replaced_first { some(renew_token("impostor", 2)) } else { none }
+    expect move_match(imminent, "2027-03-14T15:00:00Z").status() == 200
+    impostor = early else renew_token("impostor", 2)
+
+    // Marking it in its new week unseals just that week's double.
+    expect send_card(impostor, [(imminent, 5, 5)], imminent, "2027-03-14").status() == 200
+    expect move_match(imminent, "2027-03-06T15:00:00Z").status() == 200
+    expect doubled_matches(impostor).is_empty()
+    expect impostor.delete("/matches/{imminent}/double").status() == 404
   })
 }
 
