@@ -36,9 +36,34 @@ test "invisible characters don't make a name different, and it's listed as it wa
   })
 }
 
+test "the kind of an i or of a space doesn't make a name different, but other accents do" {
+  with_server(() => {
+    _ = add_member("Bo")
+    for at, name in ["Ayd\u{131}n", "\u{130}pek", "Ann Lee", "Zo\u{eb}"] {
+      expect join(name).status() == 201
+      expect steward().get("/accounts").text_at("items.{at + 2}.name") == name
+    }
+
+    for twin in [
+      "AYDIN",
+      "Aydin",
+      "ipek",
+      "I\u{307}PEK",
+      "Ann\u{a0}Lee",
+      "Ann  Lee",
+      "Bo\u{2800}",
+    ] {
+      refused = join(twin)
+      expect refused.status() == 409 and refused.text_at("code") == "name_taken"
+    }
+
+    expect join("AnnLee").status() == 201 and join("Zoe").status() == 201
+  })
+}
+
 test "an account or a team can't have a name that shows as a blank" {
   with_server(() => {
-    for blank in ["\u{200b}", "\u{200b} \u{200b}"] {
+    for blank in ["\u{200b}", "\u{200b} \u{200b}", "\u{2800}"] {
       expect join(blank).status() == 400 and add_match_against(blank).status() == 400
     }
   })
