@@ -142,18 +142,41 @@ test "no invisible character makes a twin, or a name that shows as a blank" {
 }
 
 // Each accent is a character of its own, so that something can come between it and its letter.
-const words: [Str; 4] = [
+const words: [Str; 8] = [
   "ann",
+  "ann lee",
+  "annlee",
+  "ayd\u{131}n ipek",
+  "ayd\u{131}n i\u{323}pek",
   "zoe\u{308} o'neill",
   "\u{3c3}\u{3bf}\u{3c6}\u{3af}\u{3b1}",
   "\u{c774}\u{bbfc}",
 ]
 
-const spaces: [Str; 3] = [" ", "\u{a0}", "\u{3000}"]
+// All that Unicode calls space separators, and the blank Braille cell.
+const spaces: [u32; 18] = [
+  0x20, 0xa0, 0x1680, 0x2000, 0x2001, 0x2002, 0x2003, 0x2004, 0x2005, 0x2006, 0x2007, 0x2008,
+  0x2009, 0x200a, 0x202f, 0x205f, 0x3000, 0x2800,
+]
 
-type Space = Int where 0 <= it <= 2
+const kinds_of_i: [Str; 4] = ["I", "i", "\u{130}", "\u{131}"]
+
+type Space = Int where 0 <= it <= 17
+type KindOfI = Int where 0 <= it <= 3
 type Range = Int where 0 <= it <= 15
-type Disguise = capitals | compose | pad_start(Space) | pad_end(Space) | hide(at: u8, range: Range)
+
+type Disguise =
+  | capitals
+  | small_letters
+  | compose
+  | decompose
+  | swap_i(KindOfI, KindOfI)
+  | pad_start(Space)
+  | pad_end(Space)
+  | swap_spaces(Space)
+  | widen_spaces(Space)
+  | hide(at: u8, range: Range)
+
 type Disguises = List<Disguise> where it.size <= 6
 
 fn disguised(word: Str, disguises: Disguises) -> Text {
@@ -161,9 +184,14 @@ fn disguised(word: Str, disguises: Disguises) -> Text {
   for disguise in disguises {
     name = match disguise {
       :capitals => unicode.upper(name)
+      :small_letters => unicode.lower(name)
       :compose => unicode.nfc(name)
-      :pad_start(space) => "{spaces[space]}{name}"
-      :pad_end(space) => "{name}{spaces[space]}"
+      :decompose => unicode.nfd(name)
+      :swap_i(from, to) => name.replace(kinds_of_i[from], kinds_of_i[to])
+      :pad_start(space) => "{character(spaces[space])}{name}"
+      :pad_end(space) => "{name}{character(spaces[space])}"
+      :swap_spaces(space) => name.replace(" ", "{character(spaces[space])}")
+      :widen_spaces(space) => name.replace(" ", " {character(spaces[space])}")
       :hide(at, range) => {
         var letters = name.char_list()
         letters.insert(Int(at) % (letters.size + 1), character(invisible_ranges[range].0))
@@ -175,8 +203,8 @@ fn disguised(word: Str, disguises: Disguises) -> Text {
   name
 }
 
-test "a name is taken just if it's an earlier one with other case, padding or invisible characters" (
-  attempts: [Disguises; 16],
+test "a name is taken just if it's an earlier one with other case, spaces or invisible characters" (
+  attempts: [Disguises; 24],
 ) {
   set_time_limit(2m)
   with_server(() => {
@@ -186,4 +214,26 @@ test "a name is taken just if it's an earlier one with other case, padding or in
       expect join(disguised("", disguises)).status() == 400
     }
   })
+}
+
+test "every character has the same key in capitals, in small letters and taken apart" {
+  set_time_limit(2m)
+  for code in u32(0)..0x20000 {
+    name = "{Char.of(code) else continue}"
+    for twin in [unicode.upper(name), unicode.lower(name), unicode.nfd(name)] {
+      if twin != name { expect key(twin) == key(name) }
+    }
+  }
+}
+
+test "every accent counts, on any kind of i as on another letter, but for an i's own dot" {
+  for code in u32(0x300)..=0x36f {
+    accent = character(code)
+    if unicode.is_default_ignorable(accent) { continue }
+    expect key("z{accent}") != key("z")
+    for letter in kinds_of_i {
+      expect key("{letter}{accent}") == key("i{accent}")
+      expect (key("{letter}{accent}") == key("i")) == (code == 0x307)
+    }
+  }
 }
