@@ -13,7 +13,7 @@
 7. What I'm told one more goal would do to my rank is what that goal does.
 8. Once a token has been replaced, it changes nothing more, even by a request that was on its way.
 9. Changing my pick's score never costs me my double.
-10. No new account's name differs from another's only in case, padding or invisible characters.
+10. No new account's name differs from another's only in case, spaces, invisible characters or the kind of an i.
 11. Once I've replaced my own token, no token that a steward has seen, or can get, shows my hidden picks or doubles.
 12. My card is saved whole or not at all, even if a kickoff, a postponement or another card comes at the same moment.
 13. A card lets nobody change or learn anything about a pick or a double that the single routes wouldn't.
@@ -38,6 +38,7 @@
 - To anyone else, even a steward, my card shows each upcoming match as if I hadn't picked it. With my own id, I see just what my own card shows.
 - A round's table counts its matches at what they pay in the season, carry included, and is ranked like the season. A round is in my season once it has a live or finished match.
 - An account's or a team's name has 1 to 100 characters, is shown as it was typed, and needs one that's neither a space nor invisible. The invisible ones are those that Unicode calls default ignorable. Of those, the marks that change the direction of text are refused in any name.
+- When names are compared, I, i, İ and ı are one letter, whether İ is typed as one character or two. Other accents count. Spaces at either end are ignored, and any other run of them, of any kind, is one space. The blank Braille cell (U+2800) is a space, also in deciding whether a name is blank.
 - An account can't be renamed or deleted. Accounts and matches go on working even if their names would now be refused, and such an account's name still counts as taken.
 - A member who joins late starts on 0 points, and is ranked on 0 in the rounds before they joined.
 - A side has 0 to 999 goals, and a pot has 1 to 1,000,000 points. If a side has 999, its what-if is left out.

@@ -120,7 +120,7 @@ The clock is read as a commit begins, so a write that passes in the last instant
 - A card that's read by id shows its owner what their own card does, and shows everyone else only the picks and doubles of matches that have kicked off. Not even its `to_pick` tells them of the rest (rules 1 and 13).
 - A new score never costs a member their double, even a sealed one (rule 9).
 - Moving a match away and back leaves every pick and double as it was (rule 17). A double that returns is sealed if a steward has replaced its member's token since it was marked.
-- No new account's name differs from another's only in case, padding or invisible characters (rule 10), even if an older build added the other.
+- No new account's name differs from another's only in case, spaces, invisible characters or the kind of an i (rule 10), even if an older build added the other.
 - Another member's flood of changes, with up to 1,000 going at once, doesn't get my pick, double or card refused (rule 16).
 - Only stewards change matches and accounts.
 - Each account has just one token that works, which is the last that was handed out. Of two calls at once to `POST /token`, just one succeeds. A change that was held up isn't saved after its token's replacement has been answered.
@@ -132,6 +132,6 @@ Generated seasons use every route that changes something, and compare the server
 
 **Rule 1 has limits.** Stewards hand out the tokens, and whoever keeps a copy of one can read the picks that are then made with it, until its member replaces it by `POST /token`. A steward who makes that call first keeps those picks in view, but the member's token then stops working. A steward who replaces a token can't read the member's earlier picks, but can overwrite them. Anyone who can read the database sees every pick.
 
-**Rule 10 has a limit.** Look-alike letters from different alphabets stay different, so "Ann" with a Cyrillic A is another name.
+**Rule 10 has limits.** Look-alike letters from different alphabets stay different, so "Ann" with a Cyrillic A is another name. And I, i, İ and ı count as one letter, so "Aydin" and "Aydın" can't both join.
 
 test/ has scripts that play a kickoff on two copies of the built program, flood it with one member's picks, send 2,000 members' cards at once, and load a season of 2,000 members and 600 matches. At that size, on four cores, the first table after a start took about a second, and 200 at once took under 5 s. After that a table took 0.05 s, a what-if 0.1 s, a member's rounds 0.07 s, and anyone's card or a round's table about 0.02 s. A pick or a card that was sent didn't wait for them. slow/huge-season.sh, which the gate doesn't run, does the same with 10,000 members.

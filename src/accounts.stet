@@ -32,7 +32,7 @@ fn add_account(steward: Steward, edit tx: Tx, new: NewAccount) -> http.Response 
   http.json(201, json.object().put("id", id).finish()).with_token("token", token)
 }
 
-// An older build's keys kept invisible characters, so a new name could be the twin of one of its
+// An older build's keys told more names apart, so a new name could be the twin of one of its
 // accounts. This isn't a migration, because SQL can't work out the same keys.
 pub fn refresh_name_keys() {
   stored = db.all<access.KeyedName>("select * from {access.keyed_names()} keyed order by id")

@@ -73,13 +73,18 @@ test "accounts and matches that an older build let in go on working, and their n
   with_server(() => {
     id = add_match("2027-03-06T15:00:00Z")
     expect refusal_of("update fixture set away_team = {"\u{200b}"}") is none
-    old_names: [Str; 6] = [
+    old_names: [Str; 11] = [
       "An\u{200b}n",
       "Ann",
       "Bo\u{200b} \u{200b}",
       "B\u{ad}o",
       "Zoe\u{200b}\u{308}",
       "\u{200b}",
+      "\u{2800}",
+      "Ayd\u{131}n",
+      "AYDIN",
+      "\u{130}pek",
+      "Cy\u{a0} Lee",
     ]
     for name in old_names {
       expect refusal_of("""
@@ -96,7 +101,9 @@ test "accounts and matches that an older build let in go on working, and their n
         expect pick(renew_token("member {at}", at + 2), id, 1, 0).status() == 200
       }
 
-      for twin in ["ann", "An\u{200b}n", "Bo", "Zo\u{eb}"] { expect join(twin).status() == 409 }
+      for twin in ["ann", "An\u{200b}n", "Bo", "Zo\u{eb}", "Ayd\u{131}n", "ipek", "Cy Lee"] {
+        expect join(twin).status() == 409
+      }
     }
 
     expect steward().get("/standings").int_at("standings.size") == old_names.size
