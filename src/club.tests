@@ -49,9 +49,15 @@ pub fn renew_own_token(name: Str, holder: TestClient) -> TestClient {
   with_token(name, renewed.text_at("token"))
 }
 
+pub fn match_json(home_team: Str, away_team: Str, kickoff: Str, pot: Int = 100) -> Text {
+  teams = json.object().put("home_team", home_team).put("away_team", away_team)
+  teams.put("kickoff", kickoff).put("pot", pot).finish()
+}
+
+// Each has an away team of its own, so that any can share a kickoff.
 pub fn new_match(kickoff: Str, pot: Int = 100) -> Reply {
-  teams = json.object().put("home_team", "Rovers").put("away_team", "City")
-  steward().post("/matches", teams.put("kickoff", kickoff).put("pot", pot).finish())
+  last_id = test_db.rows("select max(id) from fixture")[0][0] else "0"
+  steward().post("/matches", match_json("Rovers", "City {last_id}", kickoff, pot))
 }
 
 pub fn add_match(kickoff: Str, pot: Int = 100) -> Int { new_match(kickoff, pot).int_at("id") }

@@ -105,7 +105,7 @@ cmp table-0.json table-1.json
 # Every member sends two cards at once, one to each copy. They end up with one of them, whole.
 for n in $(seq 10); do
   call "$n" "$ADMIN_TOKEN" POST /matches \
-    '{"home_team":"Rovers","away_team":"City","kickoff":"2999-01-01T15:00:00Z"}' > /dev/null
+    '{"home_team":"Rovers","away_team":"City '"$n"'","kickoff":"2999-01-01T15:00:00Z"}' > /dev/null
 done
 for n in 0 1; do
   cards[n]=$(jq -nc "{double: (3 + $n), picks: [range(3; 13) | {match_id: ., score: {home: $n, away: 0}}]}")
