@@ -1,6 +1,7 @@
 // No new match has the same teams and kickoff as another, or one team on both sides.
+import tasks
 import server/scenarios { Reply }
-import ./club { match_json, move_match, steward, with_server }
+import ./club { add_steward, match_json, move_match, steward, with_server }
 
 with scenarios
 
@@ -26,4 +27,88 @@ test "a match can't be added or moved to be another's twin, but its pot can chan
 
 test "a team can't play itself" {
   with_server(() => { expect add("Rovers", "ROVERS", saturday).status() == 400 })
+}
+
+test "of two calls at once that would make twins, just one succeeds" {
+  moves = each(0, 1, 2)
+  with_server(() => {
+    stewards = [steward(), add_steward("sue")]
+    for day in ["16", "23"] { _ = add("Rovers", "City", "2030-03-{day}T15:00:00Z") }
+    replies = simulate(only: [], () => {
+      tasks.map_index(2, at => {
+        if at < moves {
+          stewards[at].patch("/matches/{at + 1}", "\{\"kickoff\":\"{saturday}\"\}")
+        } else {
+          stewards[at].post("/matches", match_json("Rovers", "City", saturday))
+        }
+      })
+    })
+
+    expect replies.count(reply => reply.status() < 300) == 1 and replies.any(it => is_duplicate(it))
+    expect steward().get("/matches?round=2030-03-09").int_at("items.size") == 1
+  })
+}
+
+// Each team and each kickoff can be written in two ways.
+const teams: [[Str; 2]; 3] = [
+  ["Rovers", " ro\u{200b}vers"],
+  ["Ayd\u{131}n City", "AYDIN\u{a0} CITY"],
+  ["R\u{f6}vers", "RO\u{308}VERS\u{2800}"],
+]
+
+const times: [[Str; 2]; 3] = [
+  [saturday, "2030-03-10T01:00:00.000+10:00"],
+  ["2030-03-09T15:00:00.001Z", "2030-03-09T14:00:00.001-01:00"],
+  [next_saturday, "2030-03-16T16:00:00+01:00"],
+]
+
+type Which = Int where 0 <= it <= 2
+type Way = Int where 0 <= it <= 1
+data Written { which: Which, way: Way }
+
+type MatchId = Int where 1 <= it <= 4
+type Step = add(Written, Written, Written) | move(MatchId, Written) | cancel(MatchId)
+
+test "a match is refused just if it would be another's twin, or a team against itself" (
+  steps: [Step; 24],
+) {
+  set_time_limit(2m)
+  with_server(() => {
+    var listed = Map<Int, (Which, Which, Which)>()
+    for step in steps {
+      match step {
+        :add(home, away, time) => {
+          wanted = (home.which, away.which, time.which)
+          reply = add(
+            teams[home.which][home.way],
+            teams[away.which][away.way],
+            times[time.which][time.way],
+          )
+          if home.which == away.which {
+            expect reply.status() == 400
+          } else if listed.values().has(wanted) {
+            expect is_duplicate(reply)
+          } else {
+            listed[reply.int_at("id")] = wanted
+          }
+        }
+        :move(id, time) => {
+          (home, away, _) = listed.get(id) else continue
+          wanted = (home, away, time.which)
+          reply = move_match(id, times[time.which][time.way])
+          if listed.any((other_id, other) => other_id != id and other == wanted) {
+            expect is_duplicate(reply)
+          } else {
+            expect reply.status() == 200
+            listed[id] = wanted
+          }
+        }
+        :cancel(id) => if listed.swap_remove(id) is not none {
+          expect steward().delete("/matches/{id}").status() == 204
+        }
+      }
+    }
+
+    expect steward().get("/matches").int_at("items.size") == listed.size
+  })
 }
