@@ -21,6 +21,7 @@
 15. Reading a card changes nothing.
 16. Another member's flood of changes never gets my pick, double or card refused.
 17. Moving a match away and back, with nothing else done, leaves every pick and double as it was.
+18. No new match has the same teams and kickoff as another.
 
 ## Other rules
 - A database holds one season. What's still carried after its last round goes to nobody.
@@ -42,6 +43,7 @@
 - An account can't be renamed or deleted. Accounts and matches go on working even if their names would now be refused, and such an account's name still counts as taken.
 - A member who joins late starts on 0 points, and is ranked on 0 in the rounds before they joined.
 - A side has 0 to 999 goals, and a pot has 1 to 1,000,000 points. If a side has 999, its what-if is left out.
+- Teams' names are compared as accounts' names are. The same teams with home and away swapped are another match. Twins that an older build let in go on working, and so does a team against itself. But a twin that's moved away can't be moved back beside the other.
 - A kickoff has to be in the future. From that moment the match counts in the table, at 0-0.
 - If nobody called the outcome, or there are more winners than points, the whole pot is carried. The carry passes over weeks with no match, and of matches that open a round together, the one that was added first gets it.
 - An exact score earns no extra points, and counts once in a tie even if it's doubled. A live match's exact scores count too.

@@ -74,7 +74,7 @@ All but `GET /healthz` need `Authorization: Bearer TOKEN`. Bodies and replies ar
 |-|-|
 | `POST /accounts` | Takes a `name`, and a `role` of `member` (the default) or `steward`. The reply shows the token, once |
 | `GET /accounts`, `POST /accounts/:id/token` | Lists the accounts, or replaces the token of any but `admin`. The new token doesn't show earlier picks or doubles until kickoff, though they still count |
-| `POST /matches` | Takes `home_team`, `away_team`, an RFC 3339 `kickoff`, and optionally a `pot` |
+| `POST /matches` | Takes `home_team`, `away_team`, an RFC 3339 `kickoff`, and optionally a `pot`. A team against itself gets 400. If another match has the same home team, away team and kickoff, this or a move gets 409 `duplicate_match` |
 | `PATCH`, `DELETE /matches/:id` | Changes the `kickoff` or the `pot`, or cancels the match, until kickoff. The `kickoff` itself is fixed five seconds earlier. A match that leaves its week hands its doubles back, and gets them again if it returns |
 | `POST /matches/:id/goals` | Adds a goal for a `side`, `home` or `away`. Send an `Idempotency-Key` header, so that a retry counts once |
 | `PUT /matches/:id/score` | Corrects the score, even after full time |
@@ -121,6 +121,7 @@ The clock is read as a commit begins, so a write that passes in the last instant
 - A new score never costs a member their double, even a sealed one (rule 9).
 - Moving a match away and back leaves every pick and double as it was (rule 17). A double that returns is sealed if a steward has replaced its member's token since it was marked.
 - No new account's name differs from another's only in case, spaces, invisible characters or the kind of an i (rule 10), even if an older build added the other.
+- No match is added or moved to have the same teams and kickoff as another (rule 18), even by two calls at once to different copies.
 - Another member's flood of changes, with up to 1,000 going at once, doesn't get my pick, double or card refused (rule 16).
 - Only stewards change matches and accounts.
 - Each account has just one token that works, which is the last that was handed out. Of two calls at once to `POST /token`, just one succeeds. A change that was held up isn't saved after its token's replacement has been answered.

@@ -94,7 +94,10 @@ fn list_fixtures(_: SignedIn<Login>, filter: Filter, paging: owned.Wanted<500>) 
 data NewFixture is Json { home_team: Name, away_team: Name, kickoff: Moment, pot: Pot = 100 }
 
 fn add_fixture(steward: Steward, edit tx: Tx, new: NewFixture) -> Created<Fixture> {
+  error.check(names.key(new.home_team) != names.key(new.away_team), "A team can't play itself.")
   check_is_ahead(edit tx, new.kickoff)
+  check_is_no_twin(edit tx, new.home_team, new.away_team, new.kickoff)
+
   day = calendar.day_of(new.kickoff)
   id = row.required(tx.execute_one<Int>("""
     insert into {access.fixtures_for_steward(steward)} (home_team, away_team, kickoff, day, round, pot)
@@ -110,4 +113,19 @@ pub fn check_is_ahead(edit tx: Tx, kickoff: Moment) {
     "The kickoff has to be in the future.",
     code: "kickoff_passed",
   )
+}
+
+data Teams is Row { home_team: Text, away_team: Text }
+
+// Call this before a match takes that kickoff. It isn't a unique index, because SQL can't compare
+// the names, and an older build let twins in. Two calls at once conflict, being serializable.
+pub fn check_is_no_twin(edit tx: Tx, home_team: Str, away_team: Str, kickoff: Moment) {
+  (home, away) = (names.key(home_team), names.key(away_team))
+  others =
+    tx.all<Teams>("select home_team, away_team from {access.fixtures()} where kickoff = {kickoff}")
+  if others.any(
+    other => names.key(other.home_team) == home and names.key(other.away_team) == away
+  ) {
+    fail error.conflict("Another match has those teams and that kickoff.", code: "duplicate_match")
+  }
 }

@@ -22,6 +22,9 @@ fn change_fixture(steward: Steward, edit tx: Tx, id: Int, patch: http.Patch<Term
   fixture = fixtures.find_upcoming(edit tx, id)
   Terms { kickoff, pot } = patch.applied_to(Terms { kickoff: fixture.kickoff, pot: fixture.pot })
   fixtures.check_is_ahead(edit tx, kickoff)
+  if kickoff != fixture.kickoff {
+    fixtures.check_is_no_twin(edit tx, fixture.home_team, fixture.away_team, kickoff)
+  }
 
   day = calendar.day_of(kickoff)
   changes_week = day.monday() != fixture.round

@@ -1,7 +1,9 @@
 // No new match has the same teams and kickoff as another, or one team on both sides.
 import tasks
 import server/scenarios { Reply }
-import ./club { add_steward, match_json, move_match, steward, with_server }
+import ./club {
+  add_member, add_steward, match_json, move_match, pick, refusal_of, steward, with_server,
+}
 
 with scenarios
 
@@ -27,6 +29,40 @@ test "a match can't be added or moved to be another's twin, but its pot can chan
 
 test "a team can't play itself" {
   with_server(() => { expect add("Rovers", "ROVERS", saturday).status() == 400 })
+}
+
+test "a retry with the same idempotency key gets the first reply, even if it's sent at once" {
+  with_server(() => {
+    (keyed, body) = (steward().with_header("idempotency-key", "1"), match_json("A", "B", saturday))
+    replies = simulate(only: [], () => tasks.map_index(2, _ => keyed.post("/matches", body)))
+    again = keyed.post("/matches", body)
+    expect again.status() == 201 and replies.all(reply => reply.body == again.body)
+    expect is_duplicate(keyed.with_header("idempotency-key", "2").post("/matches", body))
+  })
+}
+
+test "twins and a team against itself that an older build let in go on working" {
+  with_server(() => {
+    for away_team in ["City", "CITY", "Rovers"] {
+      expect refusal_of("""
+        insert into fixture (home_team, away_team, kickoff, day, round, pot)
+        values ('Rovers', {away_team}, '2030-03-09T15:00:00Z', '2030-03-09', '2030-03-04', 100)
+        """)
+        is none
+    }
+
+    ann = add_member("ann")
+    for id in 1..=3 {
+      expect pick(ann, id, 1, 0).status() == 200
+      for body in [`{"pot":5}`, `{"pot":5,"kickoff":"2030-03-09T16:00:00+01:00"}`] {
+        expect steward().patch("/matches/{id}", body).int_at("pot") == 5
+      }
+    }
+
+    expect is_duplicate(add("Rovers", "City", saturday))
+    for id in [2, 3] { expect move_match(id, next_saturday).status() == 200 }
+    expect is_duplicate(move_match(2, saturday))
+  })
 }
 
 test "of two calls at once that would make twins, just one succeeds" {

@@ -116,3 +116,12 @@ for n in $(seq $crowd); do
   call "$n" "${tokens[n]}" GET /rounds/2999-01-01/card | check '.matches |
     [(map(.pick.home) | unique), map(select(.is_double).id)] | IN([[0], [3]], [[1], [4]])'
 done
+
+# One match is sent to both copies, many times at once, and is added once.
+add_twin() {
+  call "$1" "$ADMIN_TOKEN" POST /matches \
+    '{"home_team":"Rovers","away_team":"City","kickoff":"2998-01-01T15:00:00Z"}' \
+    > "twin-$1.json" 2> /dev/null || true
+}
+at_once $crowd add_twin
+cat twin-*.json | check -s "map(.code // .status) | sort == [range($crowd - 1) | \"duplicate_match\"] + [\"upcoming\"]"
