@@ -1,6 +1,7 @@
 // Dates at the calendar's ends.
-import server/scenarios
-import ./club { add_two_rounds, move_match, new_match, with_server }
+import time { Date }
+import server/scenarios { Reply, TestClient }
+import ./club { add_two_rounds, ann_id, move_match, new_match, send_card, with_server }
 
 with scenarios
 
@@ -20,5 +21,68 @@ test "a day before the calendar's first Monday has no card" {
     ann = add_two_rounds().0
     for day in ["0000-01-01", "0000-01-02"] { expect ann.get("/rounds/{day}/card").status() == 404 }
     expect ann.get("/rounds/0000-01-03/card").text_at("round") == "0000-01-03"
+  })
+}
+
+// That's the day or one of the six before it.
+fn expect_monday_of(day: Date, round: Str) {
+  monday = Date.parse(round) else panic("that isn't a date")
+  expect 0 <= day.day_number() - monday.day_number() <= 6
+  expect (monday.day_number() - 4).floor_mod(7) == 0  // Day 4 is Monday 1970-01-05.
+}
+
+type Hour = Int where 0 <= it <= 23
+type Offset = Int where -23 <= it <= 23
+
+test "a kickoff on the last day is refused if it's past 9999 in UTC, and otherwise reads back" (
+  times: [(Hour, Bool, Offset); 8],
+) {
+  set_time_limit(2m)
+  with_server(time_zone: each("UTC", "Pacific/Kiritimati"), () => {
+    _ = add_two_rounds()
+    for (hour, is_at_its_end, offset) in times {
+      rest: Str = if is_at_its_end { "59:59.999999" } else { "00:00" }
+      sign: Str = if offset < 0 { "-" } else { "+" }
+      kickoff = "9999-12-31T{hour.zero_pad(2)}:{rest}{sign}{offset.abs().zero_pad(2)}:00"
+      for reply in [new_match(kickoff), move_match(1, kickoff)] {
+        if hour - offset >= 24 {
+          expect reply.status() == 400
+        } else {
+          expect reply.text_at("kickoff").starts_with("9999-12-3")
+          expect time.parse(reply.text_at("kickoff")) == time.parse(kickoff)
+          expect reply.text_at("round") == "9999-12-27"
+        }
+      }
+    }
+  })
+}
+
+// Everywhere that a day stands for a round. The first three name that round.
+fn ask_about(member: TestClient, day: Str) -> [Reply; 5] {
+  [
+    member.get("/rounds/{day}/card"),
+    member.get("/rounds/{day}/cards/{ann_id}"),
+    member.get("/rounds/{day}/standings"),
+    send_card(member, [], day: day),
+    member.get("/matches?round={day}"),
+  ]
+}
+
+test "a day stands for its Monday's round, or if it has none, is refused like what isn't a date" {
+  with_server(() => {
+    ann = add_two_rounds().0
+    refusals = ask_about(ann, "2030-02-30").map(reply => (reply.status(), copy reply.body))
+    for start in ["0000-01-01", "0000-12-25", "9999-12-22"] {
+      for days in 0..10 {
+        day = Date.parse(start)?.plus_days(days) else panic("that isn't a date")
+        replies = ask_about(ann, "{day}")
+        if "{day}" < "0000-01-03" {
+          expect replies.map(reply => (reply.status(), copy reply.body)) == refusals
+        } else {
+          expect replies.all(reply => reply.status() == 200)
+          for reply in replies[..3] { expect_monday_of(day, reply.text_at("round")) }
+        }
+      }
+    }
   })
 }
