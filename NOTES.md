@@ -44,7 +44,8 @@
 - A member who joins late starts on 0 points, and is ranked on 0 in the rounds before they joined.
 - A side has 0 to 999 goals, and a pot has 1 to 1,000,000 points. If a side has 999, its what-if is left out.
 - Teams' names are compared as accounts' names are. The same teams with home and away swapped are another match. Twins that an older build let in go on working, and so does a team against itself. But a twin that's moved away can't be moved back beside the other.
-- A kickoff has to be in the future. From that moment the match counts in the table, at 0-0.
+- A day before 0000-01-03 has no Monday, so wherever it stands for a round, it's refused like what isn't a date.
+- A kickoff has to be in the future, and not after the year 9999 in UTC. A match that an older build put later than that keeps its kickoff until it's moved. From its kickoff, a match counts in the table, at 0-0.
 - If nobody called the outcome, or there are more winners than points, the whole pot is carried. The carry passes over weeks with no match, and of matches that open a round together, the one that was added first gets it.
 - An exact score earns no extra points, and counts once in a tie even if it's doubled. A live match's exact scores count too.
 - Members who share a rank use up the places below it, as in 1, 2, 2, 4.

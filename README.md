@@ -45,7 +45,7 @@ call $bo GET /matches/1/what-if    # an away goal would put Bo first
 
 ## Routes
 
-All but `GET /healthz` need `Authorization: Bearer TOKEN`. Bodies and replies are JSON, and a score is `{"home":2,"away":1}`. A round is a week, and `:day` is any date in it, such as 2030-03-09.
+All but `GET /healthz` need `Authorization: Bearer TOKEN`. Bodies and replies are JSON, and a score is `{"home":2,"away":1}`. A round is a week, and `:day` is any date in it, such as 2030-03-09, from 0000-01-03 on.
 
 **Members: call `POST /token` before your first pick, and whenever a steward has given you a token.** Until you do, a steward who kept a copy can read the picks that you make.
 
@@ -74,7 +74,7 @@ All but `GET /healthz` need `Authorization: Bearer TOKEN`. Bodies and replies ar
 |-|-|
 | `POST /accounts` | Takes a `name`, and a `role` of `member` (the default) or `steward`. The reply shows the token, once |
 | `GET /accounts`, `POST /accounts/:id/token` | Lists the accounts, or replaces the token of any but `admin`. The new token doesn't show earlier picks or doubles until kickoff, though they still count |
-| `POST /matches` | Takes `home_team`, `away_team`, an RFC 3339 `kickoff`, and optionally a `pot`. A team against itself gets 400. If another match has the same home team, away team and kickoff, this or a move gets 409 `duplicate_match` |
+| `POST /matches` | Takes `home_team`, `away_team`, an RFC 3339 `kickoff` up to the year 9999 in UTC, and optionally a `pot`. A team against itself gets 400. If another match has the same home team, away team and kickoff, this or a move gets 409 `duplicate_match` |
 | `PATCH`, `DELETE /matches/:id` | Changes the `kickoff` or the `pot`, or cancels the match, until kickoff. The `kickoff` itself is fixed five seconds earlier. A match that leaves its week hands its doubles back, and gets them again if it returns |
 | `POST /matches/:id/goals` | Adds a goal for a `side`, `home` or `away`. Send an `Idempotency-Key` header, so that a retry counts once |
 | `PUT /matches/:id/score` | Corrects the score, even after full time |

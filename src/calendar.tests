@@ -1,7 +1,9 @@
 // Dates at the calendar's ends.
 import time { Date }
 import server/scenarios { Reply, TestClient }
-import ./club { add_two_rounds, ann_id, move_match, new_match, send_card, with_server }
+import ./club {
+  add_two_rounds, ann_id, move_match, new_match, refusal_of, send_card, steward, with_server,
+}
 
 with scenarios
 
@@ -13,6 +15,19 @@ test "a kickoff can't be after the year 9999, in UTC" {
 
     last = new_match("9999-12-31T23:59:59Z")
     expect last.status() == 201 and last.text_at("round") == "9999-12-27"
+  })
+}
+
+test "a match that an older build put after the year 9999 can be given a pot, or moved back" {
+  with_server(() => {
+    _ = add_two_rounds()
+    expect refusal_of("""
+      update fixture set kickoff = '10000-01-01T11:59:59Z', day = '9999-12-31', round = '9999-12-27'
+      where id = 1
+      """)
+      is none
+    expect steward().patch("/matches/1", `{"pot":5}`).int_at("pot") == 5
+    expect move_match(1, "2030-03-09T15:00:00Z").status() == 200
   })
 }
 

@@ -6,6 +6,7 @@ import time { Date }
 import server/http { SignedIn }
 import server/verbs { Caller, Verbs }
 import ./access { Login, OwnPick, Viewer }
+import ./calendar { RoundDay }
 import ./fixtures { Fixture }
 import ./picks
 import ./pots { Match, Payout, Points }
@@ -31,7 +32,7 @@ data Line is Json {
 
 data Card is Json { round: Date, points: Points, to_pick: Size, matches: List<Line> }
 
-fn show_card(caller: SignedIn<Login>, request: http.Request, day: Date) -> Card {
+fn show_card(caller: SignedIn<Login>, request: http.Request, day: RoundDay) -> Card {
   (round, member_id) = (day.monday(), caller.id.account_id)
   (so_far, (listed, own)) = season.load_with(tx => {
     viewer = Viewer.admit(copy caller, (), edit tx)
@@ -49,7 +50,7 @@ data MemberCard is Json { member_id: Int, name: Text, card: Flat<Card> }
 fn show_member_card(
   caller: SignedIn<Login>,
   request: http.Request,
-  day: Date,
+  day: RoundDay,
   id: Int,
 ) -> MemberCard {
   // It's about the member and the round that were asked for, whoever asks.

@@ -10,7 +10,7 @@ import server/row
 import server/row_ids { Id }
 import server/verbs { Verbs }
 import ./access { Fixtures, Login, Steward }
-import ./calendar
+import ./calendar { RoundDay }
 import ./names { Name }
 import ./pots { Pot }
 import ./score { Score }
@@ -75,19 +75,18 @@ pub fn find_live(edit tx: Tx, id: Int) -> Fixture {
 }
 
 // The date is sent as a number of days, since Postgres refuses one in the year 0.
-pub fn list_round(edit tx: Tx, round: Date) -> List<Fixture> {
-  tx.all<Fixture>("""
-    select * from {all()} listed
-    where round = date '1970-01-01' + {round.day_number()}::int order by kickoff, id
-    """)
+fn in_round(round: Date) -> sql.Rows<Fixture> {
+  all().where("round = date '1970-01-01' + {round.day_number()}::int")
 }
 
-// Any day of a round's week stands for that round.
-data Filter is http.Query { round: Date? = none }
+pub fn list_round(edit tx: Tx, round: Date) -> List<Fixture> {
+  tx.all<Fixture>("select * from {in_round(round)} listed order by kickoff, id")
+}
+
+data Filter is http.Query { round: RoundDay? = none }
 
 fn list_fixtures(_: SignedIn<Login>, filter: Filter, paging: owned.Wanted<500>) -> Page<Fixture> {
-  var rows = all()
-  if filter.round is some(day) { rows = rows.where("round = {day.monday()}") }
+  rows = if filter.round is some(day) { in_round(day.monday()) } else { all() }
   db.page<Fixture>(rows, "kickoff, id", paging.page())
 }
 
@@ -96,6 +95,7 @@ data NewFixture is Json { home_team: Name, away_team: Name, kickoff: Moment, pot
 fn add_fixture(steward: Steward, edit tx: Tx, new: NewFixture) -> Created<Fixture> {
   error.check(names.key(new.home_team) != names.key(new.away_team), "A team can't play itself.")
   check_is_ahead(edit tx, new.kickoff)
+  calendar.check_can_show(new.kickoff)
   check_is_no_twin(edit tx, new.home_team, new.away_team, new.kickoff)
 
   day = calendar.day_of(new.kickoff)

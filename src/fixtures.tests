@@ -42,7 +42,7 @@ test "matches are listed by kickoff, for the season or for one round" {
     round = steward().get("/matches?round=2027-03-13")
     expect round.int_at("items.size") == 1 and round.int_at("items.0.id") == monday
     expect steward().get("/matches?round=9999-12-31").int_at("items.size") == 0
-    expect steward().get("/matches?round=0000-01-01").status() == 400  // Postgres has no year 0.
+    expect steward().get("/matches?round=0000-01-01").status() == 400
   })
 }
 

@@ -23,6 +23,7 @@ fn change_fixture(steward: Steward, edit tx: Tx, id: Int, patch: http.Patch<Term
   Terms { kickoff, pot } = patch.applied_to(Terms { kickoff: fixture.kickoff, pot: fixture.pot })
   fixtures.check_is_ahead(edit tx, kickoff)
   if kickoff != fixture.kickoff {
+    calendar.check_can_show(kickoff)
     fixtures.check_is_no_twin(edit tx, fixture.home_team, fixture.away_team, kickoff)
   }
 

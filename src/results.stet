@@ -1,11 +1,10 @@
 // The routes that say how the contest stands, if the current scores hold.
 import error
 import json { Json }
-import time { Date }
 import server/http { SignedIn }
 import server/verbs { Verbs }
 import ./access { Login }
-import ./calendar
+import ./calendar { RoundDay }
 import ./fixtures
 import ./months { Month }
 import ./pots { Payout }
@@ -44,7 +43,7 @@ fn show_history(caller: SignedIn<Login>, request: http.Request) -> History {
   request.compute(() => rounds.history_of(so_far, member_id))
 }
 
-fn show_round_table(_: SignedIn<Login>, request: http.Request, day: Date) -> RoundTable {
+fn show_round_table(_: SignedIn<Login>, request: http.Request, day: RoundDay) -> RoundTable {
   so_far = season.load(_ => {})
   request.compute(() => rounds.table_of(so_far, day.monday()))
 }

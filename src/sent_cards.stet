@@ -6,6 +6,7 @@ import server/db { Tx }
 import server/http { SignedIn }
 import server/verbs { Caller, Verbs }
 import ./access { Login, OwnPick, Player }
+import ./calendar { RoundDay }
 import ./doubles
 import ./fixtures { Fixture }
 import ./picks
@@ -21,7 +22,7 @@ data SentPick is Json { match_id: Int, score: Score }
 data SentCard is Json { picks: List<SentPick>, double: Int? = none }
 data SavedCard is Json { picks: List<OwnPick> }
 
-fn save_card(caller: SignedIn<Login>, day: Date, body: http.Later<SentCard>) -> SavedCard {
+fn save_card(caller: SignedIn<Login>, day: RoundDay, body: http.Later<SentCard>) -> SavedCard {
   access.check_plays(caller)
   card = body.read()
   check_has_no_repeats(card.picks)
