@@ -1,8 +1,5 @@
 # Notes
 
-## Open questions
-- Should `to_pick` be left off another member's card? Their true count would tell whether they've picked a match that hasn't kicked off, against rules 1 and 13. For now the field is there, and counts every upcoming match.
-
 ## Rules that must always hold
 1. Nobody sees my pick or my double before kickoff, not even a steward.
 2. Nobody adds, changes or withdraws a pick or a double once its match has kicked off.
@@ -36,7 +33,7 @@
 - A card sets its picks and then its double, each as its single route would, and withdraws nothing. A `double` of null is the same as none.
 - A card may repeat the pick or the double that I have on a match that has kicked off, even an abandoned one. That changes nothing.
 - A card that's refused with 409 names one match at fault. For `double_used`, that's the one that it tried to double.
-- To anyone else, even a steward, my card shows each upcoming match as if I hadn't picked it. With my own id, I see just what my own card shows.
+- To anyone else, even a steward, my card shows each upcoming match as if I hadn't picked it, and has no `to_pick`. With my own id, I see just what my own card shows.
 - A round's table counts its matches at what they pay in the season, carry included, and is ranked like the season. A round is in my season once it has a live or finished match.
 - An account's or a team's name has 1 to 100 characters, is shown as it was typed, and needs one that's neither a space nor invisible. The invisible ones are those that Unicode calls default ignorable. Of those, the marks that change the direction of text are refused in any name.
 - When names are compared, I, i, İ and ı are one letter, whether İ is typed as one character or two. Other accents count. Spaces at either end are ignored, and any other run of them, of any kind, is one space. The blank Braille cell (U+2800) is a space, also in deciding whether a name is blank.

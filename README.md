@@ -54,7 +54,7 @@ All but `GET /healthz` need `Authorization: Bearer TOKEN`. Bodies and replies ar
 | `POST /token` | Replaces your own token, unless you're `admin`. It takes no body, and the reply shows the new `token`, once. That shows just what the old one did, and the old one stops working |
 | `GET /standings` | Every member's `rank`, `points` and `exact_scores`, and the `carry` that waits for the next round |
 | `GET /rounds/:day/standings` | The `round`, which is its Monday, and the same rows for just its matches, carry included |
-| `GET /rounds/:day/cards/:id` | That member's `member_id` and `name`, and the same fields as your own card, below. Unless the id is yours, an upcoming match has no `pick`, isn't doubled and counts in `to_pick`, whatever they've picked. An id that isn't a member's gets 404 |
+| `GET /rounds/:day/cards/:id` | That member's `member_id` and `name`, and the same fields as your own card, below. Unless the id is yours, there's no `to_pick`, and an upcoming match has no `pick` and isn't doubled, whatever they've picked. An id that isn't a member's gets 404 |
 | `GET /months` | Each month's `winners`, who are only its leaders until `is_final` |
 | `GET /matches`, `GET /matches/:id` | Matches, each `upcoming`, `live`, `finished` or `abandoned`. `?round=2027-03-06` lists that day's week |
 | `GET /matches/:id/picks` | Everyone's picks, from kickoff |
@@ -117,7 +117,7 @@ The clock is read as a commit begins, so a write that passes in the last instant
 - Once a member has replaced their own token, none that a steward has seen or can get shows their hidden picks or doubles (rule 11). That call changes no pick, and seals and unseals nothing.
 - A card is saved whole or not at all (rule 12), even with a kickoff, a postponement, a cancellation, another card or a crash at the same moment. One that a kickoff overtakes is answered as if it had come just after.
 - A card changes and shows only what the single routes would (rule 13), even to a steward who has replaced the member's token. Its picks, doubles, `is_exact` and `to_pick` are right.
-- A card that's read by id shows its owner what their own card does, and shows everyone else only the picks and doubles of matches that have kicked off. Not even its `to_pick` tells them of the rest (rules 1 and 13).
+- A card that's read by id shows its owner what their own card does, and shows everyone else only the picks and doubles of matches that have kicked off, with no `to_pick` (rules 1 and 13).
 - A new score never costs a member their double, even a sealed one (rule 9).
 - Moving a match away and back leaves every pick and double as it was (rule 17). A double that returns is sealed if a steward has replaced its member's token since it was marked.
 - No new account's name differs from another's only in case, spaces, invisible characters or the kind of an i (rule 10), even if an older build added the other.

@@ -30,7 +30,8 @@ data Line is Json {
   is_exact: Bool? = none,
 }
 
-data Card is Json { round: Date, points: Points, to_pick: Size, matches: List<Line> }
+// `to_pick` is none on another member's card.
+data Card is Json { round: Date, points: Points, to_pick: Size?, matches: List<Line> }
 
 fn show_card(caller: SignedIn<Login>, request: http.Request, day: RoundDay) -> Card {
   (round, member_id) = (day.monday(), caller.id.account_id)
@@ -46,7 +47,7 @@ fn show_card(caller: SignedIn<Login>, request: http.Request, day: RoundDay) -> C
 data MemberCard is Json { member_id: Int, name: Text, card: Flat<Card> }
 
 // Another member's card is made from just their revealed picks. So nothing on it depends on a
-// hidden one, not even `to_pick`.
+// hidden one, and it can't say how many are left to pick.
 fn show_member_card(
   caller: SignedIn<Login>,
   request: http.Request,
@@ -60,11 +61,11 @@ fn show_member_card(
   // The caller's own picks, which may be hidden, only go on the caller's own card.
   claim before picks.own_among(_, _, _) { id == caller.id.account_id }
 
-  round = day.monday()
+  (round, is_own) = (day.monday(), id == caller.id.account_id)
   (so_far, (member, listed, shown)) = season.load_with(tx => {
     found = error.found(tx.one<Member>("select * from {access.members()} member where id = {id}"))
     in_round = fixtures.list_round(edit tx, round)
-    visible = if id == caller.id.account_id {
+    visible = if is_own {
       picks.own_among(Viewer.admit(copy caller, (), edit tx), edit tx, in_round)
     } else {
       picks.revealed_among(edit tx, id, in_round)
@@ -73,7 +74,8 @@ fn show_member_card(
     (found, in_round, visible)
   })
 
-  card = request.compute(() => card_of(so_far, id, round, listed, shown))
+  var card = request.compute(() => card_of(so_far, id, round, listed, shown))
+  if not is_own { card.to_pick = none }
   MemberCard { member_id: id, name: member.name, card: Flat(card) }
 }
 

@@ -166,10 +166,11 @@ pub fn member_card_text(reader: TestClient, day: Str, member_id: Int) -> Text {
   describe_card(reader.get("/rounds/{day}/cards/{member_id}"))
 }
 
-// Its points and how many are left to pick, and then each match, as in "1 2-0 double 66 exact".
+// Its points and any `to_pick`, and then each match, as in "1 2-0 double 66 exact".
 fn describe_card(reply: Reply) -> Text {
   card = json.parse(reply.body)
-  var parts: List<Text> = ["{card.at("points").int()} points, {card.at("to_pick").int()} to pick"]
+  var parts: List<Text> = ["{card.at("points").int()} points"]
+  if card.at("to_pick").opt_int() is some(count) { parts[0].add(", {count} to pick") }
   for line in card.at("matches").items() {
     var part = "{line.at("id").int()}"
     if line.at("pick").at("home").opt_int() is some(home) {

@@ -9,18 +9,35 @@ import ./club {
 
 with scenarios
 
-test "a member's card has their id and name, and then what their own card has, whoever reads it" {
+test "a member's card has their id and name, and then what their own card has" {
   with_server(() => {
     (ann, bo, _) = play_two_rounds()
-    expect member_card_text(bo, "2030-03-09", ann_id)
-      == "66 points, 0 to pick; 1 2-0 double 66 exact; 2 1-1 0"
+    expect member_card_text(bo, "2030-03-09", ann_id) == "66 points; 1 2-0 double 66 exact; 2 1-1 0"
 
     own = ann.get("/rounds/2030-03-09/card")
     expect own.text_at("round") == first_round
-    for reader in [bo, ann, steward()] {
-      expect reader.get("/rounds/2030-03-09/cards/{ann_id}").body
-        == `{"member_id":2,"name":"ann",` + own.body.trim_prefix("\{")
+    (path, whole) = (
+      "/rounds/2030-03-09/cards/{ann_id}",
+      `{"member_id":2,"name":"ann",` + own.body.trim_prefix("\{"),
+    )
+    expect ann.get(path).body == whole
+    for reader in [bo, steward()] {
+      expect reader.get(path).body == whole.replace(`"to_pick":0,`, "")
     }
+  })
+}
+
+test "a card has `to_pick` only with the reader's own id" {
+  with_server(() => {
+    (ann, bo, _) = add_two_rounds()
+    _ = [pick(ann, 1, 1, 0), pick(ann, 2, 1, 0), double(ann, 1)]
+    for reader in [bo, steward()] {
+      card = reader.get("/rounds/2030-03-09/cards/{ann_id}")
+      expect card.status() == 200 and not card.contains("to_pick")
+    }
+
+    expect ann.get("/rounds/2030-03-09/cards/{ann_id}").int_at("to_pick") == 0
+    expect bo.get("/rounds/2030-03-09/cards/{bo_id}").int_at("to_pick") == 2
   })
 }
 
@@ -28,9 +45,8 @@ test "a steward reads a member's card, but has none of their own" {
   with_server(() => {
     _ = play_two_rounds()
     for reader in [steward(), add_steward("sue")] {
-      expect member_card_text(reader, "2030-03-10", cy_id)
-        == "83 points, 0 to pick; 1 3-1 33; 2 0-2 50 exact"
-      expect member_card_text(reader, second_round, cy_id) == "0 points, 0 to pick; 3 0"
+      expect member_card_text(reader, "2030-03-10", cy_id) == "83 points; 1 3-1 33; 2 0-2 50 exact"
+      expect member_card_text(reader, second_round, cy_id) == "0 points; 3 0"
       expect reader.get("/rounds/2030-03-10/card").status() == 403
     }
   })
@@ -39,15 +55,15 @@ test "a steward reads a member's card, but has none of their own" {
 test "a member's card follows goals and corrections at once, as the round's table does" {
   with_server(() => {
     (ann, _, _) = play_two_rounds()
-    expect member_card_text(ann, second_round, bo_id) == "0 points, 0 to pick; 3 1-0 double 0"
+    expect member_card_text(ann, second_round, bo_id) == "0 points; 3 1-0 double 0"
 
     _ = [goal(3, "home"), goal(3, "home")]
-    expect member_card_text(ann, second_round, bo_id) == "202 points, 0 to pick; 3 1-0 double 202"
+    expect member_card_text(ann, second_round, bo_id) == "202 points; 3 1-0 double 202"
     expect round_table_text(second_round) == "1 bo 202 0, 2 ann 0 0, 2 cy 0 0"
 
     // Nobody called a home win in match 2, so its pot is carried.
     _ = enter_score(2, 1, 0)
-    expect member_card_text(ann, second_round, bo_id) == "402 points, 0 to pick; 3 1-0 double 402"
+    expect member_card_text(ann, second_round, bo_id) == "402 points; 3 1-0 double 402"
     expect round_table_text(second_round) == "1 bo 402 0, 2 ann 0 0, 2 cy 0 0"
   })
 }
@@ -56,9 +72,8 @@ test "an abandoned match stays on a member's card, and pays nothing" {
   with_server(() => {
     (_, _, cy) = play_two_rounds()
     _ = enter_status(1, "abandoned")
-    expect member_card_text(cy, first_round, ann_id)
-      == "0 points, 0 to pick; 1 2-0 double 0; 2 1-1 0"
-    expect member_card_text(cy, second_round, ann_id) == "100 points, 0 to pick; 3 0-1 100 exact"
+    expect member_card_text(cy, first_round, ann_id) == "0 points; 1 2-0 double 0; 2 1-1 0"
+    expect member_card_text(cy, second_round, ann_id) == "100 points; 3 0-1 100 exact"
   })
 }
 
@@ -66,11 +81,11 @@ test "a member who joined late has a card with no picks, and a week with no matc
   with_server(() => {
     (_, bo, _) = play_two_rounds()
     _ = add_member("di")
-    expect member_card_text(bo, first_round, cy_id + 1) == "0 points, 0 to pick; 1 0; 2 0"
+    expect member_card_text(bo, first_round, cy_id + 1) == "0 points; 1 0; 2 0"
     expect bo.get("/rounds/2030-04-03/cards/{ann_id}").body
-      == `{"member_id":2,"name":"ann","round":"2030-04-01","points":0,"to_pick":0,"matches":[]}`
+      == `{"member_id":2,"name":"ann","round":"2030-04-01","points":0,"matches":[]}`
     for day in ["0000-01-03", "0001-01-01", "9999-12-31"] {
-      expect member_card_text(bo, day, ann_id) == "0 points, 0 to pick"
+      expect member_card_text(bo, day, ann_id) == "0 points"
     }
   })
 }
@@ -97,20 +112,16 @@ test "others see a match as unpicked until its kickoff, but my own id shows me m
     (ann, bo, _) = add_two_rounds()
     _ = [pick(ann, 1, 0, 0), pick(ann, 2, 1, 0), double(ann, 2), pick(bo, 2, 3, 3)]
     for (when, to_ann, to_others) in [
-      (
-        "2030-03-09T14:59:59Z",
-        "0 points, 0 to pick; 1 0-0; 2 1-0 double",
-        "0 points, 2 to pick; 1; 2",
-      ),
+      ("2030-03-09T14:59:59Z", "0 points, 0 to pick; 1 0-0; 2 1-0 double", "0 points; 1; 2"),
       (
         kickoffs[0],
         "100 points, 0 to pick; 1 0-0 100 exact; 2 1-0 double",
-        "100 points, 1 to pick; 1 0-0 100 exact; 2",
+        "100 points; 1 0-0 100 exact; 2",
       ),
       (
         kickoffs[1],
         "100 points, 0 to pick; 1 0-0 100 exact; 2 1-0 double 0",
-        "100 points, 0 to pick; 1 0-0 100 exact; 2 1-0 double 0",
+        "100 points; 1 0-0 100 exact; 2 1-0 double 0",
       ),
     ] {
       skip_to(when)

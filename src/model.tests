@@ -435,8 +435,9 @@ fn Model.guess_seen_by(self, reader: Int?, who: Int, id: Int) -> Guess? {
 
 fn Model.card_text(self, reader: Int?, who: Int, week: Int) -> Text {
   ids = @games.keys().filter(id => @week_of(id) == week).sorted_by(id => (@games[id].slot, id))
-  to_pick = ids.count(id => not @has_started(id) and @guess_seen_by(reader, who, id) is none)
-  var text = "{@place(who, :week(week)).1} points, {to_pick} to pick"
+  to_pick = ids.count(id => not @has_started(id) and @shown_guess(who, id) is none)
+  var text = "{@place(who, :week(week)).1} points"
+  if reader == who { text.add(", {to_pick} to pick") }
   for id in ids {
     text.add("; {id}")
     if @guess_seen_by(reader, who, id) is some(guess) {

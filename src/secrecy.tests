@@ -147,7 +147,7 @@ test "a pick stays hidden when its match is postponed, and the first kickoff pas
     expect move_match(imminent, "2027-03-14T15:00:00Z").status() == 200
     skip_to("2027-03-06T18:00:00Z")
     expect double(bo, imminent).status() == 204
-    expect member_card_text(bo, "2027-03-14", ann_id) == "0 points, 1 to pick; 2"
+    expect member_card_text(bo, "2027-03-14", ann_id) == "0 points; 2"
   })
 }
 

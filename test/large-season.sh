@@ -108,4 +108,4 @@ call "$ann" GET /rounds/2999-01-01/card | check '.to_pick == 0 and (.matches | l
 path=/rounds/2999-01-01/cards/$(jq -er .member_id rounds.json)
 call "$ann" GET "$path" | check '.to_pick == 0 and (.matches | length == 1400 and all(.pick))'
 call "$ADMIN_TOKEN" GET "$path" |
-  check '.to_pick == 1400 and (.matches | length == 1400 and all(.pick or .is_double | not))'
+  check '(has("to_pick") | not) and (.matches | length == 1400 and all(.pick or .is_double | not))'
