@@ -4,11 +4,15 @@ import server/db
 import server/scenarios { TestClient, anonymous }
 import server/test_db
 import ./club {
-  add_match, add_member, add_steward, double, doubled_matches, pick, refusal_of, renew_own_token,
-  renew_token, score_json, skip_to, steward, table_text, with_server, with_token,
+  add_match, add_member, add_steward, ann_id, double, doubled_matches, pick, refusal_of,
+  renew_own_token, renew_token, saturday, score_json, skip_to, steward, sunday, table_text,
+  with_server, with_token,
 }
 
 with scenarios
+
+// Sam is a steward, in scenes that have no members.
+const sam_id = 2
 
 fn keyed(client: TestClient, key: Int) -> TestClient {
   client.with_header("idempotency-key", "{key}")
@@ -52,10 +56,10 @@ test "a steward finds an account and replaces its token, which ends the last one
   with_server(() => {
     ann = add_member("ann")
     expect steward().get("/accounts").json_at("items.1") == `{"id":2,"name":"ann","role":"member"}`
-    expect ann.post("/accounts/2/token", "").status() == 403
-    expect steward().post("/accounts/3/token", "").status() == 404
+    expect ann.post("/accounts/{ann_id}/token", "").status() == 403
+    expect steward().post("/accounts/{ann_id + 1}/token", "").status() == 404
 
-    renewed = with_token("ann", steward().post("/accounts/2/token", "").text_at("token"))
+    renewed = with_token("ann", steward().post("/accounts/{ann_id}/token", "").text_at("token"))
     expect ann.get("/accounts").status() == 401
     expect renewed.get("/accounts").status() == 403
   })
@@ -73,30 +77,30 @@ test "no route and no statement can give the admin's account a second token" {
 test "picks that a new token can't see still count, and show from kickoff" {
   with_server(() => {
     (ann, bo) = (add_member("ann"), add_member("bo"))
-    (saturday, sunday) = (add_match("2027-03-06T15:00:00Z"), add_match("2027-03-07T15:00:00Z"))
-    _ = [pick(ann, saturday, 0, 0), double(ann, saturday), pick(bo, saturday, 1, 0)]
-    renewed = renew_token("ann", 2)
+    (first, second) = (add_match(saturday), add_match(sunday))
+    _ = [pick(ann, first, 0, 0), double(ann, first), pick(bo, first, 1, 0)]
+    renewed = renew_token("ann", ann_id)
     expect renewed.get("/picks").int_at("items.size") == 0
     expect bo.get("/picks").int_at("items.size") == 1
 
-    skip_to("2027-03-06T15:00:00Z")
+    skip_to(saturday)
     expect table_text() == "1 ann 200 1, 2 bo 0 0"
-    expect doubled_matches(renewed) == [saturday]
-    expect pick(renewed, sunday, 1, 0).status() == 200
-    expect double(renewed, sunday).text_at("code") == "double_used"
+    expect doubled_matches(renewed) == [first]
+    expect pick(renewed, second, 1, 0).status() == 200
+    expect double(renewed, second).text_at("code") == "double_used"
   })
 }
 
 test "a pick that's on its way as its token is replaced is either sealed or refused" {
   with_server(() => {
-    (ann, id) = (add_member("ann"), add_match("2027-03-06T15:00:00Z"))
+    (ann, id) = (add_member("ann"), add_match(saturday))
     (status, impostor) = simulate(only: [], () => {
-      tasks.all(() => pick(ann, id, 3, 2).status(), () => renew_token("impostor", 2))
+      tasks.all(() => pick(ann, id, 3, 2).status(), () => renew_token("impostor", ann_id))
     })
 
     expect status is 200 | 401
     expect impostor.get("/picks").int_at("items.size") == 0
-    skip_to("2027-03-06T15:00:00Z")
+    skip_to(saturday)
     expect impostor.get("/picks").int_at("items.size") == Int(status == 200)
   })
 }
@@ -104,12 +108,12 @@ test "a pick that's on its way as its token is replaced is either sealed or refu
 // The library itself refuses this one, with a 503 that says nothing was done.
 test "a pick is refused if its token is replaced while its body is arriving" {
   with_server(() => {
-    (ann, id) = (add_member("ann"), add_match("2027-03-06T15:00:00Z"))
+    (ann, id) = (add_member("ann"), add_match(saturday))
     (status, impostor) = tasks.all(
       () => pick(ann.with_slow_body(10s), id, 3, 2).status(),
       () => {
         scenarios.wait(5s)
-        renew_token("impostor", 2)
+        renew_token("impostor", ann_id)
       },
     )
 
@@ -124,7 +128,7 @@ test "a steward can't add an account once their token is replaced, by finishing 
       () => sam.post("/accounts", `{"name":"sam again","role":"steward"}`).status(),
       () => {
         scenarios.wait(500ms)
-        renew_token("successor", 2)
+        renew_token("successor", sam_id)
       },
     )
 
@@ -136,7 +140,10 @@ test "a steward can't keep their account by renewing its token as the admin repl
   with_server(() => {
     sam = add_steward("sam")
     (renewal, successor) = simulate(only: [], () => {
-      tasks.all(() => sam.post("/accounts/2/token", ""), () => renew_token("successor", 2))
+      tasks.all(
+        () => sam.post("/accounts/{sam_id}/token", ""),
+        () => renew_token("successor", sam_id),
+      )
     })
 
     expect successor.get("/accounts").status() == 200
@@ -164,7 +171,12 @@ test "a steward's change that was held up isn't saved after their token's replac
       },
       () => {
         scenarios.wait(400ms)
-        _ = if is_own { renew_own_token("successor", sam) } else { renew_token("successor", 2) }
+        _ = if is_own {
+          renew_own_token("successor", sam)
+        } else {
+          renew_token("successor", sam_id)
+        }
+
         test_db.rows("select name from account where name_key = 'sam again'").size == 1
       },
     )
@@ -177,13 +189,13 @@ test "a steward's change that was held up isn't saved after their token's replac
 // answered.
 test "a new token can't check a guess at a sealed pick or double by repeating an idempotency key" {
   with_server(() => {
-    (ann, id) = (add_member("ann"), add_match("2027-03-06T15:00:00Z"))
+    (ann, id) = (add_member("ann"), add_match(saturday))
     expect pick(keyed(ann, 1), id, 1, 1).status() == 200
     expect double(keyed(ann, 2), id).status() == 204
     expect keyed(ann, 3).delete("/matches/{id}/double").status() == 204
     expect keyed(ann, 4).delete("/matches/{id}/pick").status() == 204
 
-    impostor = renew_token("impostor", 2)
+    impostor = renew_token("impostor", ann_id)
     expect keyed(impostor, 4).delete("/matches/{id}/pick").status() == 404
     expect keyed(impostor, 3).delete("/matches/{id}/double").status() == 404
     expect double(keyed(impostor, 2), id).text_at("code") == "no_pick"
@@ -194,8 +206,8 @@ test "a new token can't check a guess at a sealed pick or double by repeating an
 // README.md gives this limit of rule 1.
 test "whoever keeps a copy of a token sees the picks that are then made with it" {
   with_server(() => {
-    (_, id) = (add_member("ann"), add_match("2027-03-06T15:00:00Z"))
-    token = steward().post("/accounts/2/token", "").text_at("token")
+    (_, id) = (add_member("ann"), add_match(saturday))
+    token = steward().post("/accounts/{ann_id}/token", "").text_at("token")
     _ = pick(with_token("ann", token), id, 3, 2)
     expect with_token("admin", token).get("/picks").json_at("items.0.score") == score_json(3, 2)
   })

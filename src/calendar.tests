@@ -2,7 +2,8 @@
 import time { Date }
 import server/scenarios { Reply, TestClient }
 import ./club {
-  add_two_rounds, ann_id, move_match, new_match, refusal_of, send_card, steward, with_server,
+  add_two_rounds, ann_id, move_match, new_match, refusal_of, saturday, send_card, steward,
+  with_server,
 }
 
 with scenarios
@@ -27,7 +28,7 @@ test "a match that an older build put after the year 9999 can be given a pot, or
       """)
       is none
     expect steward().patch("/matches/1", `{"pot":5}`).int_at("pot") == 5
-    expect move_match(1, "2030-03-09T15:00:00Z").status() == 200
+    expect move_match(1, saturday).status() == 200
   })
 }
 

@@ -3,7 +3,8 @@ import tasks
 import server/scenarios { Reply, TestClient, wait }
 import server/test_db
 import ./club {
-  add_two_rounds, expect_refused, hold_picks, move_match, send_card, skip_to, steward, with_server,
+  add_two_rounds, expect_refused, hold_picks, move_match, next_sunday, send_card, skip_to, steward,
+  with_server,
 }
 
 with scenarios
@@ -93,11 +94,7 @@ test "a card that comes as a match is postponed or canceled is saved before that
       tasks.all(
         () => send_card(ann, [(1, 1, 0), (2, 2, 0)], doubled),
         () => {
-          if is_canceled {
-            steward().delete("/matches/2")
-          } else {
-            move_match(2, "2030-03-17T15:00:00Z")
-          }
+          if is_canceled { steward().delete("/matches/2") } else { move_match(2, next_sunday) }
         },
       )
     })

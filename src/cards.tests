@@ -1,9 +1,8 @@
 import tasks
 import server/scenarios
 import ./club {
-  add_two_rounds, ann_id, card_text, double, enter_status, first_round, goal, kickoffs, pick,
-  play_two_rounds, renew_own_token, renew_token, second_round, skip_to, steward, table_text,
-  with_server,
+  add_two_rounds, ann_id, card_text, double, enter_status, first_round, goal, pick, play_two_rounds,
+  renew_own_token, renew_token, saturday, second_round, skip_to, steward, table_text, with_server,
 }
 
 with scenarios
@@ -15,7 +14,7 @@ test "a card lists each match as GET /matches does, with the pick, and from kick
     expect card_text(ann, first_round) == "0 points, 1 to pick; 1 0-0 double; 2"
     expect card_text(bo, first_round) == "0 points, 2 to pick; 1; 2"
 
-    skip_to(kickoffs[0])
+    skip_to(saturday)
     (card, listed) = (ann.get("/rounds/2030-03-10/card"), ann.get("/matches"))
     expect card.text_at("round") == first_round
     for at, more in [
@@ -62,10 +61,10 @@ test "a card shows a sealed pick and its double only from kickoff" {
   with_server(() => {
     (first, _, _) = add_two_rounds()
     _ = [pick(first, 1, 0, 0), pick(first, 2, 1, 1), double(first, 1)]
-    ann = renew_token("ann", 2)
+    ann = renew_token("ann", ann_id)
     expect card_text(ann, first_round) == "0 points, 2 to pick; 1; 2"
 
-    skip_to(kickoffs[0])
+    skip_to(saturday)
     expect card_text(ann, first_round) == "200 points, 1 to pick; 1 0-0 double 200 exact; 2"
   })
 }

@@ -10,6 +10,22 @@ import ./database
 import ./main
 import ./standings { Standing }
 
+// Most scenes are played over these two weekends. A round is known by its Monday.
+pub const first_round: Str = "2030-03-04"
+pub const saturday: Str = "2030-03-09T15:00:00Z"
+pub const sunday: Str = "2030-03-10T15:00:00Z"
+pub const second_round: Str = "2030-03-11"
+pub const next_saturday: Str = "2030-03-16T15:00:00Z"
+pub const next_sunday: Str = "2030-03-17T15:00:00Z"
+
+// One second before `saturday`.
+pub const last_second: Str = "2030-03-09T14:59:59Z"
+
+// The admin's account is the first, and scenes add their members in this order.
+pub const ann_id = 2
+pub const bo_id = 3
+pub const cy_id = 4
+
 const admin_token: Str = "the admin's token for tests"
 
 pub fn with_server(time_zone: Str = "UTC", scene: fn()) {
@@ -189,23 +205,11 @@ fn describe_card(reply: Reply) -> Text {
 }
 
 // ## Two rounds
-// Matches 1 and 2 are in the first round, and match 3 is in the second.
-
-pub const first_round: Str = "2030-03-04"
-pub const second_round: Str = "2030-03-11"
-
-pub const kickoffs: [Str; 3] = [
-  "2030-03-09T15:00:00Z", "2030-03-10T15:00:00Z", "2030-03-16T15:00:00Z",
-]
-
-// The admin's account is the first.
-pub const ann_id = 2
-pub const bo_id = 3
-pub const cy_id = 4
+// Matches 1 and 2 are on `saturday` and `sunday`, and match 3 is on `next_saturday`.
 
 // Returns Ann, Bo and Cy, who have picked nothing.
 pub fn add_two_rounds() -> (TestClient, TestClient, TestClient) {
-  for kickoff in kickoffs { _ = add_match(kickoff) }
+  for kickoff in [saturday, sunday, next_saturday] { _ = add_match(kickoff) }
   (add_member("ann"), add_member("bo"), add_member("cy"))
 }
 
@@ -216,7 +220,7 @@ pub fn play_two_rounds() -> (TestClient, TestClient, TestClient) {
   _ = [pick(bo, 1, 1, 0), pick(bo, 2, 0, 1), pick(bo, 3, 1, 0), double(bo, 3)]
   _ = [pick(cy, 1, 3, 1), pick(cy, 2, 0, 2)]
 
-  skip_to(kickoffs[2])
+  skip_to(next_saturday)
   _ = [enter_score(1, 2, 0), enter_score(2, 0, 2), goal(3, "away")]
   for id in [1, 2] { _ = enter_status(id, "finished") }
   (ann, bo, cy)

@@ -2,15 +2,13 @@ import tasks
 import server/scenarios { TestClient }
 import server/test_db
 import ./club {
-  add_match, add_member, double, doubled_matches, goal, pick, refusal_of, renew_token, skip_to,
-  steward, table_text, with_server,
+  add_match, add_member, ann_id, double, doubled_matches, goal, pick, refusal_of, renew_token,
+  saturday, skip_to, steward, sunday, table_text, with_server,
 }
 
 with scenarios
 
-const saturday: Str = "2027-03-06T15:00:00Z"
-const sunday: Str = "2027-03-07T15:00:00Z"
-const next_monday: Str = "2027-03-08T20:00:00Z"
+const next_monday: Str = "2030-03-11T20:00:00Z"
 
 fn picked_match(member: TestClient, kickoff: Str) -> Int {
   id = add_match(kickoff)
@@ -75,8 +73,8 @@ test "the database itself refuses a second double, even under another week" {
     ann = add_member("ann")
     _ = double(ann, picked_match(ann, saturday))
     _ = picked_match(ann, sunday)
-    expect refusal_of("update pick set double_round = '2027-03-01' where fixture_id = 2") == 409
-    expect refusal_of("update pick set double_round = '2027-03-08' where fixture_id = 2") == 409
+    expect refusal_of("update pick set double_round = '2030-03-04' where fixture_id = 2") == 409
+    expect refusal_of("update pick set double_round = '2030-03-11' where fixture_id = 2") == 409
   })
 }
 
@@ -84,7 +82,7 @@ test "the database itself refuses a second double, even under another week" {
 fn ann_with_sealed_double() -> TestClient {
   ann = add_member("ann")
   expect double(ann, picked_match(ann, saturday)).status() == 204
-  renew_token("ann", 2)
+  renew_token("ann", ann_id)
 }
 
 test "picking a sealed match again keeps its double, which is hidden until kickoff" {
@@ -146,7 +144,7 @@ test "whatever came before, a new score or a new token leaves a member's doubles
     for kickoff in [saturday, sunday, next_monday] { _ = double(ann, picked_match(ann, kickoff)) }
 
     for goals, Step { loses_token_first, play, id } in steps {
-      if loses_token_first { expect_doubles_kept(() => ann = renew_token("ann", 2)) }
+      if loses_token_first { expect_doubles_kept(() => ann = renew_token("ann", ann_id)) }
       match play {
         :pick => expect_doubles_kept(() => { expect pick(ann, id, goals, 1).status() == 200 })
         :withdraw => _ = ann.delete("/matches/{id}/pick")

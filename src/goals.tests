@@ -1,16 +1,15 @@
 import tasks
 import server/scenarios
 import ./club {
-  add_match, add_member, goal, score_json, enter_score, enter_status, skip_to, steward, with_server,
+  add_match, enter_score, enter_status, goal, last_second, saturday, score_json, skip_to, steward,
+  with_server,
 }
 
 with scenarios
 
-const kickoff: Str = "2027-03-06T15:00:00Z"
-
 fn live_match() -> Int {
-  id = add_match(kickoff)
-  skip_to(kickoff)
+  id = add_match(saturday)
+  skip_to(saturday)
   id
 }
 
@@ -18,14 +17,14 @@ fn score_of(id: Int) -> Text { steward().get("/matches/{id}").json_at("score") }
 
 test "nothing is entered before kickoff, when the match goes live at 0-0" {
   with_server(() => {
-    id = add_match(kickoff)
-    skip_to("2027-03-06T14:59:59Z")
+    id = add_match(saturday)
+    skip_to(last_second)
     expect steward().get("/matches/{id}").text_at("status") == "upcoming"
     for reply in [goal(id, "home"), enter_score(id, 1, 0), enter_status(id, "finished")] {
       expect reply.status() == 409 and reply.text_at("code") == "not_started"
     }
 
-    skip_to(kickoff)
+    skip_to(saturday)
     expect steward().get("/matches/{id}").text_at("status") == "live"
     expect score_of(id) == score_json(0, 0)
   })

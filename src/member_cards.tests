@@ -3,8 +3,8 @@ import server/scenarios { anonymous }
 import server/test_db
 import ./club {
   add_member, add_steward, add_two_rounds, ann_id, bo_id, cy_id, double, enter_score, enter_status,
-  first_round, goal, kickoffs, member_card_text, pick, play_two_rounds, round_table_text,
-  second_round, skip_to, steward, with_server,
+  first_round, goal, last_second, member_card_text, pick, play_two_rounds, round_table_text,
+  saturday, second_round, skip_to, steward, sunday, with_server,
 }
 
 with scenarios
@@ -112,14 +112,14 @@ test "others see a match as unpicked until its kickoff, but my own id shows me m
     (ann, bo, _) = add_two_rounds()
     _ = [pick(ann, 1, 0, 0), pick(ann, 2, 1, 0), double(ann, 2), pick(bo, 2, 3, 3)]
     for (when, to_ann, to_others) in [
-      ("2030-03-09T14:59:59Z", "0 points, 0 to pick; 1 0-0; 2 1-0 double", "0 points; 1; 2"),
+      (last_second, "0 points, 0 to pick; 1 0-0; 2 1-0 double", "0 points; 1; 2"),
       (
-        kickoffs[0],
+        saturday,
         "100 points, 0 to pick; 1 0-0 100 exact; 2 1-0 double",
         "100 points; 1 0-0 100 exact; 2",
       ),
       (
-        kickoffs[1],
+        sunday,
         "100 points, 0 to pick; 1 0-0 100 exact; 2 1-0 double 0",
         "100 points; 1 0-0 100 exact; 2 1-0 double 0",
       ),
@@ -145,7 +145,7 @@ test "reading a member's card changes nothing, and nobody can send one to its pa
   with_server(() => {
     (ann, bo, _) = add_two_rounds()
     _ = [pick(ann, 1, 0, 0), pick(ann, 2, 1, 0), double(ann, 2)]
-    skip_to(kickoffs[0])
+    skip_to(saturday)
 
     (before, path) = (stored_rows(), "/rounds/{first_round}/cards/{ann_id}")
     card = `{"picks":[{"match_id":2,"score":{"home":9,"away":9}}]}`

@@ -1,7 +1,9 @@
 import json
 import unicode
 import server/scenarios { Reply }
-import ./club { add_match, add_member, pick, refusal_of, renew_token, steward, with_server }
+import ./club {
+  add_match, add_member, pick, refusal_of, renew_token, saturday, steward, with_server,
+}
 
 with scenarios
 
@@ -11,7 +13,7 @@ fn join(name: Str) -> Reply {
 
 fn add_match_against(team: Str) -> Reply {
   body = json.object().put("home_team", "Rovers").put("away_team", team)
-  steward().post("/matches", body.put("kickoff", "2027-03-06T15:00:00Z").finish())
+  steward().post("/matches", body.put("kickoff", saturday).finish())
 }
 
 test "invisible characters don't make a name different, and it's listed as it was typed" {
@@ -71,7 +73,7 @@ test "an account or a team can't have a name that shows as a blank" {
 
 test "accounts and matches that an older build let in go on working, and their names are taken" {
   with_server(() => {
-    id = add_match("2027-03-06T15:00:00Z")
+    id = add_match(saturday)
     expect refusal_of("update fixture set away_team = {"\u{200b}"}") is none
     old_names: [Str; 11] = [
       "An\u{200b}n",

@@ -1,14 +1,14 @@
 import server/scenarios
-import ./club { add_match, add_member, pick, refusal_of, score_json, skip_to, steward, with_server }
+import ./club {
+  add_match, add_member, bo_id, last_second, pick, refusal_of, saturday, score_json, skip_to,
+  steward, with_server,
+}
 
 with scenarios
 
-const kickoff: Str = "2027-03-06T15:00:00Z"
-const last_second: Str = "2027-03-06T14:59:59Z"
-
 test "until kickoff, a pick is hidden from everyone else, and can be changed or withdrawn" {
   with_server(() => {
-    (ann, bo, id) = (add_member("ann"), add_member("bo"), add_match(kickoff))
+    (ann, bo, id) = (add_member("ann"), add_member("bo"), add_match(saturday))
     expect pick(ann, id, 1, 0).status() == 200
     skip_to(last_second)
     expect pick(ann, id, 3, 2).status() == 200
@@ -27,10 +27,10 @@ test "until kickoff, a pick is hidden from everyone else, and can be changed or 
 
 test "from kickoff, picks are visible and fixed" {
   with_server(() => {
-    (ann, bo, id) = (add_member("ann"), add_member("bo"), add_match(kickoff))
+    (ann, bo, id) = (add_member("ann"), add_member("bo"), add_match(saturday))
     _ = pick(ann, id, 3, 2)
-    _ = pick(ann, add_match("2027-03-06T17:30:00Z"), 0, 0)
-    skip_to(kickoff)
+    _ = pick(ann, add_match("2030-03-09T17:30:00Z"), 0, 0)
+    skip_to(saturday)
 
     for reply in [pick(ann, id, 0, 0), pick(bo, id, 0, 0), ann.delete("/matches/{id}/pick")] {
       expect reply.status() == 409 and reply.text_at("code") == "kicked_off"
@@ -44,7 +44,7 @@ test "from kickoff, picks are visible and fixed" {
 
 test "a request that starts before kickoff can't hold its pick back until after" {
   with_server(() => {
-    (ann, id) = (add_member("ann"), add_match(kickoff))
+    (ann, id) = (add_member("ann"), add_match(saturday))
     skip_to(last_second)
     expect pick(ann.with_slow_body(10s), id, 1, 0).text_at("code") == "kicked_off"
   })
@@ -52,12 +52,12 @@ test "a request that starts before kickoff can't hold its pick back until after"
 
 test "the database itself refuses a late pick" {
   with_server(() => {
-    (ann, _, id) = (add_member("ann"), add_member("bo"), add_match(kickoff))
+    (ann, _, id) = (add_member("ann"), add_member("bo"), add_match(saturday))
     _ = pick(ann, id, 3, 2)
     expect refusal_of("update pick set home_goals = 0") is none
 
-    skip_to(kickoff)
-    expect refusal_of("insert into pick values (1, 3, 0, 0)") == 409
+    skip_to(saturday)
+    expect refusal_of("insert into pick values (1, {bo_id}, 0, 0)") == 409
     expect refusal_of("update pick set home_goals = 1") == 409
     expect refusal_of("delete from pick") == 409
   })
@@ -65,7 +65,7 @@ test "the database itself refuses a late pick" {
 
 test "a pick needs a member, a match and a possible score" {
   with_server(() => {
-    (ann, id) = (add_member("ann"), add_match(kickoff))
+    (ann, id) = (add_member("ann"), add_match(saturday))
     expect pick(steward(), id, 1, 0).status() == 403
     expect pick(ann, id + 1, 1, 0).status() == 404
     expect pick(ann, id, -1, 0).status() == 400 and pick(ann, id, 0, 1000).status() == 400
@@ -74,9 +74,9 @@ test "a pick needs a member, a match and a possible score" {
 
 test "a match's picks come in pages" {
   with_server(() => {
-    id = add_match(kickoff)
+    id = add_match(saturday)
     for name in ["ann", "bo"] { _ = pick(add_member(name), id, 1, 0) }
-    skip_to(kickoff)
+    skip_to(saturday)
     first = steward().get("/matches/{id}/picks?limit=1")
     second = steward().get("/matches/{id}/picks?limit=1&after={first.text_at("next")}")
     expect first.text_at("items.0.name") == "ann" and second.text_at("items.0.name") == "bo"

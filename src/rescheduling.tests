@@ -3,15 +3,11 @@ import server/db
 import server/scenarios
 import server/test_db
 import ./club {
-  add_match, add_member, double, doubled_matches, move_match, pick, refusal_of, skip_to, steward,
-  with_server,
+  add_match, add_member, double, doubled_matches, last_second, move_match, next_saturday, pick,
+  refusal_of, saturday, skip_to, steward, sunday, with_server,
 }
 
 with scenarios
-
-const saturday: Str = "2027-03-06T15:00:00Z"
-const sunday: Str = "2027-03-07T15:00:00Z"
-const next_saturday: Str = "2027-03-13T15:00:00Z"
 
 test "a postponed match keeps its picks, and keeps its doubles only within its week" {
   with_server(() => {
@@ -21,9 +17,9 @@ test "a postponed match keeps its picks, and keeps its doubles only within its w
       _ = double(ann, each_id)
     }
 
-    expect move_match(id, sunday).text_at("round") == "2027-03-01"
+    expect move_match(id, sunday).text_at("round") == "2030-03-04"
     expect doubled_matches(ann) == [id, next_week]
-    expect move_match(id, next_saturday).text_at("round") == "2027-03-08"
+    expect move_match(id, next_saturday).text_at("round") == "2030-03-11"
     expect doubled_matches(ann) == [next_week]
     expect ann.get("/picks").int_at("items.size") == 2
 
@@ -85,10 +81,10 @@ test "after kickoff, no route and no statement can move a match, change its pot 
 test "a match can't be moved in its last five seconds, though its pot can change" {
   with_server(() => {
     (in_time, too_late) = (add_match(saturday), add_match(saturday))
-    skip_to("2027-03-06T14:59:54Z")
+    skip_to("2030-03-09T14:59:54Z")
     expect move_match(in_time, sunday).status() == 200
 
-    skip_to("2027-03-06T14:59:55Z")
+    skip_to("2030-03-09T14:59:55Z")
     expect move_match(too_late, sunday).text_at("error") == "That match is about to kick off."
     expect steward().patch("/matches/{too_late}", `{"pot":250}`).status() == 200
   })
@@ -99,7 +95,7 @@ test "a last-instant postponement can't reopen picks that have been shown" {
   with_server(() => {
     (ann, id) = (add_member("ann"), add_match(saturday))
     _ = pick(ann, id, 1, 0)
-    skip_to("2027-03-06T14:59:59Z")
+    skip_to(last_second)
     with db.Pool = db.new_pool(), db.Db = test_db.of_scene() {
       db.transaction_no_retry(tx => {
         tx.execute("update fixture set kickoff = kickoff + interval '1 hour'")
@@ -111,7 +107,7 @@ test "a last-instant postponement can't reopen picks that have been shown" {
       }
     }
 
-    skip_to("2027-03-06T15:00:01Z")
+    skip_to("2030-03-09T15:00:01Z")
     expect steward().get("/matches/{id}/picks").int_at("items.size") == 1
     expect pick(ann, id, 2, 0).status() == 409
   })

@@ -3,15 +3,11 @@ import server/db
 import server/scenarios { count_writes_containing, kill, start }
 import server/test_db
 import ./club {
-  add_match, add_member, double, enter_score, enter_status, goal, move_match, pick, refusal_of,
-  skip_to, steward, table_text, with_server,
+  add_match, add_member, bo_id, double, enter_score, enter_status, goal, last_second, move_match,
+  next_saturday, next_sunday, pick, refusal_of, saturday, skip_to, steward, table_text, with_server,
 }
 
 with scenarios
-
-const saturday: Str = "2027-03-06T15:00:00Z"
-const next_saturday: Str = "2027-03-13T15:00:00Z"
-const next_sunday: Str = "2027-03-14T15:00:00Z"
 
 fn carry() -> Int { steward().get("/standings").int_at("carry") }
 fn carried_into(id: Int) -> Int { steward().get("/matches/{id}/payout").int_at("carried_in") }
@@ -166,14 +162,14 @@ test "of two matches that open a round together, the one that was added first ge
 
 // The pick passes the database's rule in time, and then its commit is held up.
 test "a table that's read while a last-instant pick is committing doesn't lose that pick for good" {
-  held_until = each(saturday, "2027-03-06T15:59:00Z")
+  held_until = each(saturday, "2030-03-09T15:59:00Z")
   with_server(() => {
     (ann, _, id) = (add_member("ann"), add_member("bo"), add_match(saturday))
     _ = pick(ann, id, 0, 0)
-    skip_to("2027-03-06T14:59:59Z")
+    skip_to(last_second)
     with db.Pool = db.new_pool(), db.Db = test_db.of_scene() {
       db.transaction_no_retry(tx => {
-        tx.execute("insert into pick values (1, 3, 1, 1)")
+        tx.execute("insert into pick values (1, {bo_id}, 1, 1)")
         tx.execute("set constraints all immediate")
         expect tx.one<Int>("select count(*) from pick") == 2
         skip_to(held_until)

@@ -3,8 +3,8 @@ import tasks
 import server/scenarios { TestClient }
 import server/test_db
 import ./club {
-  add_two_rounds, ann_id, double, doubled_matches, enter_score, kickoffs, move_match, pick,
-  renew_token, send_card, skip_to, steward, table_text, with_server,
+  add_two_rounds, ann_id, double, doubled_matches, enter_score, move_match, next_saturday, pick,
+  renew_token, saturday, send_card, skip_to, steward, sunday, table_text, with_server,
 }
 
 with scenarios
@@ -19,10 +19,10 @@ fn ann_with_match_away() -> TestClient {
   ann
 }
 
-fn move_back() { expect move_match(1, kickoffs[0]).status() == 200 }
+fn move_back() { expect move_match(1, saturday).status() == 200 }
 
 fn play_match_1() {
-  skip_to(kickoffs[0])
+  skip_to(saturday)
   expect enter_score(1, 1, 0).status() == 200
 }
 
@@ -31,7 +31,7 @@ test "a double returns with its match, by however many moves, and outlasts a new
     ann = ann_with_match_away()
     expect doubled_matches(ann).is_empty()
     expect pick(ann, 1, 2, 0).json_at("is_double") == "false"
-    expect move_match(1, kickoffs[2]).status() == 200 and doubled_matches(ann).is_empty()
+    expect move_match(1, next_saturday).status() == 200 and doubled_matches(ann).is_empty()
 
     move_back()
     expect ann.get("/picks").json_at("items.0")
@@ -86,7 +86,7 @@ test "a match that was doubled in two weeks is doubled in whichever it returns t
   with_server(() => {
     ann = ann_with_match_away()
     expect double(ann, 1).status() == 204
-    for (kickoff, doubled) in [(kickoffs[2], 0), (kickoffs[0], 1), (next_year, 1)] {
+    for (kickoff, doubled) in [(next_saturday, 0), (saturday, 1), (next_year, 1)] {
       expect move_match(1, kickoff).status() == 200 and doubled_matches(ann).size == doubled
     }
 
@@ -110,7 +110,7 @@ test "a double returns sealed if a steward replaced the token as its match was m
     (ann, moved) = simulate(only: [], () => {
       tasks.all(
         () => renew_token("ann", ann_id),
-        () => move_match(1, if is_leaving { next_year } else { kickoffs[0] }),
+        () => move_match(1, if is_leaving { next_year } else { saturday }),
       )
     })
 
@@ -161,7 +161,7 @@ test "moving a match away and back leaves every pick and double as it was" (
       }
     }
 
-    before = picks_of(ann)
+    (before, kickoffs) = (picks_of(ann), [saturday, sunday, next_saturday])
     for at, stops in trips {
       for stop in stops { expect move_match(at + 1, kickoff_at(stop)).status() == 200 }
       expect move_match(at + 1, kickoffs[at]).status() == 200

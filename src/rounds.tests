@@ -1,8 +1,8 @@
 import json
 import server/scenarios { TestClient }
 import ./club {
-  add_member, add_two_rounds, enter_score, enter_status, first_round, play_two_rounds,
-  round_table_text, second_round, kickoffs, skip_to, steward, with_server,
+  add_member, add_two_rounds, enter_score, enter_status, first_round, next_saturday,
+  play_two_rounds, round_table_text, saturday, second_round, skip_to, steward, with_server,
 }
 
 with scenarios
@@ -72,9 +72,9 @@ test "only a member has a season, which lists just the rounds with a live or fin
     expect ann.get("/rounds").body == `{"member_id":2,"rounds":[]}`
     expect steward().get("/rounds").status() == 403
 
-    skip_to(kickoffs[0])
+    skip_to(saturday)
     expect history_text(ann) == ["2030-03-04: 0 0 #1, 0 #1"]
-    skip_to(kickoffs[2])
+    skip_to(next_saturday)
     for id in [1, 2] { _ = enter_status(id, "abandoned") }
     expect history_text(ann) == ["2030-03-11: 0 0 #1, 0 #1"]
   })

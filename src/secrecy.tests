@@ -3,8 +3,8 @@
 import server/scenarios { TestClient, anonymous }
 import server/two_worlds { Worlds }
 import ./club {
-  add_match, add_member, ann_id, member_card_text, card_text, double, doubled_matches, enter_score,
-  enter_status, expect_refused, goal, move_match, pick, renew_own_token, renew_token, send_card,
+  add_match, add_member, ann_id, card_text, double, doubled_matches, enter_score, enter_status,
+  expect_refused, goal, member_card_text, move_match, pick, renew_own_token, renew_token, send_card,
   skip_to, steward, with_server, with_token,
 }
 
@@ -160,7 +160,7 @@ test "a steward who replaces a member's token learns nothing by acting as them" 
     // The outsiders have to be named before the token exists, so the scene sends its requests.
     hide(edit worlds, secret, ann, [steward(), with_token("impostor", "not issued yet")])
     expect ann.get("/picks").status() == 200
-    var impostor = renew_token("impostor", 2)
+    var impostor = renew_token("impostor", ann_id)
     expect impostor.get("/picks").int_at("items.size") == 1
     impostor = renew_own_token("impostor", impostor)
     expect impostor.get("/picks").int_at("items.size") == 1
@@ -190,9 +190,9 @@ test "a steward who replaces a member's token learns nothing from a double that 
     (ann, _) = start_weekend()
     hide(edit worlds, secret, ann, [steward(), with_token("impostor", "not issued yet")])
     expect ann.get("/picks").status() == 200
-    early = if is_replaced_first { some(renew_token("impostor", 2)) } else { none }
+    early = if is_replaced_first { some(renew_token("impostor", ann_id)) } else { none }
     expect move_match(imminent, "2027-03-14T15:00:00Z").status() == 200
-    impostor = early else renew_token("impostor", 2)
+    impostor = early else renew_token("impostor", ann_id)
 
     // Marking it in its new week unseals just that week's double.
     expect send_card(impostor, [(imminent, 5, 5)], imminent, "2027-03-14").status() == 200
@@ -210,7 +210,7 @@ test "a steward who replaces a member's token learns nothing from their card, or
     (ann, _) = start_weekend()
     hide(edit worlds, secret, ann, [steward(), with_token("impostor", "not issued yet")])
     expect ann.get("/picks").status() == 200
-    impostor = renew_token("impostor", 2)
+    impostor = renew_token("impostor", ann_id)
     expect card_text(impostor, week) == "100 points, 2 to pick; 1 1-0 100 exact; 2; 3"
     expect member_card_text(impostor, week, ann_id) == card_text(impostor, week)
     for id in [on_sunday, imminent] {

@@ -1,8 +1,9 @@
 import json
 import server/scenarios { Reply }
 import ./club {
-  add_two_rounds, card_text, enter_score, enter_status, expect_refused, first_round, kickoffs,
-  move_match, renew_token, second_round, send_card, skip_to, steward, with_server,
+  add_two_rounds, ann_id, card_text, enter_score, enter_status, expect_refused, first_round,
+  move_match, next_sunday, renew_token, saturday, second_round, send_card, skip_to, steward, sunday,
+  with_server,
 }
 
 with scenarios
@@ -49,7 +50,7 @@ test "after a kickoff, a card may repeat that match's pick and double, but not c
   with_server(() => {
     (ann, bo, cy) = add_two_rounds()
     _ = [send_card(ann, [(1, 2, 0), (2, 1, 1)], 1), send_card(cy, [(1, 2, 0)])]
-    skip_to(kickoffs[0])
+    skip_to(saturday)
     expect picks_text(send_card(ann, [(1, 2, 0), (2, 0, 1)], 1)) == "1 2-0 double; 2 0-1"
     expect_refused(send_card(ann, [(2, 2, 2), (1, 3, 0)]), "kicked_off", 1)
     expect_refused(send_card(ann, [(2, 2, 2)], 2), "double_used", 2)
@@ -67,13 +68,13 @@ test "a card is answered as if sealed picks weren't there, and keeps a sealed do
   with_server(() => {
     (first, _, _) = add_two_rounds()
     _ = send_card(first, [(1, 1, 0), (2, 1, 1)], 1)
-    ann = renew_token("ann", 2)
+    ann = renew_token("ann", ann_id)
     expect card_text(ann, first_round) == "0 points, 2 to pick; 1; 2"
     expect_refused(send_card(ann, [], 2), "no_pick", 2)
     expect picks_text(send_card(ann, [(1, 2, 0)])) == "1 2-0"
     expect card_text(ann, first_round) == "0 points, 1 to pick; 1 2-0; 2"
 
-    skip_to(kickoffs[1])
+    skip_to(sunday)
     _ = [enter_score(1, 1, 0), enter_score(2, 1, 1)]
     for id in [1, 2] { _ = enter_status(id, "finished") }
     expect card_text(ann, first_round) == "300 points, 0 to pick; 1 2-0 double 200; 2 1-1 100 exact"
@@ -83,7 +84,7 @@ test "a card is answered as if sealed picks weren't there, and keeps a sealed do
 test "a postponed match is on the card of its new round" {
   with_server(() => {
     (ann, _, _) = add_two_rounds()
-    _ = [send_card(ann, [(1, 2, 0), (2, 1, 1)], 2), move_match(2, "2030-03-17T15:00:00Z")]
+    _ = [send_card(ann, [(1, 2, 0), (2, 1, 1)], 2), move_match(2, next_sunday)]
     expect_refused(send_card(ann, [(1, 2, 0), (2, 1, 1)], 2), "not_in_round", 2)
     expect card_text(ann, first_round) == "0 points, 0 to pick; 1 2-0"
     expect card_text(ann, second_round) == "0 points, 1 to pick; 3; 2 1-1"

@@ -4,17 +4,16 @@ import tasks
 import server/scenarios { TestClient, anonymous }
 import server/test_db
 import ./club {
-  add_match, add_member, add_steward, double, doubled_matches, goal, hold_picks, pick,
-  renew_own_token, renew_token, skip_to, steward, table_text, with_server, with_token,
+  add_match, add_member, add_steward, ann_id, double, doubled_matches, goal, hold_picks,
+  next_saturday, pick, renew_own_token, renew_token, saturday, skip_to, steward, sunday, table_text,
+  with_server, with_token,
 }
 
 with scenarios
 
-const kickoff: Str = "2027-03-06T15:00:00Z"
-
 // She has picked 1-0 on match 1, and doubled it.
 fn add_ann() -> TestClient {
-  (ann, id) = (add_member("ann"), add_match(kickoff))
+  (ann, id) = (add_member("ann"), add_match(saturday))
   _ = [pick(ann, id, 1, 0), double(ann, id)]
   ann
 }
@@ -32,10 +31,10 @@ test "a member replaces their own token, and only the new one shows their pick" 
 test "a steward can't unseal a member's pick by replacing the token again as that member" {
   with_server(() => {
     _ = add_ann()
-    impostor = renew_own_token("impostor", renew_token("impostor", 2))
+    impostor = renew_own_token("impostor", renew_token("impostor", ann_id))
     expect impostor.get("/picks").int_at("items.size") == 0
 
-    skip_to(kickoff)
+    skip_to(saturday)
     _ = goal(1, "home")
     expect table_text() == "1 ann 200 1"
   })
@@ -44,11 +43,11 @@ test "a steward can't unseal a member's pick by replacing the token again as tha
 test "replacing your own token seals and unseals nothing, whatever is sealed already" {
   with_server(() => {
     first = add_member("ann")
-    ids = ["06", "13", "20", "27"].map(day => add_match("2027-03-{day}T15:00:00Z"))
+    ids = ["09", "16", "23", "30"].map(day => add_match("2030-03-{day}T15:00:00Z"))
     for id in ids[..3] { _ = [pick(first, id, 1, 0), double(first, id)] }
 
     // That leaves a sealed pick, a sealed double, a double that was marked again and a new one.
-    ann = renew_token("ann", 2)
+    ann = renew_token("ann", ann_id)
     for id in ids[1..] { _ = pick(ann, id, 2, 0) }
     for id in ids[2..] { _ = double(ann, id) }
     (shown, stored) =
@@ -104,7 +103,7 @@ test "whoever has a lost token can't keep the account by replacing it as a stewa
   with_server(() => {
     finder = add_ann()
     (renewal, ann) = simulate(only: [], () => {
-      tasks.all(() => finder.post("/token", ""), () => renew_token("ann", 2))
+      tasks.all(() => finder.post("/token", ""), () => renew_token("ann", ann_id))
     })
 
     expect ann.get("/picks").int_at("items.size") == 0
@@ -181,7 +180,7 @@ test "once a member has replaced their token, none that a steward has or gets sh
   set_time_limit(2m)
   with_server(() => {
     var latest = add_member("ann"), copies = List<TestClient>()
-    for day in ["06", "07", "08"] { _ = add_match("2027-03-{day}T15:00:00Z") }
+    for kickoff in [saturday, sunday, next_saturday] { _ = add_match(kickoff) }
 
     for (plays, tricks) in turns {
       ann = renew_own_token("ann", latest)
@@ -191,14 +190,14 @@ test "once a member has replaced their token, none that a steward has or gets sh
       }
 
       expect_no_secrets([latest])
-      copies.push(replace(edit latest, renew_token("steward", 2)))
+      copies.push(replace(edit latest, renew_token("steward", ann_id)))
       for trick in tricks {
         expect_no_secrets([latest])
         match trick {
           :pick(id) => expect pick(latest, id, 9, 9).status() == 200
           :replace_as_member =>
             copies.push(replace(edit latest, renew_own_token("steward", latest)))
-          :replace_as_steward => copies.push(replace(edit latest, renew_token("steward", 2)))
+          :replace_as_steward => copies.push(replace(edit latest, renew_token("steward", ann_id)))
         }
       }
 
@@ -217,12 +216,12 @@ test "a member's change that was held up isn't saved after their token's replace
     ("DELETE", "/matches/1/pick", ""),
     ("PUT", "/matches/2/double", ""),
     ("DELETE", "/matches/1/double", ""),
-    ("PUT", "/rounds/2027-03-06/card", `{"picks":[{"match_id":1,"score":{"home":9,"away":9}}]}`),
+    ("PUT", "/rounds/2030-03-09/card", `{"picks":[{"match_id":1,"score":{"home":9,"away":9}}]}`),
   )
   is_own = each(false, true)
   with_server(() => {
     ann = add_ann()
-    _ = pick(ann, add_match(kickoff), 1, 0)
+    _ = pick(ann, add_match(saturday), 1, 0)
     before = stored_picks()
     (_, status, when_answered) = tasks.all(
       () => hold_picks(800ms),
@@ -232,7 +231,12 @@ test "a member's change that was held up isn't saved after their token's replace
       },
       () => {
         scenarios.wait(400ms)
-        _ = if is_own { renew_own_token("successor", ann) } else { renew_token("successor", 2) }
+        _ = if is_own {
+          renew_own_token("successor", ann)
+        } else {
+          renew_token("successor", ann_id)
+        }
+
         stored_picks()
       },
     )

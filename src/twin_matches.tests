@@ -2,13 +2,11 @@
 import tasks
 import server/scenarios { Reply }
 import ./club {
-  add_member, add_steward, match_json, move_match, pick, refusal_of, steward, with_server,
+  add_member, add_steward, match_json, move_match, next_saturday, pick, refusal_of, saturday,
+  steward, with_server,
 }
 
 with scenarios
-
-const saturday: Str = "2030-03-09T15:00:00Z"
-const next_saturday: Str = "2030-03-16T15:00:00Z"
 
 fn add(home_team: Str, away_team: Str, kickoff: Str) -> Reply {
   steward().post("/matches", match_json(home_team, away_team, kickoff))

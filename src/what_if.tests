@@ -1,13 +1,10 @@
 import server/scenarios { TestClient }
 import ./club {
-  add_match, add_member, enter_score, enter_status, goal, pick, skip_to, steward, table_text,
-  with_server,
+  add_match, add_member, enter_score, enter_status, goal, next_saturday, pick, saturday, skip_to,
+  steward, table_text, with_server,
 }
 
 with scenarios
-
-const saturday: Str = "2027-03-06T15:00:00Z"
-const next_saturday: Str = "2027-03-13T15:00:00Z"
 
 fn outlook_text(member: TestClient, id: Int) -> Text {
   shown = json.decode<Outlook>(member.get("/matches/{id}/what-if").body)
