@@ -4,10 +4,10 @@ import server/db
 import server/scenarios { TestClient, anonymous }
 import server/test_db
 import ./club {
-  add_match, add_member, add_steward, ann_id, double, doubled_matches, pick, refusal_of,
-  renew_own_token, renew_token, saturday, score_json, skip_to, steward, sunday, table_text,
-  with_server, with_token,
+  add_match, add_member, add_steward, ann_id, double, doubled_matches, pick, renew_own_token,
+  renew_token, saturday, score_json, skip_to, steward, sunday, table_text, with_server, with_token,
 }
+import ./stored { refusal_of, run_sql }
 
 with scenarios
 
@@ -160,7 +160,7 @@ test "a steward's change that was held up isn't saved after their token's replac
     sam = add_steward("sam")
 
     // In a small table the two would share an index page, and Postgres would see a conflict.
-    _ = refusal_of("""
+    run_sql("""
       insert into account (name, name_key, role) select n, n, 'member' from generate_series(1, 2000) n
       """)
     (_, status, was_added_by_then) = tasks.all(

@@ -2,9 +2,9 @@
 import time { Date }
 import server/scenarios { Reply, TestClient }
 import ./club {
-  add_two_rounds, ann_id, move_match, new_match, refusal_of, saturday, send_card, steward,
-  with_server,
+  add_two_rounds, ann_id, move_match, new_match, saturday, send_card, steward, with_server,
 }
+import ./stored { run_sql }
 
 with scenarios
 
@@ -22,11 +22,10 @@ test "a kickoff can't be after the year 9999, in UTC" {
 test "a match that an older build put after the year 9999 can be given a pot, or moved back" {
   with_server(() => {
     _ = add_two_rounds()
-    expect refusal_of("""
+    run_sql("""
       update fixture set kickoff = '10000-01-01T11:59:59Z', day = '9999-12-31', round = '9999-12-27'
       where id = 1
       """)
-      is none
     expect steward().patch("/matches/1", `{"pot":5}`).int_at("pot") == 5
     expect move_match(1, saturday).status() == 200
   })

@@ -1,23 +1,12 @@
 // A card is saved whole or not at all, whatever else happens at that moment.
 import tasks
 import server/scenarios { Reply, TestClient, wait }
-import server/test_db
 import ./club {
-  add_two_rounds, expect_refused, hold_picks, move_match, next_sunday, send_card, skip_to, steward,
-  with_server,
+  add_two_rounds, expect_refused, move_match, next_sunday, send_card, skip_to, steward, with_server,
 }
+import ./stored { hold_picks, stored_picks }
 
 with scenarios
-
-// Each is a match, its home goals, and a star if it's doubled.
-fn stored_text() -> Text {
-  test_db.rows("""
-    select fixture_id || ':' || home_goals || case when is_double then '*' else '' end
-    from pick order by fixture_id
-    """)
-    .filter_map(row => row[0])
-    .join(" ")
-}
 
 // She has picked 0-0 on matches 1 and 2, and doubled the first.
 fn add_ann() -> TestClient {
@@ -44,21 +33,21 @@ fn send_late_card(picks: [(Int, Int, Int)], doubled: Int?) -> Reply {
 test "a card that's held up past a kickoff can't change that match's pick, and says which it is" {
   with_server(() => {
     expect_refused(send_late_card([(2, 2, 0), (1, 1, 0)], none), "kicked_off", 1)
-    expect stored_text() == "1:0* 2:0"
+    expect stored_picks() == "1 0-0 double; 2 0-0"
   })
 }
 
 test "a card that's held up past its double's kickoff can't move the double" {
   with_server(() => {
     expect_refused(send_late_card([(2, 2, 0)], 2), "double_used", 2)
-    expect stored_text() == "1:0* 2:0"
+    expect stored_picks() == "1 0-0 double; 2 0-0"
   })
 }
 
 test "a card that's held up past a kickoff is saved if it only repeats that match" {
   with_server(() => {
     expect send_late_card([(1, 0, 0), (2, 2, 0)], 1).status() == 200
-    expect stored_text() == "1:0* 2:2"
+    expect stored_picks() == "1 0-0 double; 2 2-0"
   })
 }
 
@@ -82,7 +71,7 @@ test "a held-up card can't change a pick that was shown after its kickoff was br
 
     expect shown.int_at("items.0.score.home") == 0
     expect_refused(sent, "kicked_off", 1)
-    expect stored_text() == "1:0* 2:0"
+    expect stored_picks() == "1 0-0 double; 2 0-0"
   })
 }
 
@@ -101,11 +90,11 @@ test "a card that comes as a match is postponed or canceled is saved before that
 
     expect changed.status() == if is_canceled { 204 } else { 200 }
     if sent.status() == 200 {
-      first: Str = if doubled == 1 { "1:1*" } else { "1:1" }
-      expect stored_text() == if is_canceled { "{first}" } else { "{first} 2:2" }
+      first: Str = if doubled == 1 { "1 1-0 double" } else { "1 1-0" }
+      expect stored_picks() == if is_canceled { "{first}" } else { "{first}; 2 2-0" }
     } else {
       expect_refused(sent, "not_in_round", 2)
-      expect stored_text() == ""
+      expect stored_picks() == ""
     }
   })
 }
@@ -123,8 +112,8 @@ test "two cards at once are saved one after the other, and never mixed" {
     })
 
     expect first.status() == 200 and second.status() == 200
-    expect stored_text() == "1:1* 2:0"
-      or stored_text() == if is_doubled { "1:0 2:2*" } else { "1:0* 2:2" }
+    expect stored_picks() == "1 1-0 double; 2 0-0"
+      or stored_picks() == if is_doubled { "1 0-0; 2 2-0 double" } else { "1 0-0 double; 2 2-0" }
   })
 }
 
@@ -132,8 +121,8 @@ test "whatever fails, a card is saved whole or not at all" {
   with_server(() => {
     ann = add_ann()
     sent = simulate(() => send_card(ann, [(1, 1, 0), (2, 2, 0)], 2))
-    if sent.end is :status(200) or stored_text() != "1:0* 2:0" {
-      expect stored_text() == "1:1 2:2*"
+    if sent.end is :status(200) or stored_picks() != "1 0-0 double; 2 0-0" {
+      expect stored_picks() == "1 1-0; 2 2-0 double"
     }
   })
 }

@@ -1,10 +1,9 @@
 // Helpers for scenes, which run the real server beside an empty database, on a simulated network
 // and clock. The clock starts on Monday 2027-03-01, just after 09:00 UTC.
 import json
-import sql
 import time
 import server/db { Schema }
-import server/scenarios { Reply, TestClient, as_user, checkpoint, move_clock, wait }
+import server/scenarios { Reply, TestClient, as_user, checkpoint, move_clock }
 import server/test_db
 import ./database
 import ./main
@@ -113,26 +112,6 @@ pub fn doubled_matches(member: TestClient) -> List<Int> {
   }
 
   ids
-}
-
-// Sends a statement straight to the database, as a faulty route might, and returns its error's
-// status.
-pub fn refusal_of(statement: sql.Statement) -> u16? {
-  with db.Pool = db.new_pool(), db.Db = test_db.of_scene() {
-    _ = db.execute(statement) catch e { return e.status }
-  }
-
-  none
-}
-
-// Makes anyone who changes a pick wait.
-pub fn hold_picks(duration: Duration) {
-  with db.Pool = db.new_pool(), db.Db = test_db.of_scene() {
-    db.transaction_no_retry(tx => {
-      _ = tx.all<Int>("select fixture_id from pick for update")
-      wait(duration)
-    })
-  }
 }
 
 pub fn move_match(id: Int, kickoff: Str) -> Reply {

@@ -1,10 +1,10 @@
 import tasks
 import server/scenarios { TestClient }
-import server/test_db
 import ./club {
-  add_match, add_member, ann_id, double, doubled_matches, goal, pick, refusal_of, renew_token,
-  saturday, skip_to, steward, sunday, table_text, with_server,
+  add_match, add_member, ann_id, double, doubled_matches, goal, pick, renew_token, saturday,
+  skip_to, steward, sunday, table_text, with_server,
 }
+import ./stored { refusal_of, stored_doubles }
 
 with scenarios
 
@@ -128,11 +128,10 @@ type Play = pick | withdraw | double | undouble
 data Step { loses_token_first: Bool, play: Play, id: MatchId }
 type Steps = List<Step> where it.size <= 8
 
-// This looks at the doubles that count, whether or not a token shows them.
 fn expect_doubles_kept(action: fn()) {
-  before = test_db.rows("select fixture_id from pick where is_double order by fixture_id")
+  before = stored_doubles()
   action()
-  expect test_db.rows("select fixture_id from pick where is_double order by fixture_id") == before
+  expect stored_doubles() == before
 }
 
 test "whatever came before, a new score or a new token leaves a member's doubles where they are" (

@@ -2,9 +2,10 @@
 import tasks
 import server/scenarios { Reply, TestClient, wait }
 import ./club {
-  add_steward, add_two_rounds, bo_id, card_text, double, first_round, hold_picks, pick, renew_token,
-  send_card, skip_to, with_server,
+  add_steward, add_two_rounds, bo_id, card_text, double, first_round, pick, renew_token, send_card,
+  skip_to, with_server,
 }
+import ./stored { hold_picks }
 
 with scenarios
 

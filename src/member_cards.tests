@@ -1,11 +1,11 @@
 // Reads cards by their member's id.
 import server/scenarios { anonymous }
-import server/test_db
 import ./club {
   add_member, add_steward, add_two_rounds, ann_id, bo_id, cy_id, double, enter_score, enter_status,
-  first_round, goal, last_second, member_card_text, pick, play_two_rounds, round_table_text,
-  saturday, second_round, skip_to, steward, sunday, with_server,
+  first_round, goal, last_second, member_card_text, move_match, pick, play_two_rounds,
+  round_table_text, saturday, second_round, skip_to, steward, sunday, with_server,
 }
+import ./stored { stored_rows }
 
 with scenarios
 
@@ -133,18 +133,13 @@ test "others see a match as unpicked until its kickoff, but my own id shows me m
   })
 }
 
-fn stored_rows() -> List<List<List<Text?>>> {
-  [
-    test_db.rows("select account::text from account order by id"),
-    test_db.rows("select fixture::text from fixture order by id"),
-    test_db.rows("select pick::text from pick order by fixture_id, member_id"),
-  ]
-}
-
 test "reading a member's card changes nothing, and nobody can send one to its path" {
   with_server(() => {
     (ann, bo, _) = add_two_rounds()
     _ = [pick(ann, 1, 0, 0), pick(ann, 2, 1, 0), double(ann, 2)]
+
+    // Her double on match 3 is left waiting.
+    _ = [pick(ann, 3, 1, 0), double(ann, 3), move_match(3, "2031-03-09T15:00:00Z")]
     skip_to(saturday)
 
     (before, path) = (stored_rows(), "/rounds/{first_round}/cards/{ann_id}")

@@ -1,9 +1,8 @@
 import json
 import unicode
 import server/scenarios { Reply }
-import ./club {
-  add_match, add_member, pick, refusal_of, renew_token, saturday, steward, with_server,
-}
+import ./club { add_match, add_member, pick, renew_token, saturday, steward, with_server }
+import ./stored { run_sql }
 
 with scenarios
 
@@ -74,7 +73,7 @@ test "an account or a team can't have a name that shows as a blank" {
 test "accounts and matches that an older build let in go on working, and their names are taken" {
   with_server(() => {
     id = add_match(saturday)
-    expect refusal_of("update fixture set away_team = {"\u{200b}"}") is none
+    run_sql("update fixture set away_team = {"\u{200b}"}")
     old_names: [Str; 11] = [
       "An\u{200b}n",
       "Ann",
@@ -89,10 +88,9 @@ test "accounts and matches that an older build let in go on working, and their n
       "Cy\u{a0} Lee",
     ]
     for name in old_names {
-      expect refusal_of("""
+      run_sql("""
         insert into account (name, name_key, role) values ({name}, {unicode.name_key(name)}, 'member')
         """)
-        is none
     }
 
     // The second start finds the keys as the first left them.

@@ -1,8 +1,9 @@
 import server/scenarios
 import ./club {
-  add_match, add_member, bo_id, last_second, pick, refusal_of, saturday, score_json, skip_to,
-  steward, with_server,
+  add_match, add_member, bo_id, last_second, pick, saturday, score_json, skip_to, steward,
+  with_server,
 }
+import ./stored { refusal_of }
 
 with scenarios
 

@@ -4,8 +4,9 @@ import server/scenarios
 import server/test_db
 import ./club {
   add_match, add_member, double, doubled_matches, last_second, move_match, next_saturday, pick,
-  refusal_of, saturday, skip_to, steward, sunday, with_server,
+  saturday, skip_to, steward, sunday, with_server,
 }
+import ./stored { refusal_of }
 
 with scenarios
 

@@ -4,8 +4,9 @@ import server/scenarios { count_writes_containing, kill, start }
 import server/test_db
 import ./club {
   add_match, add_member, bo_id, double, enter_score, enter_status, goal, last_second, move_match,
-  next_saturday, next_sunday, pick, refusal_of, saturday, skip_to, steward, table_text, with_server,
+  next_saturday, next_sunday, pick, saturday, skip_to, steward, table_text, with_server,
 }
+import ./stored { run_sql }
 
 with scenarios
 
@@ -14,7 +15,7 @@ fn carried_into(id: Int) -> Int { steward().get("/matches/{id}/payout").int_at("
 
 // A statement's words are only sent once on each connection, but its values are sent each time. So
 // matches get ids that nothing else has, and the reads of their picks are counted by those.
-fn use_rare_match_ids() { _ = refusal_of("select setval('fixture_id_seq', 987654000)") }
+fn use_rare_match_ids() { run_sql("select setval('fixture_id_seq', 987654000)") }
 fn times_sent(id: Int) -> Int { count_writes_containing("{id}") }
 
 test "the table follows the goals, and outlasts a restart" {

@@ -1,11 +1,11 @@
 // A double is handed back when its match leaves the week, and is on it again if that returns.
 import tasks
 import server/scenarios { TestClient }
-import server/test_db
 import ./club {
   add_two_rounds, ann_id, double, doubled_matches, enter_score, move_match, next_saturday, pick,
   renew_token, saturday, send_card, skip_to, steward, sunday, table_text, with_server,
 }
+import ./stored { stored_picks }
 
 with scenarios
 
@@ -137,14 +137,6 @@ table kickoff_at(stop: Stop) -> Str {
   :next_year   => next_year
 }
 
-// What Ann is shown, and what counts.
-fn picks_of(ann: TestClient) -> (Text, List<List<Text?>>) {
-  (
-    ann.get("/picks").body,
-    test_db.rows("select fixture_id, home_goals, away_goals, is_double from pick order by 1"),
-  )
-}
-
 test "moving a match away and back leaves every pick and double as it was" (
   plays: Plays,
   trips: [Stops; 3],
@@ -161,11 +153,12 @@ test "moving a match away and back leaves every pick and double as it was" (
       }
     }
 
-    (before, kickoffs) = (picks_of(ann), [saturday, sunday, next_saturday])
+    (shown, counted) = (ann.get("/picks").body, stored_picks())
+    kickoffs = [saturday, sunday, next_saturday]
     for at, stops in trips {
       for stop in stops { expect move_match(at + 1, kickoff_at(stop)).status() == 200 }
       expect move_match(at + 1, kickoffs[at]).status() == 200
-      expect picks_of(ann) == before
+      expect ann.get("/picks").body == shown and stored_picks() == counted
     }
   })
 }

@@ -2,12 +2,12 @@
 import json
 import tasks
 import server/scenarios { TestClient, anonymous }
-import server/test_db
 import ./club {
-  add_match, add_member, add_steward, ann_id, double, doubled_matches, goal, hold_picks,
-  next_saturday, pick, renew_own_token, renew_token, saturday, skip_to, steward, sunday, table_text,
-  with_server, with_token,
+  add_match, add_member, add_steward, ann_id, double, doubled_matches, goal, next_saturday, pick,
+  renew_own_token, renew_token, saturday, skip_to, steward, sunday, table_text, with_server,
+  with_token,
 }
+import ./stored { hold_picks, stored_picks, stored_rows }
 
 with scenarios
 
@@ -40,6 +40,10 @@ test "a steward can't unseal a member's pick by replacing the token again as tha
   })
 }
 
+fn rows_but_accounts() -> List<Text> {
+  stored_rows().filter(row => not row.starts_with("account "))
+}
+
 test "replacing your own token seals and unseals nothing, whatever is sealed already" {
   with_server(() => {
     first = add_member("ann")
@@ -50,12 +54,11 @@ test "replacing your own token seals and unseals nothing, whatever is sealed alr
     ann = renew_token("ann", ann_id)
     for id in ids[1..] { _ = pick(ann, id, 2, 0) }
     for id in ids[2..] { _ = double(ann, id) }
-    (shown, stored) =
-      (ann.get("/picks").body, test_db.rows("select * from pick order by fixture_id"))
+    (shown, before) = (ann.get("/picks").body, rows_but_accounts())
 
     renewed = renew_own_token("ann", ann)
     expect renewed.get("/picks").body == shown and doubled_matches(renewed) == ids[2..]
-    expect test_db.rows("select * from pick order by fixture_id") == stored
+    expect rows_but_accounts() == before
   })
 }
 
@@ -204,10 +207,6 @@ test "once a member has replaced their token, none that a steward has or gets sh
       expect_no_secrets(copies + [latest])
     }
   })
-}
-
-fn stored_picks() -> List<List<Text?>> {
-  test_db.rows("select fixture_id, home_goals, is_double from pick order by fixture_id")
 }
 
 test "a member's change that was held up isn't saved after their token's replacement is answered" {

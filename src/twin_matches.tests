@@ -2,9 +2,10 @@
 import tasks
 import server/scenarios { Reply }
 import ./club {
-  add_member, add_steward, match_json, move_match, next_saturday, pick, refusal_of, saturday,
-  steward, with_server,
+  add_member, add_steward, match_json, move_match, next_saturday, pick, saturday, steward,
+  with_server,
 }
+import ./stored { run_sql }
 
 with scenarios
 
@@ -42,11 +43,10 @@ test "a retry with the same idempotency key gets the first reply, even if it's s
 test "twins and a team against itself that an older build let in go on working" {
   with_server(() => {
     for away_team in ["City", "CITY", "Rovers"] {
-      expect refusal_of("""
+      run_sql("""
         insert into fixture (home_team, away_team, kickoff, day, round, pot)
         values ('Rovers', {away_team}, '2030-03-09T15:00:00Z', '2030-03-09', '2030-03-04', 100)
         """)
-        is none
     }
 
     ann = add_member("ann")
