@@ -9,7 +9,7 @@ import ./stored { hold_picks, stored_picks }
 with scenarios
 
 // She has picked 0-0 on matches 1 and 2, and doubled the first.
-fn add_ann() -> TestClient {
+fn ann_with_card() -> TestClient {
   ann = add_two_rounds().0
   expect send_card(ann, [(1, 0, 0), (2, 0, 0)], 1).status() == 200
   ann
@@ -17,7 +17,7 @@ fn add_ann() -> TestClient {
 
 // Ann's card arrives before match 1 kicks off, and waits for a lock until after.
 fn send_late_card(picks: [(Int, Int, Int)], doubled: Int?) -> Reply {
-  ann = add_ann()
+  ann = ann_with_card()
   skip_to("2030-03-09T14:59:59.500Z")
   (_, sent) = tasks.all(
     () => hold_picks(800ms),
@@ -53,7 +53,7 @@ test "a card that's held up past a kickoff is saved if it only repeats that matc
 
 test "a held-up card can't change a pick that was shown after its kickoff was brought forward" {
   with_server(() => {
-    ann = add_ann()
+    ann = ann_with_card()
     skip_to("2030-03-09T12:00:00Z")
     (_, sent, shown) = tasks.all(
       () => hold_picks(900ms),
@@ -103,7 +103,7 @@ test "a card that comes as a match is postponed or canceled is saved before that
 test "two cards at once are saved one after the other, and never mixed" {
   is_doubled = each(false, true)
   with_server(() => {
-    ann = add_ann()
+    ann = ann_with_card()
     (first, second) = simulate(only: [], () => {
       tasks.all(
         () => send_card(ann, [(1, 1, 0), (2, 0, 0)], if is_doubled { 1 } else { none }),
@@ -119,7 +119,7 @@ test "two cards at once are saved one after the other, and never mixed" {
 
 test "whatever fails, a card is saved whole or not at all" {
   with_server(() => {
-    ann = add_ann()
+    ann = ann_with_card()
     sent = simulate(() => send_card(ann, [(1, 1, 0), (2, 2, 0)], 2))
     if sent.end is :status(200) or stored_picks() != "1 0-0 double; 2 0-0" {
       expect stored_picks() == "1 1-0; 2 2-0 double"

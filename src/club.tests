@@ -183,6 +183,13 @@ fn describe_card(reply: Reply) -> Text {
   parts.join("; ")
 }
 
+// Adds Ann and match 1, which is on `saturday`. She picks 1-0, and doubles it.
+pub fn ann_with_double() -> TestClient {
+  (ann, id) = (add_member("ann"), add_match(saturday))
+  expect pick(ann, id, 1, 0).status() == 200 and double(ann, id).status() == 204
+  ann
+}
+
 // ## Two rounds
 // Matches 1 and 2 are on `saturday` and `sunday`, and match 3 is on `next_saturday`.
 

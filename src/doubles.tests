@@ -1,9 +1,10 @@
 import tasks
 import server/scenarios { TestClient }
 import ./club {
-  add_match, add_member, ann_id, double, doubled_matches, goal, pick, renew_token, saturday,
-  skip_to, steward, sunday, table_text, with_server,
+  add_match, add_member, ann_id, ann_with_double, double, doubled_matches, goal, pick, renew_token,
+  saturday, skip_to, steward, sunday, table_text, with_server,
 }
+import ./plays { MatchId, Play, send_play }
 import ./stored { refusal_of, stored_doubles }
 
 with scenarios
@@ -78,10 +79,9 @@ test "the database itself refuses a second double, even under another week" {
   })
 }
 
-// Ann picks 1-0 on match 1 and doubles it, and a steward replaces her token.
+// A steward replaces Ann's token after she has doubled match 1.
 fn ann_with_sealed_double() -> TestClient {
-  ann = add_member("ann")
-  expect double(ann, picked_match(ann, saturday)).status() == 204
+  _ = ann_with_double()
   renew_token("ann", ann_id)
 }
 
@@ -122,9 +122,6 @@ test "a sealed double that was kept goes when the new pick is withdrawn" {
   })
 }
 
-// The first two matches are in one week, and the last is in the next.
-type MatchId = Int where 1 <= it <= 3
-type Play = pick | withdraw | double | undouble
 data Step { loses_token_first: Bool, play: Play, id: MatchId }
 type Steps = List<Step> where it.size <= 8
 
@@ -140,15 +137,15 @@ test "whatever came before, a new score or a new token leaves a member's doubles
   set_time_limit(2m)
   with_server(() => {
     var ann = add_member("ann")
-    for kickoff in [saturday, sunday, next_monday] { _ = double(ann, picked_match(ann, kickoff)) }
+    kickoffs = [saturday, sunday, next_monday]
+    for kickoff in kickoffs { _ = double(ann, picked_match(ann, kickoff)) }
 
     for goals, Step { loses_token_first, play, id } in steps {
       if loses_token_first { expect_doubles_kept(() => ann = renew_token("ann", ann_id)) }
-      match play {
-        :pick => expect_doubles_kept(() => { expect pick(ann, id, goals, 1).status() == 200 })
-        :withdraw => _ = ann.delete("/matches/{id}/pick")
-        :double => _ = double(ann, id)
-        :undouble => _ = ann.delete("/matches/{id}/double")
+      if play is :pick {
+        expect_doubles_kept(() => { expect pick(ann, id, goals, 1).status() == 200 })
+      } else {
+        _ = send_play(ann, play, id, (goals, 1), kickoffs[id - 1][..10])
       }
     }
 

@@ -5,21 +5,18 @@ import ./club {
   add_steward, add_two_rounds, bo_id, card_text, double, first_round, pick, renew_token, send_card,
   skip_to, with_server,
 }
+import ./plays { Play, send_play }
 import ./stored { hold_picks }
 
 with scenarios
 
-type Change = pick | withdraw | double | undouble | card | replace_token
+// A change is a place in `Play.all`. The one past its end replaces the member's token.
+type Change = Int where 0 <= it <= Play.all.size
 
-fn send(member: TestClient, change: Change) -> Reply {
-  match change {
-    :pick => pick(member, 2, 1, 0)
-    :withdraw => member.delete("/matches/2/pick")
-    :double => double(member, 2)
-    :undouble => member.delete("/matches/2/double")
-    :card => send_card(member, [(2, 2, 0)], 2)
-    :replace_token => member.post("/token", "")
-  }
+// A pick and a card have different scores, so that neither just repeats the other.
+fn send_change(member: TestClient, change: Change) -> Reply {
+  play = Play.all.get(change) else return member.post("/token", "")
+  send_play(member, play, 2, (change + 1, 0))
 }
 
 type Mix = List<Change> where 1 <= it.size <= 4
@@ -36,7 +33,7 @@ fn expect_ann_plays_despite(mix: Mix, going: Going) {
       () => hold_picks(2s),
       () => {
         wait(100ms)
-        tasks.map_index(going, at => send(bo, mix[at % mix.size]).status())
+        tasks.map_index(going, at => send_change(bo, mix[at % mix.size]).status())
       },
       () => {
         wait(500ms)
@@ -61,17 +58,17 @@ test "whatever changes another member has going, my pick, double and card are sa
 test "a member may have 20 changes going, and any more get 429 until those have ended" {
   with_server(() => {
     bo = add_two_rounds().1
-    _ = send(bo, :pick)
+    _ = send_play(bo, :pick, 2)
     (_, statuses, _) = tasks.all(
       () => hold_picks(1s),
       () => {
         wait(100ms)
-        tasks.map_index(20, _ => send(bo, :pick).status())
+        tasks.map_index(20, _ => send_play(bo, :pick, 2).status())
       },
       () => {
         wait(500ms)
-        for change in Change.all {
-          refused = send(bo, change)
+        for change in 0..=Play.all.size {
+          refused = send_change(bo, change)
           expect refused.status() == 429 and refused.text_at("code") == "too_many_changes"
         }
 
@@ -79,7 +76,7 @@ test "a member may have 20 changes going, and any more get 429 until those have 
       },
     )
 
-    expect statuses == List.filled(20, 200) and send(bo, :card).status() == 200
+    expect statuses == List.filled(20, 200) and send_play(bo, :card, 2, (2, 0)).status() == 200
   })
 }
 
@@ -96,7 +93,7 @@ test "a member's changes don't wait for any whose bodies haven't arrived" {
   with_server(() => {
     finder = add_two_rounds().1.with_slow_body(1s)
     (statuses, picked) = tasks.all(
-      () => tasks.map_index(20, _ => send(finder, :pick).status()),
+      () => tasks.map_index(20, _ => send_play(finder, :pick, 2).status()),
       () => {
         wait(500ms)
         pick(renew_token("bo", bo_id), 1, 1, 0)

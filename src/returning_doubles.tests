@@ -5,6 +5,7 @@ import ./club {
   add_two_rounds, ann_id, double, doubled_matches, enter_score, move_match, next_saturday, pick,
   renew_token, saturday, send_card, skip_to, steward, sunday, table_text, with_server,
 }
+import ./plays { MatchId }
 import ./stored { stored_picks }
 
 with scenarios
@@ -122,10 +123,9 @@ test "a double returns sealed if a steward replaced the token as its match was m
   })
 }
 
-// Each is a play of Ann's on one of the three matches, or a steward's replacing her token.
-type MatchId = Int where 1 <= it <= 3
-type Play = pick(MatchId) | double(MatchId) | lose_token
-type Plays = List<Play> where it.size <= 8
+// Each is a play of Ann's, or a steward's replacing her token.
+type Step = pick(MatchId) | double(MatchId) | lose_token
+type Steps = List<Step> where it.size <= 8
 
 type Stop = first_week | second_week | week_before | next_year
 type Stops = List<Stop> where it.size <= 4
@@ -138,15 +138,15 @@ table kickoff_at(stop: Stop) -> Str {
 }
 
 test "moving a match away and back leaves every pick and double as it was" (
-  plays: Plays,
+  steps: Steps,
   trips: [Stops; 3],
 ) {
   set_time_limit(2m)
   with_server(() => {
     var ann = add_two_rounds().0
     for id in 1..=3 { _ = [pick(ann, id, 1, 0), double(ann, id)] }
-    for play in plays {
-      match play {
+    for step in steps {
+      match step {
         :pick(id) => _ = pick(ann, id, 2, 0)
         :double(id) => _ = double(ann, id)
         :lose_token => ann = renew_token("ann", ann_id)

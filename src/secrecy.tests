@@ -7,6 +7,7 @@ import ./club {
   expect_refused, goal, member_card_text, move_match, pick, renew_own_token, renew_token, send_card,
   skip_to, steward, with_server, with_token,
 }
+import ./plays { Play, send_play }
 
 with scenarios
 
@@ -71,26 +72,14 @@ test "no reply to a rival, a steward or a stranger depends on a hidden pick or d
   })
 }
 
-type Play = pick_alike | pick_unlike | withdraw | double | undouble | card
-
-fn send(member: TestClient, id: Int, play: Play) {
-  _ = match play {
-    :pick_alike => pick(member, id, 2, 0)
-    :pick_unlike => pick(member, id, 0, 1)
-    :withdraw => member.delete("/matches/{id}/pick")
-    :double => double(member, id)
-    :undouble => member.delete("/matches/{id}/double")
-    :card => send_card(member, [(id, 2, 0)], id, week)
-  }
-}
-
-// Sends each play with no pick, with a plain pick, and with a doubled one.
+// Sends each play with no pick, with a plain pick, and with a doubled one. The score is one that
+// Ann may have picked, and a pick is also sent with her other one.
 fn try_every_play(member: TestClient, id: Int) {
-  set_up: [Play; 3] = [:withdraw, :pick_alike, :double]
+  set_up: [Play; 3] = [:withdraw, :pick, :double]
   for steps in 1..=3 {
-    for play in Play.all {
-      for step in set_up[..steps] { send(member, id, step) }
-      send(member, id, play)
+    for (play, score) in Play.all.map(kind => (kind, (2, 0))) + [(Play.pick, (0, 1))] {
+      for step in set_up[..steps] { _ = send_play(member, step, id, (2, 0)) }
+      _ = send_play(member, play, id, score, week)
     }
   }
 }

@@ -3,24 +3,18 @@ import json
 import tasks
 import server/scenarios { TestClient, anonymous }
 import ./club {
-  add_match, add_member, add_steward, ann_id, double, doubled_matches, goal, next_saturday, pick,
-  renew_own_token, renew_token, saturday, skip_to, steward, sunday, table_text, with_server,
-  with_token,
+  add_match, add_member, add_steward, ann_id, ann_with_double, double, doubled_matches, goal,
+  next_saturday, pick, renew_own_token, renew_token, saturday, skip_to, steward, sunday, table_text,
+  with_server, with_token,
 }
+import ./plays { MatchId }
 import ./stored { hold_picks, stored_picks, stored_rows }
 
 with scenarios
 
-// She has picked 1-0 on match 1, and doubled it.
-fn add_ann() -> TestClient {
-  (ann, id) = (add_member("ann"), add_match(saturday))
-  _ = [pick(ann, id, 1, 0), double(ann, id)]
-  ann
-}
-
 test "a member replaces their own token, and only the new one shows their pick" {
   with_server(() => {
-    ann = add_ann()
+    ann = ann_with_double()
     renewed = renew_own_token("ann", ann)
     expect ann.get("/picks").status() == 401
     expect renewed.get("/picks").json_at("items")
@@ -30,7 +24,7 @@ test "a member replaces their own token, and only the new one shows their pick" 
 
 test "a steward can't unseal a member's pick by replacing the token again as that member" {
   with_server(() => {
-    _ = add_ann()
+    _ = ann_with_double()
     impostor = renew_own_token("impostor", renew_token("impostor", ann_id))
     expect impostor.get("/picks").int_at("items.size") == 0
 
@@ -104,7 +98,7 @@ test "of two calls at once to replace the same token, just one succeeds" {
 
 test "whoever has a lost token can't keep the account by replacing it as a steward does" {
   with_server(() => {
-    finder = add_ann()
+    finder = ann_with_double()
     (renewal, ann) = simulate(only: [], () => {
       tasks.all(() => finder.post("/token", ""), () => renew_token("ann", ann_id))
     })
@@ -156,10 +150,8 @@ test "each account has just one token that works, and it's the last that was han
   })
 }
 
-// The first two matches are in one week, and the last is in the next.
-type MatchId = Int where 1 <= it <= 3
-data Play { id: MatchId, is_double: Bool }
-type Plays = List<Play> where it.size <= 3
+data Picked { id: MatchId, is_double: Bool }
+type Picks = List<Picked> where it.size <= 3
 type Trick = pick(MatchId) | replace_as_member | replace_as_steward
 type Tricks = List<Trick> where it.size <= 4
 
@@ -178,16 +170,16 @@ fn expect_no_secrets(copies: [TestClient]) {
 // In each turn Ann is given a token, replaces it and plays. The steward then takes the account
 // back.
 test "once a member has replaced their token, none that a steward has or gets shows their play" (
-  turns: [(Plays, Tricks); 4],
+  turns: [(Picks, Tricks); 4],
 ) {
   set_time_limit(2m)
   with_server(() => {
     var latest = add_member("ann"), copies = List<TestClient>()
     for kickoff in [saturday, sunday, next_saturday] { _ = add_match(kickoff) }
 
-    for (plays, tricks) in turns {
+    for (picks, tricks) in turns {
       ann = renew_own_token("ann", latest)
-      for Play { id, is_double } in plays {
+      for Picked { id, is_double } in picks {
         expect pick(ann, id, 1, 0).status() == 200
         if is_double { expect double(ann, id).status() == 204 }
       }
@@ -219,7 +211,7 @@ test "a member's change that was held up isn't saved after their token's replace
   )
   is_own = each(false, true)
   with_server(() => {
-    ann = add_ann()
+    ann = ann_with_double()
     _ = pick(ann, add_match(saturday), 1, 0)
     before = stored_picks()
     (_, status, when_answered) = tasks.all(
