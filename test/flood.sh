@@ -1,19 +1,8 @@
 #!/bin/bash
 # Has one member flood the built program with changes while another plays, and then has a whole club
 # send its cards at once.
-set -e
-set -o pipefail
-
-export ADMIN_TOKEN=the-token-for-this-script
-"$PROGRAM" > server.log 2>&1 &
-server=$!
-flood=()
-trap 'kill $server "${flood[@]}"' EXIT
-curl -fs --retry 60 --retry-delay 1 --retry-all-errors -o /dev/null "$URL/healthz"
-
-# call TOKEN METHOD PATH [BODY]
-call() { curl -sS --fail-with-body -X "$2" -H "Authorization: Bearer $1" ${4:+--json "$4"} "$URL$3"; }
-check() { jq -e "$@" > /dev/null || { echo "failed: $*" >&2; exit 1; }; }
+. "$(dirname "$0")/common.sh"
+start_servers 1
 
 # One curl keeps this many requests going.
 batch=200
@@ -47,18 +36,18 @@ send_cards() {
 }
 
 for going in 600 1000; do
-  while [ $((${#flood[@]} * batch)) -lt $going ]; do
+  while [ $((${#background[@]} * batch)) -lt $going ]; do
     curl "${in_parallel[@]}" -X PUT -H "Authorization: Bearer $bo" --json '{"home":0,"away":0}' \
       "$URL/matches/1/pick?n=[1-1000000]" > /dev/null &
-    flood+=($!)
+    background+=($!)
   done
 
   sleep 2
   for matches in 1 10; do send_cards $matches; done
 done
 
-kill "${flood[@]}"
-flood=()
+kill "${background[@]}"
+background=()
 
 # These members' tokens are their names, with enough after them to be too long to guess.
 members=2000

@@ -1,21 +1,9 @@
-#!/bin/sh
+#!/bin/bash
 # Runs a large club's whole season through the built program, on the real clock.
-set -e
+. "$(dirname "$0")/common.sh"
 members=${MEMBERS:-2000}
 matches=${MATCHES:-600}
-
-export ADMIN_TOKEN=the-token-for-this-script
-"$PROGRAM" > server.log 2>&1 &
-server=$!
-trap 'kill $server' EXIT
-curl -fs --retry 60 --retry-delay 1 --retry-all-errors -o /dev/null "$URL/healthz"
-
-# call TOKEN METHOD PATH [BODY]
-call() {
-  curl -sS --fail-with-body -X "$2" -H "Authorization: Bearer $1" ${4:+--json "$4"} \
-    -w "%{stderr}$2 $3 took %{time_total} s\n" "$URL$3"
-}
-check() { jq -e "$@" > /dev/null || { echo "failed: $*" >&2; exit 1; }; }
+start_servers 1
 
 ann=$(call "$ADMIN_TOKEN" POST /accounts '{"name":"ann"}' | jq -er .token)
 
@@ -40,7 +28,8 @@ analyze account, fixture, pick;
 SQL
 
 ann=$(call "$ann" POST /token | jq -er .token)
-call "$ADMIN_TOKEN" POST /accounts '{"name":"mem\u200bber 2"}' | check '.code == "name_taken"'
+call "$ADMIN_TOKEN" POST /accounts '{"name":"mem\u200bber 2"}' > twin.json || true
+check '.code == "name_taken"' < twin.json
 
 # A crowd arrives while nothing is cached, as after a restart on a match day.
 curl --no-progress-meter --fail --fail-early --parallel --parallel-immediate --parallel-max 200 \

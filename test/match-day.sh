@@ -1,26 +1,11 @@
 #!/bin/bash
 # Plays a kickoff on two copies of the built program that share a database, on the real clock.
-set -e
-set -o pipefail
+. "$(dirname "$0")/common.sh"
 crowd=40
+start_servers 2
 
-export ADMIN_TOKEN=the-token-for-this-script
-urls=("$URL" "http://127.0.0.1:$((PORT + 1))")
-"$PROGRAM" > first.log 2>&1 &
-first=$!
-PORT=$((PORT + 1)) "$PROGRAM" > second.log 2>&1 &
-second=$!
-trap 'kill $first $second' EXIT
-for url in "${urls[@]}"; do
-  curl -fs --retry 60 --retry-delay 1 --retry-all-errors -o /dev/null "$url/healthz"
-done
-
-# call N TOKEN METHOD PATH [BODY] sends an even N to one copy, and an odd N to the other.
-call() {
-  curl -sS --fail-with-body -X "$3" -H "Authorization: Bearer $2" ${5:+--json "$5"} \
-    "${urls[$1 % 2]}$4"
-}
-check() { jq -e "$@" > /dev/null || { echo "failed: $*" >&2; exit 1; }; }
+# call_on N TOKEN METHOD PATH [BODY] calls one copy for an even N, and the other for an odd N.
+call_on() { URL=${urls[$1 % 2]} call "${@:2}"; }
 
 # at_once COUNT COMMAND runs the command with each number up to COUNT, and fails if any run does.
 at_once() {
@@ -33,12 +18,12 @@ at_once() {
 }
 
 for n in $(seq $crowd); do
-  tokens[n]=$(call "$n" "$ADMIN_TOKEN" POST /accounts "{\"name\":\"member $n\"}" | jq -er .token)
+  tokens[n]=$(call_on "$n" "$ADMIN_TOKEN" POST /accounts "{\"name\":\"member $n\"}" | jq -er .token)
 done
 
 # Each token is sent to both copies at once, to be replaced. Just one of them may hand out another.
 replace_token() {
-  call "$1" "${tokens[($1 + 1) / 2]}" POST /token > "token-$1.json" 2> /dev/null || true
+  call_on "$1" "${tokens[($1 + 1) / 2]}" POST /token > "token-$1.json" 2> /dev/null || true
 }
 at_once $((2 * crowd)) replace_token
 for n in $(seq $crowd); do
@@ -47,19 +32,19 @@ for n in $(seq $crowd); do
   tokens[n]=$(jq -r '.[].token // empty' <<< "$replies")
 done
 
-call 0 "$ADMIN_TOKEN" POST /matches \
+call_on 0 "$ADMIN_TOKEN" POST /matches \
   '{"home_team":"Rovers","away_team":"City","kickoff":"2999-01-01T15:00:00Z"}' | check '.id == 1'
 
 pick_and_double() {
-  call "$1" "${tokens[$1]}" PUT /matches/1/pick '{"home":1,"away":0}'
-  call $(($1 + 1)) "${tokens[$1]}" PUT /matches/1/double
+  call_on "$1" "${tokens[$1]}" PUT /matches/1/pick '{"home":1,"away":0}'
+  call_on $(($1 + 1)) "${tokens[$1]}" PUT /matches/1/double
 }
 at_once $crowd pick_and_double
 
 # A change of pick arrives in time, but waits for a lock until after kickoff. By then the others'
 # picks are showing, so it has to be refused.
 kickoff=$(psql -Atq "$DATABASE_URL" -c "select to_json(now() + interval '4 s')")
-call 0 "$ADMIN_TOKEN" PATCH /matches/1 "{\"kickoff\":$kickoff}" | check '.status == "upcoming"'
+call_on 0 "$ADMIN_TOKEN" PATCH /matches/1 "{\"kickoff\":$kickoff}" | check '.status == "upcoming"'
 psql -q -v ON_ERROR_STOP=1 -o /dev/null "$DATABASE_URL" <<'SQL' &
 begin;
 select from pick for update;
@@ -69,23 +54,23 @@ commit;
 SQL
 holder=$!
 while [ ! -e locked ] && kill -0 $holder; do sleep 0.05; done
-call 1 "${tokens[1]}" PUT /matches/1/pick '{"home":9,"away":9}' > late.json 2> /dev/null || true
+call_on 1 "${tokens[1]}" PUT /matches/1/pick '{"home":9,"away":9}' > late.json 2> /dev/null || true
 wait $holder
 check '.error == "That match has kicked off."' < late.json
-call 0 "${tokens[2]}" GET /matches/1/picks |
+call_on 0 "${tokens[2]}" GET /matches/1/picks |
   check ".items | length == $crowd and all(.score == {home: 1, away: 0})"
 
-home_goal() { call "$1" "$ADMIN_TOKEN" POST /matches/1/goals '{"side":"home"}'; }
+home_goal() { call_on "$1" "$ADMIN_TOKEN" POST /matches/1/goals '{"side":"home"}'; }
 at_once 6 home_goal
 for n in 0 1; do
-  call $n "${tokens[1]}" GET /matches/1 | check '.score == {home: 6, away: 0}'
-  call $n "${tokens[1]}" GET /standings | check '.carry == 20 and all(.standings[]; .rank == 1)'
+  call_on $n "${tokens[1]}" GET /matches/1 | check '.score == {home: 6, away: 0}'
+  call_on $n "${tokens[1]}" GET /standings | check '.carry == 20 and all(.standings[]; .rank == 1)'
 done
 
 # A pick passes the database's rule in time, and commits just after kickoff. One copy reads the
 # table in between. If it cached that match's picks, the two copies would never agree again.
 kickoff=$(psql -Atq "$DATABASE_URL" -c "select to_json(now() + interval '4 s')")
-call 0 "$ADMIN_TOKEN" POST /matches \
+call_on 0 "$ADMIN_TOKEN" POST /matches \
   "{\"home_team\":\"United\",\"away_team\":\"Town\",\"kickoff\":$kickoff}" | check '.id == 2'
 TOKEN=${tokens[1]} psql -q -v ON_ERROR_STOP=1 -o /dev/null "$DATABASE_URL" <<'SQL'
 begin;
@@ -97,29 +82,29 @@ commit;
 SQL
 check '.winners == 0' < early.json
 for n in 0 1; do
-  call $n "${tokens[1]}" GET /matches/2/payout | check '.winners == 1'
-  call $n "${tokens[1]}" GET /standings > "table-$n.json"
+  call_on $n "${tokens[1]}" GET /matches/2/payout | check '.winners == 1'
+  call_on $n "${tokens[1]}" GET /standings > "table-$n.json"
 done
 cmp table-0.json table-1.json
 
 # Every member sends two cards at once, one to each copy. They end up with one of them, whole.
 for n in $(seq 10); do
-  call "$n" "$ADMIN_TOKEN" POST /matches \
+  call_on "$n" "$ADMIN_TOKEN" POST /matches \
     '{"home_team":"Rovers","away_team":"City '"$n"'","kickoff":"2999-01-01T15:00:00Z"}' > /dev/null
 done
 for n in 0 1; do
   cards[n]=$(jq -nc "{double: (3 + $n), picks: [range(3; 13) | {match_id: ., score: {home: $n, away: 0}}]}")
 done
-send_card() { call "$1" "${tokens[($1 + 1) / 2]}" PUT /rounds/2999-01-01/card "${cards[$1 % 2]}"; }
+send_card() { call_on "$1" "${tokens[($1 + 1) / 2]}" PUT /rounds/2999-01-01/card "${cards[$1 % 2]}"; }
 at_once $((2 * crowd)) send_card
 for n in $(seq $crowd); do
-  call "$n" "${tokens[n]}" GET /rounds/2999-01-01/card | check '.matches |
+  call_on "$n" "${tokens[n]}" GET /rounds/2999-01-01/card | check '.matches |
     [(map(.pick.home) | unique), map(select(.is_double).id)] | IN([[0], [3]], [[1], [4]])'
 done
 
 # One match is sent to both copies, many times at once, and is added once.
 add_twin() {
-  call "$1" "$ADMIN_TOKEN" POST /matches \
+  call_on "$1" "$ADMIN_TOKEN" POST /matches \
     '{"home_team":"Rovers","away_team":"City","kickoff":"2998-01-01T15:00:00Z"}' \
     > "twin-$1.json" 2> /dev/null || true
 }
