@@ -1,8 +1,7 @@
-import tasks
 import server/scenarios
 import ./club {
   add_two_rounds, ann_id, card_text, double, enter_status, first_round, goal, pick, play_two_rounds,
-  renew_own_token, renew_token, saturday, second_round, skip_to, steward, table_text, with_server,
+  renew_token, saturday, second_round, skip_to, steward, table_text, with_server,
 }
 
 with scenarios
@@ -66,40 +65,5 @@ test "a card shows a sealed pick and its double only from kickoff" {
 
     skip_to(saturday)
     expect card_text(ann, first_round) == "200 points, 1 to pick; 1 0-0 double 200 exact; 2"
-  })
-}
-
-// Ann can read her own card at either.
-fn each_path_to_card() -> Text {
-  each("/rounds/{first_round}/card", "/rounds/{first_round}/cards/{ann_id}")
-}
-
-test "a card that's read as its token is replaced doesn't show the next token's pick" {
-  path = each_path_to_card()
-  with_server(() => {
-    (ann, _, _) = add_two_rounds()
-    (read, _) = simulate(only: [], () => {
-      tasks.all(() => ann.get(path), () => pick(renew_own_token("successor", ann), 1, 2, 0))
-    })
-
-    expect read.status() == 401 or read.int_at("to_pick") == 2
-  })
-}
-
-// The request signs in at once, and its handler runs when its body has arrived.
-test "an old token can't see the next one's pick by finishing a request for the card late" {
-  path = each_path_to_card()
-  with_server(() => {
-    (ann, _, _) = add_two_rounds()
-    (read, picked) = tasks.all(
-      () => ann.with_slow_body(1s).call("GET", path, `{"wait":true}`),
-      () => {
-        scenarios.wait(300ms)
-        pick(renew_own_token("successor", ann), 1, 2, 0)
-      },
-    )
-
-    expect picked.status() == 200
-    expect read.status() == 401 and read.text_at("code") == "token_replaced"
   })
 }

@@ -15,6 +15,14 @@ fn add_match_against(team: Str) -> Reply {
   steward().post("/matches", body.put("kickoff", saturday).finish())
 }
 
+test "a name can't be blank, or differ from another only in case or padding" {
+  with_server(() => {
+    _ = add_member("Ann")
+    expect join(" aNN ").text_at("code") == "name_taken"
+    expect join(" ").status() == 400
+  })
+}
+
 test "invisible characters don't make a name different, and it's listed as it was typed" {
   with_server(() => {
     _ = add_member("Ann")

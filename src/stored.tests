@@ -1,4 +1,5 @@
 // Helpers that go straight to a scene's database, and not through the server.
+import error
 import sql
 import server/db
 import server/scenarios { wait }
@@ -23,6 +24,21 @@ pub fn hold_picks(duration: Duration) {
       _ = tx.all<Int>("select fixture_id from pick for update")
       wait(duration)
     })
+  }
+}
+
+// Makes anyone who adds an account with that name wait.
+pub fn hold_name(name: Str, duration: Duration) {
+  with db.Pool = db.new_pool(), db.Db = test_db.of_scene() {
+    db.transaction_no_retry(tx => {
+      _ = tx.execute_one<Int>(
+        "insert into account (name, name_key, role) values ({name}, {name}, 'member') returning id"
+      )
+      wait(duration)
+      fail error.conflict("This is rolled back.")
+    }) catch e {
+      expect e.status == 409
+    }
   }
 }
 
