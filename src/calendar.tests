@@ -1,16 +1,28 @@
-// Dates at the calendar's ends.
+// Which week a match is in, and dates at the calendar's ends.
 import time { Date }
 import server/scenarios { Reply, TestClient }
 import ./club {
-  add_two_rounds, ann_id, move_match, new_match, saturday, send_card, steward, with_server,
+  add_two_rounds, ann_id, card_text, member_card_text, move_match, new_match, play_two_rounds,
+  saturday, send_card, steward, with_server,
 }
 import ./stored { run_sql }
 
 with scenarios
 
-test "a kickoff can't be after the year 9999, in UTC" {
-  with_server(() => {
+test "a week goes by the club's time zone" {
+  with_server(time_zone: "Pacific/Auckland", () => {
+    expect new_match("2030-03-10T10:59:00Z").text_at("round") == "2030-03-04"
+    expect new_match("2030-03-10T11:00:00Z").text_at("round") == "2030-03-11"
+  })
+}
+
+// ## The calendar's ends
+
+test "a kickoff can't be in the year 0, or after the year 9999 in UTC" {
+  with_server(time_zone: each("UTC", "Pacific/Auckland"), () => {
     _ = add_two_rounds()
+    expect new_match("0000-01-01T00:00:00Z").text_at("code") == "kickoff_passed"
+
     too_late: Str = "9999-12-31T23:59:59-12:00"
     expect new_match(too_late).status() == 400 and move_match(1, too_late).status() == 400
 
@@ -31,11 +43,27 @@ test "a match that an older build put after the year 9999 can be given a pot, or
   })
 }
 
-test "a day before the calendar's first Monday has no card" {
+test "a day before the calendar's first Monday has no round" {
   with_server(() => {
     ann = add_two_rounds().0
-    for day in ["0000-01-01", "0000-01-02"] { expect ann.get("/rounds/{day}/card").status() == 404 }
+    for day in ["0000-01-01", "0000-01-02"] {
+      expect ann.get("/rounds/{day}/card").status() == 404
+      expect steward().get("/matches?round={day}").status() == 400
+    }
+
     expect ann.get("/rounds/0000-01-03/card").text_at("round") == "0000-01-03"
+  })
+}
+
+test "the rounds at the calendar's ends are empty" {
+  with_server(() => {
+    (ann, bo, _) = play_two_rounds()
+    for day in ["0000-01-03", "0000-12-31", "0001-01-01", "9999-12-31"] {
+      expect card_text(ann, day) == "0 points, 0 to pick"
+      expect member_card_text(bo, day, ann_id) == "0 points"
+      expect send_card(ann, [], day: day).body == `{"picks":[]}`
+      expect steward().get("/matches?round={day}").int_at("items.size") == 0
+    }
   })
 }
 

@@ -50,9 +50,6 @@ test "a week with no matches has an empty card, which only a member can read" {
       == `{"round":"2030-04-01","points":0,"to_pick":0,"matches":[]}`
     expect steward().get("/rounds/2030-04-03/card").status() == 403
     expect ann.get("/rounds/2030-02-30/card").status() == 404
-    for day in ["0000-01-03", "0000-12-31", "0001-01-01", "9999-12-31"] {
-      expect card_text(ann, day) == "0 points, 0 to pick"
-    }
   })
 }
 

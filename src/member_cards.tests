@@ -84,9 +84,6 @@ test "a member who joined late has a card with no picks, and a week with no matc
     expect member_card_text(bo, first_round, cy_id + 1) == "0 points; 1 0; 2 0"
     expect bo.get("/rounds/2030-04-03/cards/{ann_id}").body
       == `{"member_id":2,"name":"ann","round":"2030-04-01","points":0,"matches":[]}`
-    for day in ["0000-01-03", "0001-01-01", "9999-12-31"] {
-      expect member_card_text(bo, day, ann_id) == "0 points"
-    }
   })
 }
 

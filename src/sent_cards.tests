@@ -100,7 +100,8 @@ test "a card needs a member, a date and a list of picks" {
 
     expect send_card(ann, [], day: "2030-02-30").status() == 404
     expect ann.put("/rounds/{first_round}/card", `{"double":1}`).status() == 400
-    expect ann.put("/rounds/0000-01-03/card", `{"picks":[],"double":null}`).body == `{"picks":[]}`
+    expect ann.put("/rounds/{first_round}/card", `{"picks":[],"double":null}`).body
+      == `{"picks":[]}`
   })
 }
 
