@@ -16,6 +16,18 @@ test "a week goes by the club's time zone" {
   })
 }
 
+test "a new time zone decides a match's week only as that's added or changed" {
+  with_server(() => {
+    late_on_sunday: Str = "2030-06-30T23:30:00Z"
+    expect new_match(late_on_sunday).text_at("round") == "2030-06-24"
+
+    scenarios.start(["TIME_ZONE=Europe/London"])
+    expect steward().get("/matches/1").text_at("round") == "2030-06-24"
+    expect new_match(late_on_sunday).text_at("round") == "2030-07-01"
+    expect steward().patch("/matches/1", `{"pot":5}`).text_at("round") == "2030-07-01"
+  })
+}
+
 // ## The calendar's ends
 
 test "a kickoff can't be in the year 0, or after the year 9999 in UTC" {

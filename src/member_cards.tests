@@ -1,9 +1,10 @@
 // Reads cards by their member's id.
 import server/scenarios { anonymous }
 import ./club {
-  add_member, add_steward, add_two_rounds, ann_id, bo_id, cy_id, double, enter_score, enter_status,
-  first_round, goal, last_second, member_card_text, move_match, pick, play_two_rounds,
-  round_table_text, saturday, second_round, skip_to, steward, sunday, with_server,
+  add_match, add_member, add_steward, add_two_rounds, ann_id, ann_with_double, bo_id, cy_id, double,
+  enter_score, enter_status, first_round, goal, last_second, member_card_text, move_match,
+  next_saturday, pick, play_two_rounds, renew_token, round_table_text, saturday, second_round,
+  skip_to, steward, sunday, with_server,
 }
 import ./stored { stored_rows }
 
@@ -127,6 +128,24 @@ test "others see a match as unpicked until its kickoff, but my own id shows me m
         expect member_card_text(reader, first_round, ann_id) == to_others
       }
     }
+  })
+}
+
+test "a sealed pick whose match was postponed is on nobody's view of the card until kickoff" {
+  with_server(() => {
+    _ = ann_with_double()
+    (bo, _) = (add_member("bo"), add_match(sunday))
+    ann = renew_token("ann", ann_id)
+    expect move_match(1, next_saturday).status() == 200
+    skip_to(sunday)
+    expect member_card_text(ann, "2030-03-16", ann_id) == "0 points, 1 to pick; 1"
+    expect member_card_text(bo, "2030-03-16", ann_id) == "0 points; 1"
+
+    // It pays its own pot and the other match's, and isn't doubled in this week.
+    skip_to(next_saturday)
+    _ = enter_score(1, 1, 0)
+    expect member_card_text(ann, "2030-03-16", ann_id) == "200 points, 0 to pick; 1 1-0 200 exact"
+    expect member_card_text(bo, "2030-03-16", ann_id) == "200 points; 1 1-0 200 exact"
   })
 }
 

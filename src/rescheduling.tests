@@ -71,7 +71,13 @@ test "after kickoff, no route and no statement can move a match, change its pot 
   with_server(() => {
     id = add_match(saturday)
     skip_to(saturday)
-    expect move_match(id, sunday).text_at("code") == "kicked_off"
+
+    // That comes before any fault in the new kickoff.
+    for kickoff in [sunday, "2020-03-09T15:00:00Z", "9999-12-31T23:59:59-12:00"] {
+      refused = move_match(id, kickoff)
+      expect refused.status() == 409 and refused.text_at("code") == "kicked_off"
+    }
+
     expect steward().delete("/matches/{id}").text_at("code") == "kicked_off"
     expect refusal_of("update fixture set kickoff = kickoff + interval '1 hour'") == 409
     expect refusal_of("update fixture set pot = 1") == 409

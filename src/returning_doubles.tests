@@ -2,8 +2,9 @@
 import tasks
 import server/scenarios { TestClient }
 import ./club {
-  add_two_rounds, ann_id, double, doubled_matches, enter_score, move_match, next_saturday, pick,
-  renew_token, saturday, send_card, skip_to, steward, sunday, table_text, with_server,
+  add_match, add_two_rounds, ann_id, ann_with_double, double, doubled_matches, enter_score,
+  expect_refused, move_match, next_saturday, pick, renew_own_token, renew_token, saturday,
+  send_card, skip_to, steward, sunday, table_text, with_server,
 }
 import ./plays { MatchId }
 import ./stored { stored_picks }
@@ -71,6 +72,30 @@ test "a double returns sealed if a steward replaced the token while it was away"
 
     play_match_1()
     expect doubled_matches(ann) == [1] and table_text().starts_with("1 ann 200 0,")
+  })
+}
+
+test "a double returns unsealed if its member replaced their own token while it was away" {
+  with_server(() => {
+    ann = renew_own_token("ann", ann_with_match_away())
+    move_back()
+    expect ann.get("/picks").json_at("items.0")
+      == `{"match_id":1,"score":{"home":1,"away":0},"is_double":true}`
+  })
+}
+
+test "a double still returns if doubling another match that week was refused" {
+  with_server(() => {
+    ann = ann_with_double()
+    other = add_match(sunday)
+    expect move_match(1, next_year).status() == 200
+    refused = double(ann, other)
+    expect refused.status() == 409 and refused.text_at("code") == "no_pick"
+    expect_refused(send_card(ann, [(other, 2, 0), (1, 1, 0)], other), "not_in_round", 1)
+
+    move_back()
+    expect ann.get("/picks").json_at("items")
+      == `[{"match_id":1,"score":{"home":1,"away":0},"is_double":true}]`
   })
 }
 

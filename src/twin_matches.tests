@@ -2,8 +2,8 @@
 import tasks
 import server/scenarios { Reply }
 import ./club {
-  add_member, add_steward, match_json, move_match, next_saturday, pick, saturday, steward,
-  with_server,
+  add_member, add_steward, double, doubled_matches, first_round, match_json, move_match,
+  next_saturday, pick, saturday, steward, with_server,
 }
 import ./stored { run_sql }
 
@@ -26,8 +26,28 @@ test "a match can't be added or moved to be another's twin, but its pot can chan
   })
 }
 
-test "a team can't play itself" {
-  with_server(() => { expect add("Rovers", "ROVERS", saturday).status() == 400 })
+test "a move that would make a twin changes neither the match's pot nor its doubles" {
+  with_server(() => {
+    ann = add_member("ann")
+    for kickoff in [saturday, next_saturday] { _ = add("Rovers", "City", kickoff) }
+    _ = [pick(ann, 1, 1, 0), double(ann, 1)]
+    expect is_duplicate(
+      steward().patch("/matches/1", `{"kickoff":"2030-03-16T15:00:00Z","pot":200}`)
+    )
+
+    kept = ann.get("/matches/1")
+    expect kept.text_at("round") == first_round and kept.int_at("pot") == 100
+    expect doubled_matches(ann) == [1]
+  })
+}
+
+test "a team can't play itself, and is told so even if the kickoff has passed" {
+  with_server(() => {
+    for kickoff in [saturday, "2020-03-09T15:00:00Z"] {
+      refused = add("Rovers", "ROVERS", kickoff)
+      expect refused.status() == 400 and refused.text_at("error") == "A team can't play itself."
+    }
+  })
 }
 
 test "a retry with the same idempotency key gets the first reply, even if it's sent at once" {
