@@ -69,4 +69,7 @@ pub Fixtures is row_ids.Table {
 
 pub fn fixtures() -> sql.Rows<Fixtures> { Fixtures.rows().read_only() }
 
+// The matches whose picks are shown and fixed, by the database's clock.
+pub fn kicked_off() -> sql.Rows<Fixtures> { fixtures().where("fixture.kickoff <= now()") }
+
 pub fn fixtures_for_steward(_: Steward) -> sql.Writable<Fixtures, sql.Everyone> { Fixtures.rows() }

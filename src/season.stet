@@ -87,8 +87,7 @@ pub fn load_with<T: Owned>(read_more: fn(edit Tx) -> T fails error.Error) -> (Se
 fn list_played(edit tx: Tx) -> List<Played> {
   tx.all<Played>("""
     select id, kickoff, round, day, pot, home_goals, away_goals, ending is null as is_live
-    from {access.fixtures()}
-    where kickoff <= now() and ending is distinct from 'abandoned'
+    from {access.kicked_off()} where ending is distinct from 'abandoned'
     """)
 }
 

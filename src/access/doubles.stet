@@ -11,7 +11,7 @@ pub fn put_on_double(player: Player, fixture_id: Int, round: Date) -> sql.Statem
 pub fn take_off_unsealed_double(player: Player, fixture_id: Int) -> sql.Statement {
   """
     update {all_picks_of(player)} set double_round = null
-    where fixture_id = {fixture_id} and is_double and not is_sealed and not is_double_sealed
+    where fixture_id = {fixture_id} and is_double and not ({double_is_sealed})
     """
 }
 
@@ -36,19 +36,19 @@ fn waiting_doubles(steward: Steward) -> sql.Writable<WaitingDoubles, sql.Everyon
 pub fn add_waiting_doubles(steward: Steward, fixture_id: Int) -> sql.Statement {
   """
     insert into {waiting_doubles(steward)} (member_id, round, fixture_id, is_sealed)
-    select member_id, double_round, fixture_id, is_sealed or is_double_sealed
-    from {Picks.whole().for_staff(steward.staff)} where fixture_id = {fixture_id} and is_double
+    select member_id, double_round, fixture_id, {double_is_sealed}
+    from {everyones_picks(steward)} where fixture_id = {fixture_id} and is_double
     """
 }
 
 pub fn hand_back_doubles(steward: Steward, fixture_id: Int) -> sql.Statement {
-  "update {Picks.whole().for_staff(steward.staff)} set double_round = null where fixture_id = {fixture_id} and is_double"
+  "update {everyones_picks(steward)} set double_round = null where fixture_id = {fixture_id} and is_double"
 }
 
 pub fn put_on_waiting_doubles(steward: Steward, fixture_id: Int, round: Date) -> sql.Statement {
   due = waiting_doubles(steward).where("fixture_id = {fixture_id} and round = {round}").read_only()
   """
-    update {Picks.whole().for_staff(steward.staff)}
+    update {everyones_picks(steward)}
     set double_round = {round},
       is_double_sealed = pick.member_id in (select member_id from {due} where waiting_double.is_sealed)
     where fixture_id = {fixture_id} and member_id in (select waiting_double.member_id from {due})
