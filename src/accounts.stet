@@ -49,8 +49,7 @@ fn replace_token(steward: Steward, edit tx: Tx, id: Int) -> http.Response {
   tx.must_change(
     "update {access.accounts_for_steward(steward)} set token_hash = {token.hash} where id = {id}"
   )
-  tx.execute(access.seal_picks(steward, id))
-  tx.execute(access.seal_waiting_doubles(steward, id))
+  access.seal_hidden_play(steward, edit tx, id)
   http.json_with_token(201, "token", token)
 }
 

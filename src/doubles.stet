@@ -1,10 +1,9 @@
 // Each week, a member marks one of their picks to count double.
 import error
-import time { Date }
 import server/db { Tx }
 import server/http
 import server/verbs { Verbs }
-import ./access { Login, Player, Steward }
+import ./access { Login, Player }
 import ./fixtures { Fixture }
 
 pub fn add_routes(edit router: http.Router<Login>) {
@@ -37,25 +36,10 @@ pub fn move_to(player: Player, edit tx: Tx, upcoming: Fixture) {
   spent = tx.one<Int>("select fixture_id from {revealed} where double_round = {round}")
   if spent is not none { fail Refusal.double_used }
 
-  tx.execute(access.take_off_double(player, round))
-  tx.execute(access.drop_own_waiting_double(player, round))
-  tx.must_change(access.put_on_double(player, id, round))
+  access.move_double(player, edit tx, id, round)
 }
 
 fn unmark_double(player: Player, edit tx: Tx, id: Int) {
   _ = fixtures.find_upcoming(edit tx, id)
   tx.must_change(access.take_off_unsealed_double(player, id))
-}
-
-// A double belongs to its week, so it can't follow its match to one that may have its own. Call
-// this before the match leaves.
-pub fn hand_back(steward: Steward, edit tx: Tx, id: Int) {
-  tx.execute(access.add_waiting_doubles(steward, id))
-  tx.execute(access.hand_back_doubles(steward, id))
-}
-
-// Once a match has come to a round, it gets the doubles that were waiting for it there.
-pub fn bring_back(steward: Steward, edit tx: Tx, id: Int, round: Date) {
-  tx.execute(access.put_on_waiting_doubles(steward, id, round))
-  tx.execute(access.drop_waiting_doubles(steward, id, round))
 }

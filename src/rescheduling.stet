@@ -6,7 +6,6 @@ import server/http
 import server/verbs { Verbs }
 import ./access { Login, Steward }
 import ./calendar
-import ./doubles
 import ./fixtures { Fixture }
 import ./pots { Pot }
 
@@ -29,13 +28,15 @@ fn change_fixture(steward: Steward, edit tx: Tx, id: Int, patch: http.Patch<Term
 
   day = calendar.day_of(kickoff)
   changes_week = day.monday() != fixture.round
-  if changes_week { doubles.hand_back(steward, edit tx, id) }
+  if changes_week { access.make_doubles_wait(steward, edit tx, id) }
 
   tx.must_change("""
     update {access.fixtures_for_steward(steward)}
     set kickoff = {kickoff}, day = {day}, round = {day.monday()}, pot = {pot} where id = {id}
     """)
-  if changes_week { doubles.bring_back(steward, edit tx, id, day.monday()) }
+  if changes_week {
+    access.return_waiting_doubles(steward, edit tx, id, day.monday())
+  }
 
   fixtures.find(edit tx, id)
 }

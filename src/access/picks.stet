@@ -1,4 +1,4 @@
-// The only ways to read or change a pick, so a steward sees no more of them than a member does.
+// The only ways to read a pick, so that a steward sees no more of them than a member does.
 //
 // A steward who replaces a member's token could use the new one. So that seals the member's hidden
 // picks and doubles. What's sealed still counts, but until its match kicks off, the member's token
@@ -13,8 +13,9 @@
 // the token knows the new score, but not whether a double was kept. Marking the double leads to the
 // first. No seal is cleared at kickoff, when it just stops hiding anything.
 //
-// A waiting double (see doubles.stet) is off its pick, so it has a seal of its own, which is also
-// called `is_sealed`. That's `double_is_sealed` as it leaves, and `is_double_sealed` as it returns.
+// A waiting double (see doubles.stet, beside this) is off its pick, so it has a seal of its own,
+// which is also called `is_sealed`. That's `double_is_sealed` as it leaves, and `is_double_sealed`
+// as it returns.
 part of access
 
 pub type Picks {}
@@ -63,8 +64,8 @@ pub fn revealed_picks() -> sql.Rows<RevealedPick> {
 }
 
 // ## Changing
-// These change picks that the caller may not see. So they're whole statements, and not rows,
-// which could also be read.
+// These change picks that the caller may not see. So callers get whole statements, and never the
+// rows, which could also be read.
 
 // A new score has nothing to hide, but a double that was sealed with the last one stays so.
 pub fn save_pick(
@@ -86,12 +87,16 @@ pub fn drop_unsealed_pick(player: Player, fixture_id: Int) -> sql.Statement {
   "delete from {all_picks_of(player)} where fixture_id = {fixture_id} and not is_sealed"
 }
 
-pub fn seal_picks(steward: Steward, account_id: Int) -> sql.Statement {
-  """
+// Seals all of the member's hidden picks and doubles, including those that are waiting.
+pub fn seal_hidden_play(steward: Steward, edit tx: Tx, account_id: Int) {
+  tx.execute("""
     update {everyones_picks(steward)} set is_sealed = true
     where member_id = {account_id}
       and fixture_id in (select fixture.id from {fixtures()} where fixture.kickoff > now())
-    """
+    """)
+  tx.execute(
+    "update {waiting_doubles(steward)} set is_sealed = true where member_id = {account_id}"
+  )
 }
 
 pub fn drop_picks(steward: Steward, fixture_id: Int) -> sql.Statement {

@@ -1,4 +1,4 @@
-// A double is handed back when its match leaves the week, and is on it again if that returns.
+// A double waits while its match is out of its week, and is on it again if that returns.
 import tasks
 import server/scenarios { TestClient }
 import ./club {
