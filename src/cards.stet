@@ -3,9 +3,10 @@ import error
 import format { Flat }
 import json { Json }
 import time { Date }
+import server/db { Tx }
 import server/http { SignedIn }
 import server/verbs { Caller, Verbs }
-import ./access { Login, OwnPick, Viewer }
+import ./access { Login, VisiblePick, Viewer }
 import ./calendar { RoundDay }
 import ./fixtures { Fixture }
 import ./picks
@@ -30,24 +31,17 @@ data Line is Json {
   is_exact: Bool? = none,
 }
 
-// `to_pick` is none on another member's card.
+// `to_pick` is none on another member's card, since the reader may not know what's left to pick.
 data Card is Json { round: Date, points: Points, to_pick: Size?, matches: List<Line> }
 
 fn show_card(caller: SignedIn<Login>, request: http.Request, day: RoundDay) -> Card {
   (round, member_id) = (day.monday(), caller.id.account_id)
-  (so_far, (listed, own)) = season.load_with(tx => {
-    viewer = Viewer.admit(copy caller, (), edit tx)
-    in_round = fixtures.list_round(edit tx, round)
-    (in_round, picks.own_among(viewer, edit tx, in_round))
-  })
-
-  request.compute(() => card_of(so_far, member_id, round, listed, own))
+  (so_far, view) = season.load_with(tx => read_view(caller, edit tx, member_id, round))
+  request.compute(() => card_of(so_far, member_id, round, view))
 }
 
 data MemberCard is Json { member_id: Int, name: Text, card: Flat<Card> }
 
-// Another member's card is made from just their revealed picks. So nothing on it depends on a
-// hidden one, and it can't say how many are left to pick.
 fn show_member_card(
   caller: SignedIn<Login>,
   request: http.Request,
@@ -55,60 +49,68 @@ fn show_member_card(
   id: Int,
 ) -> MemberCard {
   // It's about the member and the round that were asked for, whoever asks.
-  claim before card_of(_, whose, week, _, _) { whose == id and week == day.monday() }
+  claim before card_of(_, whose, week, _) { whose == id and week == day.monday() }
   claim if succeeds { result.member_id == id }
 
   // The caller's own picks, which may be hidden, only go on the caller's own card.
   claim before picks.own_among(_, _, _) { id == caller.id.account_id }
 
-  (round, is_own) = (day.monday(), id == caller.id.account_id)
-  (so_far, (member, listed, shown)) = season.load_with(tx => {
+  round = day.monday()
+  (so_far, (member, view)) = season.load_with(tx => {
     found = error.found(tx.one<Member>("select * from {access.members()} member where id = {id}"))
-    in_round = fixtures.list_round(edit tx, round)
-    visible = if is_own {
-      picks.own_among(Viewer.admit(copy caller, (), edit tx), edit tx, in_round)
-    } else {
-      picks.revealed_among(edit tx, id, in_round)
-    }
-
-    (found, in_round, visible)
+    (found, read_view(caller, edit tx, id, round))
   })
 
-  var card = request.compute(() => card_of(so_far, id, round, listed, shown))
-  if not is_own { card.to_pick = none }
+  card = request.compute(() => card_of(so_far, id, round, view))
   MemberCard { member_id: id, name: member.name, card: Flat(card) }
 }
 
-// `shown` has those of the member's picks that the reader may see.
-fn card_of(
-  so_far: Season,
-  member_id: Int,
-  round: Date,
-  listed: [Fixture],
-  shown: [OwnPick],
-) -> Card {
+// A round's matches, and those of one member's picks on them that the reader may see.
+data View { listed: List<Fixture>, shown: List<VisiblePick>, is_own: Bool }
+
+// For another member it reads just their revealed picks, so nothing on their card can depend on a
+// hidden one.
+fn read_view(caller: SignedIn<Login>, edit tx: Tx, member_id: Int, round: Date) -> View {
+  is_own = member_id == caller.id.account_id
+  viewer = if is_own { some(Viewer.admit(copy caller, (), edit tx)) } else { none }
+  listed = fixtures.list_round(edit tx, round)
+  shown = if viewer is some(owner) {
+    picks.own_among(owner, edit tx, listed)
+  } else {
+    picks.revealed_among(edit tx, member_id, listed)
+  }
+
+  View { listed, shown, is_own }
+}
+
+fn card_of(so_far: Season, member_id: Int, round: Date, view: View) -> Card {
   spec paid = pots.settle(so_far.games).payouts
   claim result.points == result.matches.sum(line => line.points else 0)
-  claim if is_listing_of(round, listed, so_far.games) {
+  claim if is_listing_of(round, view.listed, so_far.games) {
     result.points == points_due(so_far.games, paid, :round(round), member_id)
   }
 
+  View { listed, shown, is_own } = view
   payouts = pots.settle(so_far.games).payouts
   matches = listed.map(fixture => line_of(fixture, shown, so_far.games, payouts, member_id))
   proof lines_add_up(listed, so_far.games, payouts, round, member_id, so_far.games.size)
   Card {
     round,
     points: matches.sum(line => line.points else 0),
-    to_pick: matches.count(line => line.fixture.value.status is :upcoming and line.pick is none),
+    to_pick: if is_own { count_to_pick(matches) } else { none },
     matches,
   }
+}
+
+fn count_to_pick(lines: [Line]) -> Size {
+  lines.count(line => line.fixture.value.status is :upcoming and line.pick is none)
 }
 
 // The points come from the picks that the table counts, and not from `shown`, so that the two
 // agree. An abandoned match isn't among `games`, so it pays nothing.
 fn line_of(
   fixture: Fixture,
-  shown: [OwnPick],
+  shown: [VisiblePick],
   games: [Match],
   payouts: [Payout],
   member_id: Int,

@@ -6,7 +6,7 @@ import server/http { SignedIn }
 import server/owned
 import server/row
 import server/verbs { Verbs }
-import ./access { Login, OwnPick, Player, Viewer }
+import ./access { Login, VisiblePick, Player, Viewer }
 import ./fixtures { Fixture }
 import ./score { Score }
 
@@ -19,9 +19,9 @@ pub fn add_routes(edit router: http.Router<Login>) {
   router.query("GET /matches/:id/picks", list_revealed_picks)
 }
 
-fn set_pick(player: Player, edit tx: Tx, id: Int, score: Score) -> OwnPick {
+fn set_pick(player: Player, edit tx: Tx, id: Int, score: Score) -> VisiblePick {
   _ = fixtures.find_upcoming(edit tx, id)
-  row.required(tx.execute_one<OwnPick>(access.save_pick(player, id, score)))
+  row.required(tx.execute_one<VisiblePick>(access.save_pick(player, id, score)))
 }
 
 fn withdraw_pick(player: Player, edit tx: Tx, id: Int) {
@@ -29,22 +29,22 @@ fn withdraw_pick(player: Player, edit tx: Tx, id: Int) {
   tx.must_change(access.drop_unsealed_pick(player, id))
 }
 
-fn list_own_picks(viewer: Viewer, edit tx: Tx, paging: owned.Wanted<500>) -> Page<OwnPick> {
-  tx.page<OwnPick>(access.own_picks(viewer), "fixture_id", paging.page())
+fn list_own_picks(viewer: Viewer, edit tx: Tx, paging: owned.Wanted<500>) -> Page<VisiblePick> {
+  tx.page<VisiblePick>(access.own_picks(viewer), "fixture_id", paging.page())
 }
 
 // What GET /picks shows for just these matches.
-pub fn own_among(viewer: Viewer, edit tx: Tx, listed: [Fixture]) -> List<OwnPick> {
+pub fn own_among(viewer: Viewer, edit tx: Tx, listed: [Fixture]) -> List<VisiblePick> {
   ids = listed.map(fixture => fixture.id.value)
-  tx.all<OwnPick>(
+  tx.all<VisiblePick>(
     "select * from {access.own_picks(viewer)} own where fixture_id = any({ids}) order by fixture_id"
   )
 }
 
 // What anyone may see of a member's picks for these matches.
-pub fn revealed_among(edit tx: Tx, member_id: Int, listed: [Fixture]) -> List<OwnPick> {
+pub fn revealed_among(edit tx: Tx, member_id: Int, listed: [Fixture]) -> List<VisiblePick> {
   ids = listed.map(fixture => fixture.id.value)
-  tx.all<OwnPick>("""
+  tx.all<VisiblePick>("""
     select fixture_id, home_goals, away_goals, is_double from {access.revealed_picks()} revealed
     where member_id = {member_id} and fixture_id = any({ids})
     """)

@@ -5,7 +5,7 @@ import time { Date }
 import server/db { Tx }
 import server/http { SignedIn }
 import server/verbs { Caller, Verbs }
-import ./access { Login, OwnPick, Player }
+import ./access { Login, VisiblePick, Player }
 import ./calendar { RoundDay }
 import ./doubles
 import ./fixtures { Fixture }
@@ -20,7 +20,7 @@ pub fn add_routes(edit router: http.Router<Login>) {
 
 data SentPick is Json { match_id: Int, score: Score }
 data SentCard is Json { picks: List<SentPick>, double: Int? = none }
-data SavedCard is Json { picks: List<OwnPick> }
+data SavedCard is Json { picks: List<VisiblePick> }
 
 fn save_card(caller: SignedIn<Login>, day: RoundDay, body: http.Later<SentCard>) -> SavedCard {
   access.check_plays(caller)
@@ -52,7 +52,7 @@ fn save(player: Player, edit tx: Tx, round: Date, card: SentCard) -> SavedCard {
   for SentPick { match_id, score } in card.picks {
     if shown.any(pick => pick.match_id == match_id and pick.score == score) { continue }
     _ = find_open(listed, match_id)
-    _ = tx.execute_one<OwnPick>(access.save_pick(player, match_id, score))
+    _ = tx.execute_one<VisiblePick>(access.save_pick(player, match_id, score))
   }
 
   if card.double is some(id) and not shown.any(pick => pick.match_id == id and pick.is_double) {

@@ -38,11 +38,12 @@ const double_is_sealed: Sql = "(pick.is_sealed or pick.is_double_sealed)"
 
 // ## Reading
 
-pub data OwnPick is Json { match_id: Int, score: Score, is_double: Bool }
-pub OwnPick is Row { match_id as "fixture_id" }
+// One member's pick, as its reader may see it. That's the member, or from kickoff anyone.
+pub data VisiblePick is Json { match_id: Int, score: Score, is_double: Bool }
+pub VisiblePick is Row { match_id as "fixture_id" }
 
 // What the member's token is shown.
-pub fn own_picks(viewer: Viewer) -> sql.Rows<OwnPick> {
+pub fn own_picks(viewer: Viewer) -> sql.Rows<VisiblePick> {
   """
     select fixture_id, home_goals, away_goals,
       is_double and (
@@ -72,7 +73,7 @@ pub fn save_pick(
   player: Player,
   fixture_id: Int,
   score: Score,
-) -> sql.Statement<sql.Returning<OwnPick>> {
+) -> sql.Statement<sql.Returning<VisiblePick>> {
   """
     insert into {all_picks_of(player)} (fixture_id, home_goals, away_goals)
     values ({fixture_id}, {score.home}, {score.away})
