@@ -1,5 +1,4 @@
 // The club's calendar, which says what week and month a match is in.
-import error
 import settings
 import time { Date }
 import tzdata
@@ -18,14 +17,15 @@ pub fn from_settings() -> Calendar {
 // The club's date at that moment.
 pub fn day_of(moment: Moment) -> Date { settings.Given<Calendar>.get().zone.to_local(moment).date }
 
+// The day that decides a match's month, and the Monday that its round is known by.
+pub data MatchDates { day: Date, round: Date }
+
+pub fn dates_of(kickoff: Moment) -> MatchDates {
+  day = day_of(kickoff)
+  MatchDates { day, round: day.monday() }
+}
+
 // Any day of a round's week stands for that round. The two days before this have no Monday.
 const first_monday = Date { year: 0, month: 1, day: 3 }
 
 pub type RoundDay = Date where it >= first_monday, "must be a date, such as 2026-01-02"
-
-const start_of_year_10000 = Moment.from_seconds(253_402_300_800)
-
-// Replies are in UTC, and RFC 3339 has only four digits for the year.
-pub fn check_can_show(kickoff: Moment) {
-  error.check(kickoff < start_of_year_10000, "The kickoff can't be after the year 9999, in UTC.")
-}

@@ -10,7 +10,7 @@ import server/row
 import server/row_ids { Id }
 import server/verbs { Verbs }
 import ./access { Fixtures, Login, Steward }
-import ./calendar { RoundDay }
+import ./calendar { MatchDates, RoundDay }
 import ./names { Name }
 import ./pots { Pot }
 import ./score { Score }
@@ -94,32 +94,36 @@ data NewFixture is Json { home_team: Name, away_team: Name, kickoff: Moment, pot
 
 fn add_fixture(steward: Steward, edit tx: Tx, new: NewFixture) -> Created<Fixture> {
   error.check(names.key(new.home_team) != names.key(new.away_team), "A team can't play itself.")
-  check_is_ahead(edit tx, new.kickoff)
-  calendar.check_can_show(new.kickoff)
-  check_is_no_twin(edit tx, new.home_team, new.away_team, new.kickoff)
+  check_new_kickoff(edit tx, new.home_team, new.away_team, new.kickoff)
 
-  day = calendar.day_of(new.kickoff)
+  MatchDates { day, round } = calendar.dates_of(new.kickoff)
   id = row.required(tx.execute_one<Int>("""
     insert into {access.fixtures_for_steward(steward)} (home_team, away_team, kickoff, day, round, pot)
-    values ({new.home_team}, {new.away_team}, {new.kickoff}, {day}, {day.monday()}, {new.pot})
+    values ({new.home_team}, {new.away_team}, {new.kickoff}, {day}, {round}, {new.pot})
     returning id
     """))
   Created(find(edit tx, id))
 }
 
-pub fn check_is_ahead(edit tx: Tx, kickoff: Moment) {
+// Replies are in UTC, and RFC 3339 has only four digits for the year.
+const start_of_year_10000 = Moment.from_seconds(253_402_300_800)
+
+// Call this before a match is added with that kickoff, or moved to it.
+pub fn check_new_kickoff(edit tx: Tx, home_team: Str, away_team: Str, kickoff: Moment) {
   error.check(
     kickoff > now(edit tx),
     "The kickoff has to be in the future.",
     code: "kickoff_passed",
   )
+  error.check(kickoff < start_of_year_10000, "The kickoff can't be after the year 9999, in UTC.")
+  check_is_no_twin(edit tx, home_team, away_team, kickoff)
 }
 
 data Teams is Row { home_team: Text, away_team: Text }
 
-// Call this before a match takes that kickoff. It isn't a unique index, because SQL can't compare
-// the names, and an older build let twins in. Two calls at once conflict, being serializable.
-pub fn check_is_no_twin(edit tx: Tx, home_team: Str, away_team: Str, kickoff: Moment) {
+// This isn't a unique index, because SQL can't compare the names, and an older build let twins in.
+// Two calls at once conflict, being serializable.
+fn check_is_no_twin(edit tx: Tx, home_team: Str, away_team: Str, kickoff: Moment) {
   (home, away) = (names.key(home_team), names.key(away_team))
   others =
     tx.all<Teams>("select home_team, away_team from {access.fixtures()} where kickoff = {kickoff}")

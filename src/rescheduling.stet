@@ -5,7 +5,7 @@ import server/db { Tx }
 import server/http
 import server/verbs { Verbs }
 import ./access { Login, Steward }
-import ./calendar
+import ./calendar { MatchDates }
 import ./fixtures { Fixture }
 import ./pots { Pot }
 
@@ -20,23 +20,24 @@ data Terms is Json { kickoff: Moment, pot: Pot }
 fn change_fixture(steward: Steward, edit tx: Tx, id: Int, patch: http.Patch<Terms>) -> Fixture {
   fixture = fixtures.find_upcoming(edit tx, id)
   Terms { kickoff, pot } = patch.applied_to(Terms { kickoff: fixture.kickoff, pot: fixture.pot })
-  fixtures.check_is_ahead(edit tx, kickoff)
+
+  // A kickoff that stays isn't checked. It's ahead, since the match is upcoming, but the match
+  // would count as its own twin. And an older build may have put it beside a twin, or past the year
+  // 9999.
   if kickoff != fixture.kickoff {
-    calendar.check_can_show(kickoff)
-    fixtures.check_is_no_twin(edit tx, fixture.home_team, fixture.away_team, kickoff)
+    fixtures.check_new_kickoff(edit tx, fixture.home_team, fixture.away_team, kickoff)
   }
 
-  day = calendar.day_of(kickoff)
-  changes_week = day.monday() != fixture.round
+  // Even a kickoff that stays can be in another week, if the club's time zone has changed.
+  MatchDates { day, round } = calendar.dates_of(kickoff)
+  changes_week = round != fixture.round
   if changes_week { access.make_doubles_wait(steward, edit tx, id) }
 
   tx.must_change("""
     update {access.fixtures_for_steward(steward)}
-    set kickoff = {kickoff}, day = {day}, round = {day.monday()}, pot = {pot} where id = {id}
+    set kickoff = {kickoff}, day = {day}, round = {round}, pot = {pot} where id = {id}
     """)
-  if changes_week {
-    access.return_waiting_doubles(steward, edit tx, id, day.monday())
-  }
+  if changes_week { access.return_waiting_doubles(steward, edit tx, id, round) }
 
   fixtures.find(edit tx, id)
 }
