@@ -10,7 +10,7 @@ import ./access { Login, VisiblePick, Viewer }
 import ./calendar { RoundDay }
 import ./fixtures { Fixture }
 import ./picks
-import ./pots { Match, Payout, Points }
+import ./pots { Game, Payout, Points }
 import ./score { Score }
 import ./season { Season }
 import ./standings { Member, points_due }
@@ -111,7 +111,7 @@ fn count_to_pick(lines: [Line]) -> Size {
 fn line_of(
   fixture: Fixture,
   shown: [VisiblePick],
-  games: [Match],
+  games: [Game],
   payouts: [Payout],
   member_id: Int,
 ) -> Line {
@@ -135,15 +135,15 @@ fn line_of(
 // ## Proving that the lines add up
 
 // Of the matches that count, just the round's are listed as having kicked off, and once each.
-spec fn is_listing_of(round: Date, listed: [Fixture], games: [Match]) -> Bool {
+spec fn is_listing_of(round: Date, listed: [Fixture], games: [Game]) -> Bool {
   every game in games { times_listed(listed, game) == Int(game.round == round) }
 }
 
-spec fn times_listed(listed: [Fixture], game: Match) -> Int {
+spec fn times_listed(listed: [Fixture], game: Game) -> Int {
   listed.count(fixture => fixture.id.value == game.id and fixture.status is not :upcoming)
 }
 
-spec fn points_listed(listed: [Fixture], games: [Match], paid: [Payout], id: Int) -> Int {
+spec fn points_listed(listed: [Fixture], games: [Game], paid: [Payout], id: Int) -> Int {
   require games.size == paid.size
 
   listed.sum(fixture => if fixture.status is :upcoming {
@@ -155,7 +155,7 @@ spec fn points_listed(listed: [Fixture], games: [Match], paid: [Payout], id: Int
 
 proof fn lines_add_up(
   listed: [Fixture],
-  games: [Match],
+  games: [Game],
   paid: [Payout],
   round: Date,
   id: Int,
@@ -173,7 +173,7 @@ proof fn lines_add_up(
   }
 }
 
-proof fn one_more_match(listed: [Fixture], games: [Match], paid: [Payout], id: Int, at: Int) {
+proof fn one_more_match(listed: [Fixture], games: [Game], paid: [Payout], id: Int, at: Int) {
   require games.size == paid.size, 0 <= at < games.size
   claim points_listed(listed, games[..at + 1], paid[..at + 1], id)
     == points_listed(listed, games[..at], paid[..at], id)

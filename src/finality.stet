@@ -2,14 +2,14 @@
 // Nothing calls this code.
 import time { YearMonth }
 import ./months
-import ./pots { Match, Payout }
+import ./pots { Game, Payout }
 import ./standings { exact_scores_in, points_due }
 
 // `before` and `after` are the season on either side of a goal in the match at `at`. A month's
 // winners follow from the totals that this compares.
 pub proof fn no_goal_changes_a_final_month(
-  before: [Match],
-  after: [Match],
+  before: [Game],
+  after: [Game],
   paid_before: [Payout],
   paid_after: [Payout],
   at: Int,
@@ -38,15 +38,15 @@ pub proof fn no_goal_changes_a_final_month(
   }
 }
 
-spec fn differ_in_one_score(before: [Match], after: [Match], at: Int) -> Bool {
+spec fn differ_in_one_score(before: [Game], after: [Game], at: Int) -> Bool {
   0 <= at < before.size and after.size == before.size and every i, game in before {
-    after[i] == if i == at { Match { ..game, score: after[i].score } } else { game }
+    after[i] == if i == at { Game { ..game, score: after[i].score } } else { game }
   }
 }
 
 proof fn only_later_rounds_change(
-  before: [Match],
-  after: [Match],
+  before: [Game],
+  after: [Game],
   paid_before: [Payout],
   paid_after: [Payout],
   at: Int,

@@ -1,4 +1,5 @@
-// The season's matches. `match` is a keyword, so the code and the database call one a fixture.
+// The season's matches. `match` is a keyword, so the code has two other words. A `Fixture` is any
+// match, as it's stored and shown. A `pots.Game` is one that counts, with the picks that score it.
 import error
 import json { Json }
 import sql { Row }

@@ -1,14 +1,14 @@
 // Who scored most in each calendar month.
 import json { Json }
 import time { YearMonth }
-import ./pots { Match, Payout }
+import ./pots { Game, Payout }
 import ./standings { Member, Standing, exact_scores_in, points_due }
 
 // `winners` are only the leaders until `is_final`.
 pub data Month is Json { month: YearMonth, is_final: Bool, winners: List<Standing> }
 
 // Lists the months in which a match has been played.
-pub fn list(members: [Member], games: [Match], this_month: YearMonth) -> List<Month> {
+pub fn list(members: [Member], games: [Game], this_month: YearMonth) -> List<Month> {
   proved require pots.is_in_order(games)
 
   claim every game in games {
@@ -45,7 +45,7 @@ pub fn list(members: [Member], games: [Match], this_month: YearMonth) -> List<Mo
 // A month in which nobody scored has no winner.
 fn winners_of(
   members: [Member],
-  games: [Match],
+  games: [Game],
   payouts: [Payout],
   month: YearMonth,
 ) -> List<Standing> {
@@ -62,7 +62,7 @@ fn winners_of(
 }
 
 // An earlier month's live match counts too, since its remainder may be carried into this one.
-pub fn is_final(month: YearMonth, games: [Match], this_month: YearMonth) -> Bool {
+pub fn is_final(month: YearMonth, games: [Game], this_month: YearMonth) -> Bool {
   month.months_until(this_month) > 0
     and not games.any(game => game.is_live and game.month.months_until(month) >= 0)
 }
@@ -71,7 +71,7 @@ pub fn is_final(month: YearMonth, games: [Match], this_month: YearMonth) -> Bool
 spec fn are_winners(
   winners: [Standing],
   members: [Member],
-  games: [Match],
+  games: [Game],
   payouts: [Payout],
   month: YearMonth,
 ) -> Bool {
@@ -90,7 +90,7 @@ spec fn are_winners(
 spec fn has_won(
   id: Int,
   members: [Member],
-  games: [Match],
+  games: [Game],
   payouts: [Payout],
   month: YearMonth,
 ) -> Bool {

@@ -9,8 +9,9 @@ pub type Points = Int where it >= 0
 
 pub data Pick is Row { member_id: Int, score: Score, is_double: Bool }
 
-// A match that has kicked off, with its score as it stands. A round is known by its Monday.
-pub data Match {
+// A match as the scoring sees it. It has kicked off and wasn't abandoned, and has its score as it
+// stands, and everyone's picks. A round is known by its Monday.
+pub data Game {
   id: Int,
   kickoff: Moment,
   round: Date,
@@ -23,7 +24,7 @@ pub data Match {
 
 pub data Payout is Json { carried_in: Points, winners: Size, share: Points, remainder: Points }
 
-fn share_out(game: Match, carried_in: Points) -> Payout {
+fn share_out(game: Game, carried_in: Points) -> Payout {
   claim result.carried_in == carried_in
   claim result.winners == game.picks.count(pick => pick.score.has_outcome_of(game.score))
 
@@ -51,7 +52,7 @@ pub fn Pick.points(self, score: Score, share: Points) -> Points {
 }
 
 // A correct call never pays less because fewer others made it.
-pub proof fn lonely_picks_pay_best(lonely: Match, crowded: Match, carried_in: Points) {
+pub proof fn lonely_picks_pay_best(lonely: Game, crowded: Game, carried_in: Points) {
   require lonely.pot == crowded.pot
   claim if 0 < share_out(lonely, carried_in).winners <= share_out(crowded, carried_in).winners {
     share_out(lonely, carried_in).share >= share_out(crowded, carried_in).share
@@ -59,18 +60,18 @@ pub proof fn lonely_picks_pay_best(lonely: Match, crowded: Match, carried_in: Po
 }
 
 // Matches are settled in order of round, then of kickoff, and then as they were added.
-pub spec fn is_before(a: Match, b: Match) -> Bool {
+pub spec fn is_before(a: Game, b: Game) -> Bool {
   if a.round != b.round { return a.round < b.round }
   if a.kickoff != b.kickoff { a.kickoff < b.kickoff } else { a.id < b.id }
 }
 
-pub spec fn is_in_order(games: [Match]) -> Bool {
+pub spec fn is_in_order(games: [Game]) -> Bool {
   every at in 0..games.size {
     every later in at..games.size { not is_before(games[later], games[at]) }
   }
 }
 
-pub fn in_order(take games: List<Match>) -> List<Match> {
+pub fn in_order(take games: List<Game>) -> List<Game> {
   claim is_in_order(result) and is_permutation(result, old games)
 
   games.sort_by(game => (game.round, game.kickoff, game.id))
@@ -84,7 +85,7 @@ pub data Ledger { payouts: List<Payout>, carry: Points }
 //
 // A round's first match gets all of the carry, so no payout depends on a later match, and
 // postponing one can't change points that have been paid.
-pub fn settle(games: [Match]) -> Ledger {
+pub fn settle(games: [Game]) -> Ledger {
   proved require is_in_order(games)
 
   claim result.payouts.size == games.size
@@ -137,18 +138,18 @@ spec fn shared(payouts: [Payout]) -> Int { payouts.sum(payout => payout.winners 
 
 // A round's first match is due all that the earlier rounds didn't share out, and its others
 // nothing.
-spec fn carry_due(games: [Match], payouts: [Payout], at: Int) -> Int {
+spec fn carry_due(games: [Game], payouts: [Payout], at: Int) -> Int {
   if at == 0 or games[at - 1].round == games[at].round { return 0 }
   games[..at].sum(game => game.pot) - shared(payouts[..at])
 }
 
-spec fn is_opener(games: [Match], at: Int) -> Bool {
+spec fn is_opener(games: [Game], at: Int) -> Bool {
   every other_at, other in games {
     if other_at != at and other.round == games[at].round { is_before(games[at], other) }
   }
 }
 
-spec fn unshared_before(round: Date, games: [Match], payouts: [Payout]) -> Int {
+spec fn unshared_before(round: Date, games: [Game], payouts: [Payout]) -> Int {
   range_list(0, games.size).sum(at => if games[at].round < round {
     games[at].pot - payouts[at].winners * payouts[at].share
   } else {
@@ -156,7 +157,7 @@ spec fn unshared_before(round: Date, games: [Match], payouts: [Payout]) -> Int {
   })
 }
 
-proof fn earlier_rounds_come_first(games: [Match], payouts: [Payout], opener: Int) {
+proof fn earlier_rounds_come_first(games: [Game], payouts: [Payout], opener: Int) {
   require games.size == payouts.size, 0 <= opener < games.size
   require is_in_order(games), is_opener(games, opener)
   claim unshared_before(games[opener].round, games, payouts) == carry_due(games, payouts, opener)
@@ -164,7 +165,7 @@ proof fn earlier_rounds_come_first(games: [Match], payouts: [Payout], opener: In
   unshared_so_far(games, payouts, opener, games.size)
 }
 
-proof fn unshared_so_far(games: [Match], payouts: [Payout], opener: Int, count: Int) {
+proof fn unshared_so_far(games: [Game], payouts: [Payout], opener: Int, count: Int) {
   require games.size == payouts.size, 0 <= opener < games.size, 0 <= count <= games.size
   require every at in 0..games.size { (games[at].round < games[opener].round) == (at < opener) }
   claim range_list(0, count).sum(at => if games[at].round < games[opener].round {

@@ -13,8 +13,8 @@ fn picks_of(scores: [(score.Goals, score.Goals)]) -> List<Pick> {
 }
 
 // The home side wins 2-1.
-fn home_win(pot: Pot, picked: [(score.Goals, score.Goals)], round: Date = week_1) -> Match {
-  Match {
+fn home_win(pot: Pot, picked: [(score.Goals, score.Goals)], round: Date = week_1) -> Game {
+  Game {
     id: 1,
     kickoff: round.start_of_day(),
     round,
@@ -69,10 +69,10 @@ expect settle([]) == Ledger { payouts: [], carry: 0 }
 test "matches are put in order of round, kickoff and id" {
   early = home_win(100, [], week_2)
   games = in_order([
-    Match { ..early, id: 1, kickoff: early.kickoff + 1h },
-    Match { ..early, id: 3 },
-    Match { ..early, id: 2 },
-    Match { ..early, id: 4, kickoff: early.kickoff + 2h, round: week_1 },
+    Game { ..early, id: 1, kickoff: early.kickoff + 1h },
+    Game { ..early, id: 3 },
+    Game { ..early, id: 2 },
+    Game { ..early, id: 4, kickoff: early.kickoff + 2h, round: week_1 },
   ])
 
   expect games.map(game => game.id) == [4, 2, 3, 1]

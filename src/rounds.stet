@@ -1,7 +1,7 @@
 // How the contest went in each round.
 import json { Json }
 import time { Date }
-import ./pots { Match, Payout, Points }
+import ./pots { Game, Payout, Points }
 import ./season { Season }
 import ./standings {
   Member, Period, Standing, Tally, exact_scores_in, points_due, rank_due, tally_of,
@@ -103,7 +103,7 @@ pub fn history_of(so_far: Season, member_id: Int) -> History {
 
 fn result_of(
   members: [Member],
-  games: [Match],
+  games: [Game],
   payouts: [Payout],
   round: Date,
   in_season: Map<Int, Tally>,
@@ -134,7 +134,7 @@ fn result_of(
 spec fn is_due(
   entry: RoundResult,
   members: [Member],
-  games: [Match],
+  games: [Game],
   paid: [Payout],
   id: Int,
 ) -> Bool {
@@ -146,12 +146,12 @@ spec fn is_due(
     and entry.season_rank == rank_due(members, games, paid, :through_round(entry.round), id)
 }
 
-spec fn points_before(end: Int, games: [Match], paid: [Payout], id: Int) -> Int {
+spec fn points_before(end: Int, games: [Game], paid: [Payout], id: Int) -> Int {
   range_list(0, end).sum(at => standings.points_in(games[at], paid[at].share, id))
 }
 
 // If a period's matches are those from `start` to `end`, its totals are theirs.
-proof fn totals_of_run(games: [Match], paid: [Payout], period: Period, start: Int, end: Int) {
+proof fn totals_of_run(games: [Game], paid: [Payout], period: Period, start: Int, end: Int) {
   require games.size == paid.size, 0 <= start <= end <= games.size
   require every at, game in games { standings.is_in(game, period) == (start <= at < end) }
   claim every id: Int {
@@ -168,7 +168,7 @@ proof fn totals_of_run(games: [Match], paid: [Payout], period: Period, start: In
 }
 
 proof fn run_so_far(
-  games: [Match],
+  games: [Game],
   paid: [Payout],
   period: Period,
   start: Int,

@@ -9,15 +9,14 @@ import server/db { Tx }
 import ./access
 import ./fixtures
 import ./pick_cache { Filling, PickCache }
-import ./pots { Match, Pick, Points, Pot }
+import ./pots { Game, Pick, Points, Pot }
 import ./score { Score }
 import ./standings { Member, Standing }
 
-// `games` has the matches that have kicked off and weren't abandoned.
 pub type Season {
   pub readonly now: Moment,
   pub readonly members: List<Member>,
-  pub readonly games: List<Match>,
+  pub readonly games: List<Game>,
 }
   claim pots.is_in_order(@games)
 
@@ -35,7 +34,7 @@ pub fn Season.table(self) -> Table {
 pub fn Season.with_score(self, at: Int, score: Score) -> Season {
   claim result.members == @members and result.games.size == @games.size
   claim every other_at, game in @games {
-    result.games[other_at] == if other_at == at { Match { ..game, score } } else { game }
+    result.games[other_at] == if other_at == at { Game { ..game, score } } else { game }
   }
 
   var games = copy @games
@@ -50,7 +49,8 @@ pub fn Season.position_of(self, id: Int) -> Int {
     else panic("the caller found this match in the same snapshot")
 }
 
-data Played is Row {
+// A `Game` as the database has it, before its picks are added.
+data GameRow is Row {
   id: Int,
   kickoff: Moment,
   round: Date,
@@ -60,32 +60,32 @@ data Played is Row {
   is_live: Bool,
 }
 
-// `check` may refuse the request, and sees the matches at the same moment as the result does.
-pub fn load(check: fn(edit Tx) fails error.Error) -> Season { load_with(check).0 }
+pub fn load() -> Season { load_with(_ => ()).0 }
 
-// The same, and it also returns whatever else was read at that moment.
+// `read_more` sees the database at the same moment as the season does. It may refuse the request,
+// which then reads no picks.
 pub fn load_with<T: Owned>(read_more: fn(edit Tx) -> T fails error.Error) -> (Season, T) {
-  (more, now, members, played) = db.snapshot(tx => {
+  (more, now, members, rows) = db.snapshot(tx => {
     (
       read_more(edit tx),
       fixtures.now(edit tx),
       tx.all<Member>("select * from {access.members()} order by id"),
-      list_played(edit tx),
+      list_game_rows(edit tx),
     )
   })
 
-  cache_old_picks(played, now)
-  var games = List<Match>()
-  for Played { id, kickoff, round, day, pot, score, is_live } in played {
+  cache_old_picks(rows, now)
+  var games = List<Game>()
+  for GameRow { id, kickoff, round, day, pot, score, is_live } in rows {
     picks = PickCache.get(id) else read_picks(id)
-    games.push(Match { id, kickoff, round, month: day.year_month(), pot, score, is_live, picks })
+    games.push(Game { id, kickoff, round, month: day.year_month(), pot, score, is_live, picks })
   }
 
   (Season { now, members, games: pots.in_order(games) }, more)
 }
 
-fn list_played(edit tx: Tx) -> List<Played> {
-  tx.all<Played>("""
+fn list_game_rows(edit tx: Tx) -> List<GameRow> {
+  tx.all<GameRow>("""
     select id, kickoff, round, day, pot, home_goals, away_goals, ending is null as is_live
     from {access.kicked_off()} where ending is distinct from 'abandoned'
     """)
@@ -96,13 +96,13 @@ fn list_played(edit tx: Tx) -> List<Played> {
 const cached_after = 1h
 
 // One request reads them while any others wait, or a crowd would each read the whole season's.
-fn cache_old_picks(played: [Played], now: Moment) {
-  missing = played.filter(game => now - game.kickoff >= cached_after and not PickCache.has(game.id))
+fn cache_old_picks(rows: [GameRow], now: Moment) {
+  missing = rows.filter(row => now - row.kickoff >= cached_after and not PickCache.has(row.id))
   if missing.is_empty() { return }
 
   semaphore.with_permit(Filling, () => {
-    for game in missing {
-      if not PickCache.has(game.id) { PickCache.keep(game.id, read_picks(game.id)) }
+    for row in missing {
+      if not PickCache.has(row.id) { PickCache.keep(row.id, read_picks(row.id)) }
     }
   }) catch tasks.CancelReason(_) {
     fail error.unavailable("The season's picks are still being read.")

@@ -2,7 +2,7 @@
 import json { Json }
 import sql { Row }
 import time { Date, YearMonth }
-import ./pots { Match, Payout, Pick, Points }
+import ./pots { Game, Payout, Pick, Points }
 
 pub data Member is Row { id: Int, name: Text }
 
@@ -17,7 +17,7 @@ pub data Standing is Json {
 // The matches that a table counts, each at what it pays in the season.
 pub type Period = season | month(YearMonth) | round(Date) | through_round(Date) | one_match(Int)
 
-fn Period.has(self, game: Match) -> Bool {
+fn Period.has(self, game: Game) -> Bool {
   match self {
     :season => true
     :month(month) => game.month == month
@@ -30,7 +30,7 @@ fn Period.has(self, game: Match) -> Bool {
 // Returns a row for each member, best first. Those who are level stay in the order given.
 pub fn rank_members(
   members: [Member],
-  games: [Match],
+  games: [Game],
   payouts: [Payout],
   period: Period = :season,
 ) -> List<Standing> {
@@ -96,7 +96,7 @@ pub fn tally_of(tallies: Map<Int, Tally>, member_id: Int) -> Tally {
   tallies.get(member_id) else Tally {}
 }
 
-pub fn add_up(games: [Match], payouts: [Payout], period: Period) -> Map<Int, Tally> {
+pub fn add_up(games: [Game], payouts: [Payout], period: Period) -> Map<Int, Tally> {
   require games.size == payouts.size
   claim every id: Int {
     tally_of(result, id).points == points_due(games, payouts, period, id)
@@ -127,7 +127,7 @@ pub fn add_up(games: [Match], payouts: [Payout], period: Period) -> Map<Int, Tal
   tallies
 }
 
-pub fn add_match(edit tallies: Map<Int, Tally>, game: Match, share: Points) {
+pub fn add_match(edit tallies: Map<Int, Tally>, game: Game, share: Points) {
   claim every id: Int {
     tally_of(tallies, id).points == tally_of(old tallies, id).points + points_in(game, share, id)
   }
@@ -156,7 +156,7 @@ pub fn add_match(edit tallies: Map<Int, Tally>, game: Match, share: Points) {
   }
 }
 
-pub spec fn is_in(game: Match, period: Period) -> Bool {
+pub spec fn is_in(game: Game, period: Period) -> Bool {
   match period {
     :season => true
     :month(month) => game.month == month
@@ -166,7 +166,7 @@ pub spec fn is_in(game: Match, period: Period) -> Bool {
   }
 }
 
-pub spec fn points_due(games: [Match], payouts: [Payout], period: Period, member_id: Int) -> Int {
+pub spec fn points_due(games: [Game], payouts: [Payout], period: Period, member_id: Int) -> Int {
   require games.size == payouts.size
 
   range_list(0, games.size).sum(at => if is_in(games[at], period) {
@@ -176,16 +176,16 @@ pub spec fn points_due(games: [Match], payouts: [Payout], period: Period, member
   })
 }
 
-pub spec fn points_in(game: Match, share: Int, member_id: Int) -> Int {
+pub spec fn points_in(game: Game, share: Int, member_id: Int) -> Int {
   game.picks.sum(pick => points_for(pick, game, share, member_id))
 }
 
-spec fn points_for(pick: Pick, game: Match, share: Int, member_id: Int) -> Int {
+spec fn points_for(pick: Pick, game: Game, share: Int, member_id: Int) -> Int {
   if pick.member_id != member_id or not pick.score.has_outcome_of(game.score) { return 0 }
   if pick.is_double { 2 * share } else { share }
 }
 
-pub spec fn exact_scores_in(games: [Match], period: Period, member_id: Int) -> Int {
+pub spec fn exact_scores_in(games: [Game], period: Period, member_id: Int) -> Int {
   games.sum(game => if is_in(game, period) {
     game.picks.count(pick => is_exact(pick, game, member_id))
   } else {
@@ -193,7 +193,7 @@ pub spec fn exact_scores_in(games: [Match], period: Period, member_id: Int) -> I
   })
 }
 
-spec fn is_exact(pick: Pick, game: Match, member_id: Int) -> Bool {
+spec fn is_exact(pick: Pick, game: Game, member_id: Int) -> Bool {
   pick.member_id == member_id and pick.score == game.score
 }
 
@@ -206,7 +206,7 @@ pub spec fn is_ahead(a: Standing, b: Standing) -> Bool {
 // One more than the members who have more points, or as many points and more exact scores.
 pub spec fn rank_due(
   members: [Member],
-  games: [Match],
+  games: [Game],
   payouts: [Payout],
   period: Period,
   member_id: Int,

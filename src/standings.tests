@@ -13,9 +13,9 @@ fn picked(member_id: Int, home: Goals, away: Goals, is_double: Bool = false) -> 
 }
 
 // The home side wins 2-1, for a pot of 60.
-fn home_win(take picks: List<Pick>) -> Match {
+fn home_win(take picks: List<Pick>) -> Game {
   round = Date { year: 2027, month: 3, day: 1 }
-  Match {
+  Game {
     id: 1,
     kickoff: round.start_of_day(),
     round,
@@ -28,7 +28,7 @@ fn home_win(take picks: List<Pick>) -> Match {
 }
 
 // Each row is a rank, a name, points and exact scores.
-fn table_of(games: [Match]) -> Text {
+fn table_of(games: [Game]) -> Text {
   rank_members(members, games, pots.settle(games).payouts)
     .map(row => "{row.rank} {row.name} {row.points} {row.exact_scores}")
     .join(", ")
