@@ -90,12 +90,16 @@ pub fn settle(games: [Game]) -> Ledger {
 
   claim result.payouts.size == games.size
   claim every at, payout in result.payouts { payout == share_out(games[at], payout.carried_in) }
+
+  // The carry is stated twice. This way goes by places in the list, so proofs can follow it match
+  // by match. The proofs of the other way and of src/finality.stet both need it.
   claim every at, payout in result.payouts {
     payout.carried_in == carry_due(games, result.payouts, at)
   }
 
-  // The same by rounds and kickoffs, and not by places in the list. A match gets no carry if
-  // another opened its round, and the one that did gets all that earlier rounds didn't share out.
+  // This way is the club's rule, by rounds and kickoffs, so it would fail if the list's order were
+  // the wrong one. A match gets no carry if another opened its round, and the one that did gets all
+  // that earlier rounds didn't share out.
   claim every at, payout in result.payouts {
     if any other in games {
       other.round == games[at].round and is_before(other, games[at])

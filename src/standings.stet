@@ -14,7 +14,8 @@ pub data Standing is Json {
   exact_scores: Size,
 }
 
-// The matches that a table counts, each at what it pays in the season.
+// The matches that a table counts, each at what it pays in the season. Only claims use
+// `through_round`, to say what src/rounds.stet's running totals have to be.
 pub type Period = season | month(YearMonth) | round(Date) | through_round(Date) | one_match(Int)
 
 fn Period.has(self, game: Game) -> Bool {
@@ -60,7 +61,9 @@ pub fn rank_members(
 
   claim every at in 1..result.size { not is_ahead(result[at], result[at - 1]) }
 
-  // Nobody is ranked level with, or below, someone who has fewer points.
+  // Nobody is ranked level with, or below, someone who has fewer points. This follows from the
+  // claims above, but they restate the rule for ranks. It stays to catch a mistake in that rule,
+  // which they'd share with the code.
   claim every a in result {
     every b in result {
       if a.points > b.points { a.rank < b.rank }
