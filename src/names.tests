@@ -41,7 +41,7 @@ test "invisible characters don't make a name different, and it's listed as it wa
     expect join("Bo\u{200c}b").status() == 201
     expect steward().get("/accounts").text_at("items.2.name") == "Bo\u{200c}b"
     expect join("Bob").status() == 409
-    expect join("\u{410}nn").status() == 201  // README.md gives this limit. That A is Cyrillic.
+    expect join("\u{410}nn").status() == 201  // NOTES.md gives this limit. That A is Cyrillic.
   })
 }
 
