@@ -69,7 +69,8 @@ pub Fixtures is row_ids.Table {
 
 pub fn fixtures() -> sql.Rows<Fixtures> { Fixtures.rows().read_only() }
 
-// The matches whose picks are shown and fixed, by the database's clock.
-pub fn kicked_off() -> sql.Rows<Fixtures> { fixtures().where("fixture.kickoff <= now()") }
+// True of a match whose picks are shown and fixed. It's a condition and not a set of rows, since
+// each narrowing of rows adds a subquery, and planning those made a card slower to read.
+pub const kicked_off: Sql = "fixture.kickoff <= now()"
 
 pub fn fixtures_for_steward(_: Steward) -> sql.Writable<Fixtures, sql.Everyone> { Fixtures.rows() }

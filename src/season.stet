@@ -87,7 +87,7 @@ pub fn load_with<T: Owned>(read_more: fn(edit Tx) -> T fails error.Error) -> (Se
 fn list_game_rows(edit tx: Tx) -> List<GameRow> {
   tx.all<GameRow>("""
     select id, kickoff, round, day, pot, home_goals, away_goals, ending is null as is_live
-    from {access.kicked_off()} where ending is distinct from 'abandoned'
+    from {access.fixtures()} where {access.kicked_off} and ending is distinct from 'abandoned'
     """)
 }
 

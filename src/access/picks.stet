@@ -31,7 +31,11 @@ fn everyones_picks(steward: Steward) -> sql.Writable<Picks, sql.Everyone> {
   Picks.whole().for_staff(steward.staff)
 }
 
-fn has_kicked_off() -> sql.Where<Picks> { "fixture_id in (select fixture.id from {kicked_off()})" }
+// True of a pick whose match is `kicked_off`. A select can't take a `Where`, so `own_picks` has its
+// own subqueries.
+fn has_kicked_off() -> sql.Where<Picks> {
+  "fixture_id in (select fixture.id from {fixtures()} where {kicked_off})"
+}
 
 // Either seal hides a pick's double.
 const double_is_sealed: Sql = "(pick.is_sealed or pick.is_double_sealed)"
@@ -47,9 +51,11 @@ pub fn own_picks(viewer: Viewer) -> sql.Rows<VisiblePick> {
   """
     select fixture_id, home_goals, away_goals,
       is_double and (
-        not ({double_is_sealed}) or fixture_id in (select fixture.id from {kicked_off()})
+        not is_double_sealed
+        or fixture_id in (select fixture.id from {fixtures()} where {kicked_off})
       ) as is_double
-    from {Picks.readable(viewer.owner).where("(not is_sealed or {has_kicked_off()})")}
+    from {Picks.readable(viewer.owner)}
+    where not is_sealed or fixture_id in (select fixture.id from {fixtures()} where {kicked_off})
     """
 }
 
